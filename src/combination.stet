@@ -9,3 +9,8 @@ fn is_label(text: Str) -> Bool { 1 <= text.char_count() <= 80 and unicode.trim(t
 
 expect is_label(each("S", "Navy blue", "নীল".repeat(26)))
 expect not is_label(each("", " ", "Navy ", "x".repeat(81)))
+
+pub const max_dimensions = 8
+
+// A value for each dimension, by the dimension's name, as in color: Navy, size: M.
+pub type Combination = Map<Label, Label>

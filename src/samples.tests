@@ -1,0 +1,16 @@
+// Values that several files' tests start from.
+
+// Sizes may share a carton, and colors may not.
+pub const nordic_scheme = `
+  {"dimensions": [
+    {"name": "color"},
+    {"name": "size", "values": ["S", "M", "L"], "may_mix": true}],
+  "max_gross_grams": 6000, "empty_carton_grams": 800, "over_percent": 3, "short_percent": 2.5,
+  "rules": [
+    {"type": "assortment", "name": "A", "ratio": [
+      {"of": {"size": "S"}, "pieces": 2},
+      {"of": {"size": "M"}, "pieces": 4},
+      {"of": {"size": "L"}, "pieces": 2}]},
+    {"type": "single_size", "name": "solid", "pieces": 10},
+    {"type": "mixed", "name": "rest", "pieces": 10, "min_pieces": 8}]}
+  `
