@@ -11,6 +11,10 @@ pub const nordic_scheme = `
       {"of": {"size": "S"}, "pieces": 2},
       {"of": {"size": "M"}, "pieces": 4},
       {"of": {"size": "L"}, "pieces": 2}]},
-    {"type": "single_size", "name": "solid", "pieces": 10},
-    {"type": "mixed", "name": "rest", "pieces": 10, "min_pieces": 8}]}
+    {"type": "single_size", "name": "solid", "max_pieces": 10},
+    {"type": "mixed", "name": "rest", "max_pieces": 10, "min_pieces": 8}]}
   `
+
+pub fn buyer_json(name: Str, scheme: Str = nordic_scheme) -> Text {
+  "\{\"name\": \"{name}\", \"scheme\": {scheme}}"
+}

@@ -1,9 +1,10 @@
+import error
 import ./samples { nordic_scheme }
 
 // Returns what's wrong with the sample once `from` is replaced by `to`.
 fn problem(from: Str, to: Str) -> Text {
-  json.decode<Scheme>(nordic_scheme.replace(from, to)).validate() catch Invalid(e) {
-    return "{e.field} {e.reason}"
+  json.decode<Scheme>(nordic_scheme.replace(from, to)).validate() catch error.Error(e) {
+    return "{error.field_of(e)} {e.reason}"
   }
 
   "nothing"

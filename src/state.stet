@@ -1,13 +1,23 @@
 // The stored data, and the rules that it follows. Rows are kept in memory, and each change is
 // synced to a log on disk before its response is sent.
+import unicode
 import server/saved_state { Tx }
 import server/store
 import ./access { Role }
 import ./combination { Label }
+import ./scheme { Scheme }
 
-pub data Buyer { name: Label }
+pub data Buyer { name: Label, scheme: Scheme }
+pub data BuyerIndexes { name: store.Index<Text> }
 
-pub type State { pub buyers: store.Table<Text, Buyer> = store.Table() }
+pub BuyerIndexes is store.Indexes<Text, Buyer> {
+  fn add_keys(edit self, _id: Text, buyer: Buyer) { @name.add_unique(unicode.name_key(buyer.name)) }
+}
+
+pub type State {
+  pub buyers: store.Table<Text, Buyer, store.InMemory, BuyerIndexes> = store.Table(),
+}
+
 pub State is store.Tables
 
 pub const database = saved_state.Database<State>.new()
