@@ -14,3 +14,13 @@ pub const max_dimensions = 8
 
 // A value for each dimension, by the dimension's name, as in color: Navy, size: M.
 pub type Combination = Map<Label, Label>
+
+// What a combination is looked up by, whatever order its dimensions were sent in.
+pub type CombinationKey = List<(Text, Text)>
+
+pub fn key_of(combination: Combination) -> CombinationKey {
+  var key: CombinationKey = []
+  for name, value in combination { key.push((name, value)) }
+  key.sort()
+  key
+}

@@ -11,11 +11,19 @@ import server/saved_state
 import ./access { Role }
 import ./accounts
 import ./buyer_routes
+import ./order_routes
 import ./state { database }
+
+// Room for an order of thousands of combinations.
+const large_orders = http.Options { max_body: 2_000_000 }
 
 fn add_routes(edit router: http.Router<Text>) {
   accounts.add_routes(edit router)
-  buyer_routes.add_routes(edit router)
+  router.with(large_orders, group => {
+    buyer_routes.add_routes(edit group)
+    order_routes.add_routes(edit group)
+  })
+
   router.health("/healthz", () => true)
 }
 

@@ -1,4 +1,8 @@
 // Values that several files' tests start from.
+import json
+import ./combination { Combination, Label }
+import ./order { OrderedLine }
+import ./scheme { Scheme }
 
 // Sizes may share a carton, and colors may not.
 pub const nordic_scheme = `
@@ -17,4 +21,22 @@ pub const nordic_scheme = `
 
 pub fn buyer_json(name: Str, scheme: Str = nordic_scheme) -> Text {
   "\{\"name\": \"{name}\", \"scheme\": {scheme}}"
+}
+
+pub fn nordic() -> Scheme { json.decode<Scheme>(nordic_scheme) }
+
+pub fn garment(color: Label, size: Label) -> Combination {
+  var combination: Combination = Map()
+  combination["color"] = color
+  combination["size"] = size
+  combination
+}
+
+// 100 small, 200 medium and 100 large.
+pub fn navy_lines() -> List<OrderedLine> {
+  [
+    OrderedLine { combination: garment("Navy", "S"), ordered: 100, piece_grams: 400 },
+    OrderedLine { combination: garment("Navy", "M"), ordered: 200, piece_grams: 450 },
+    OrderedLine { combination: garment("Navy", "L"), ordered: 100, piece_grams: 500 },
+  ]
 }

@@ -2,6 +2,8 @@
 import json
 import server/scenarios { Reply, TestClient, anonymous, as_user }
 import ./main
+import ./order { OrderedLine }
+import ./samples { buyer_json, navy_lines }
 
 pub fn with_server(scene: fn()) {
   scenarios.run(main.main, settings: ["ADMIN_NAME=boss", "ADMIN_PASSWORD=boss password"], scene)
@@ -23,4 +25,20 @@ pub fn post_person(by: TestClient, name: Str, role: Str) -> Reply {
 pub fn hire(name: Str, role: Str) -> TestClient {
   expect post_person(signed_in("boss"), name, role).status() == 201
   signed_in(name)
+}
+
+pub fn order_json(reference: Str, lines: List<OrderedLine>) -> Text {
+  json.object().put("reference", reference).put("lines", lines).finish()
+}
+
+// A merchandiser, a supervisor, and the paths of one buyer and their order of `navy_lines`.
+pub data Factory { mita: TestClient, rafi: TestClient, buyer: Text, order: Text }
+
+pub fn with_factory(scene: fn(Factory)) {
+  with_server(() => {
+    (mita, rafi) = (hire("mita", "merchandiser"), hire("rafi", "supervisor"))
+    buyer = "/buyers/{mita.post("/buyers", buyer_json("Nordic")).text_at("id")}"
+    placed = mita.post("{buyer}/orders", order_json("PO-1", navy_lines()))
+    scene(Factory { mita, rafi, buyer, order: "/orders/{placed.text_at("id")}" })
+  })
 }

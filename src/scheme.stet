@@ -86,6 +86,14 @@ fn Scheme.validate_ratio(self, ratio: Ratio, rule_field: Str) {
   }
 }
 
+// Fails unless the combination has an allowed value for each dimension, and nothing else.
+pub fn Scheme.validate_combination(self, combination: Combination, field: Str) {
+  @validate_values(combination, field)
+  if @dimensions.first_where(each => not combination.has(each.name)) is some(missing) {
+    fail invalid("{field}.{missing.name}", "is missing")
+  }
+}
+
 fn Scheme.validate_values(self, values: Combination, field: Str) {
   for name, value in values {
     dimension = @dimensions.first_where(each => each.name == name)

@@ -5,6 +5,7 @@ import server/saved_state { Tx }
 import server/store
 import ./access { Role }
 import ./combination { Label }
+import ./order { Order }
 import ./scheme { Scheme }
 
 pub data Buyer { name: Label, scheme: Scheme }
@@ -14,8 +15,18 @@ pub BuyerIndexes is store.Indexes<Text, Buyer> {
   fn add_keys(edit self, _id: Text, buyer: Buyer) { @name.add_unique(unicode.name_key(buyer.name)) }
 }
 
+// By buyer, and then by the buyer's reference.
+pub data OrderIndexes { reference: store.Index<(Text, Text)> }
+
+pub OrderIndexes is store.Indexes<Text, Order> {
+  fn add_keys(edit self, _id: Text, order: Order) {
+    @reference.add_unique((order.buyer, unicode.name_key(order.reference)))
+  }
+}
+
 pub type State {
   pub buyers: store.Table<Text, Buyer, store.InMemory, BuyerIndexes> = store.Table(),
+  pub orders: store.Table<Text, Order, store.InMemory, OrderIndexes> = store.Table(),
 }
 
 pub State is store.Tables
@@ -27,7 +38,7 @@ pub State is saved_state.Stored {
 
   // This runs after every change, whichever route made it. If a rule is broken, nothing is saved.
   fn rules(before: State, after: State, edit tx: Tx) {
-    State { buyers } = after  // A new table won't compile until it's listed here.
+    State { buyers, orders: _ } = after  // A new table won't compile until it's listed here.
 
     is_merchandiser = tx.role >= Role.merchandiser.rank
     tx.guard_rule(

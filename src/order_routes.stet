@@ -1,0 +1,93 @@
+// The routes for orders.
+import error
+import json { Json }
+import server/http { Created, Reply, Request, Response }
+import server/verbs { Verbs }
+import ./access { Merchandiser, Supervisor }
+import ./combination { Combination, Label }
+import ./order { Order, OrderedLines }
+import ./paging { Listing, Paging }
+import ./scheme { Scheme }
+import ./state { State, database }
+
+pub fn add_routes(edit router: http.Router<Text>) {
+  router.read("GET /buyers/:id/orders", list)
+  router.write("POST /buyers/:id/orders", create)
+  router.read("GET /orders/:id", show)
+}
+
+data LineReply {
+  combination: Combination,
+  ordered: Int,
+  piece_grams: Int,
+  fewest_allowed: Int,
+  most_allowed: Int,
+  finished: Int,
+  packed: Int,
+  leftover: Int,
+  short_by: Int,
+}
+
+data OrderReply is Json {
+  id: Text,
+  buyer: Text,
+  reference: Text,
+  scheme: Scheme,
+  lines: List<LineReply>,
+}
+
+fn OrderReply.of(id: Str, order: Order) -> OrderReply {
+  lines = order.lines.map(line => LineReply {
+    combination: line.combination,
+    ordered: line.ordered,
+    piece_grams: line.piece_grams,
+    fewest_allowed: line.fewest_allowed(order.scheme),
+    most_allowed: line.most_allowed(order.scheme),
+    finished: line.finished,
+    packed: line.packed,
+    leftover: line.leftover(),
+    short_by: line.short_by(order.scheme),
+  })
+
+  OrderReply { id, buyer: order.buyer, reference: order.reference, scheme: order.scheme, lines }
+}
+
+data OrderSummary is Json { id: Text, reference: Text, ordered: Int, finished: Int, packed: Int }
+
+fn list(_: Supervisor, request: Request, id: Str, wanted: Paging) -> Listing<OrderSummary> {
+  database.read(request, state => {
+    if not state.buyers.has(id) { fail error.not_found() }
+    orders = state.orders.all_by(it => it.reference).under(id)
+    Listing.of(orders.page(wanted.from, wanted.limit, (order_id, order) => OrderSummary {
+      id: order_id,
+      reference: order.reference,
+      ordered: order.lines.sum(line => line.ordered),
+      finished: order.lines.sum(line => line.finished),
+      packed: order.lines.sum(line => line.packed),
+    }))
+  })
+}
+
+fn show(_: Supervisor, request: Request, id: Str) -> OrderReply {
+  database.read(request, state => OrderReply.of(id, error.found(state.orders.get(id))))
+}
+
+data NewOrder is Json { reference: Label, lines: OrderedLines }
+
+fn create(by: Merchandiser, request: Request, id: Str, form: NewOrder) -> Response {
+  database.write(request, by.caller, (state, tx) => {
+    buyer = error.found(state.buyers.get(id))
+    order = Order(id, form.reference, buyer.scheme, form.lines)
+    Created(save(edit state, tx.new_id(), order)).respond()
+  })
+}
+
+fn save(edit state: State, id: Str, take order: Order) -> OrderReply {
+  if state.orders.has_conflict(id, order) {
+    fail error.conflict("Another of this buyer's orders has that reference.", code: "taken")
+  }
+
+  reply = OrderReply.of(id, order)
+  state.orders.put(id, order)
+  reply
+}
