@@ -2,7 +2,9 @@
 import ./combination { Combination }
 import ./scheme { Grams, Scheme }
 
-pub type Pieces = Int where 0 <= it <= 100_000_000
+pub const max_pieces = 100_000_000
+
+pub type Pieces = Int where 0 <= it <= max_pieces
 pub type PieceGrams = Grams where it >= 1
 
 pub data Line {

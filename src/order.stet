@@ -2,8 +2,8 @@
 import json { Json }
 import server/store
 import ./combination { Combination, CombinationKey, Label, key_of }
-import ./line { Line, PieceGrams, Pieces }
-import ./refusal { invalid }
+import ./line { Line, PieceGrams, Pieces, max_pieces }
+import ./refusal { conflict, invalid }
 import ./scheme { Scheme }
 
 pub data OrderedLine is Json { combination: Combination, ordered: Pieces, piece_grams: PieceGrams }
@@ -42,4 +42,35 @@ fn new_lines(scheme: Scheme, ordered: [OrderedLine]) -> List<Line> {
     ordered: each.ordered,
     piece_grams: each.piece_grams,
   })
+}
+
+// Where each combination is in `lines`.
+fn Order.positions(self) -> Map<CombinationKey, Size> {
+  var positions = Map<CombinationKey, Size>()
+  for at, line in @lines { positions[key_of(line.combination)] = at }
+  positions
+}
+
+// Newly finished pieces, or a negative number to take back a miscount. Counts are added up, so that
+// supervisors on different floors don't overwrite each other's.
+pub data Count is Json { combination: Combination, pieces: CountedPieces }
+pub type CountedPieces = Int where -max_pieces <= it <= max_pieces
+
+pub fn Order.add_counts(edit self, counts: [Count]) {
+  positions = @positions()
+  for at, count in counts {
+    position = positions.get(key_of(count.combination))
+      else fail invalid("counts[{at}].combination", "isn't in the order")
+    field = "counts[{at}].pieces"
+    finished = @lines[position].finished + count.pieces
+    if finished < @lines[position].packed {
+      fail conflict(field, "not_left_over", "takes back more than is left over")
+    }
+
+    if finished > max_pieces {
+      fail conflict(field, "too_many", "makes the count too large")
+    }
+
+    @lines[position].finished = finished
+  }
 }

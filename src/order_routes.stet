@@ -1,11 +1,11 @@
-// The routes for orders.
+// The routes for orders and their finished counts.
 import error
 import json { Json }
 import server/http { Created, Reply, Request, Response }
 import server/verbs { Verbs }
 import ./access { Merchandiser, Supervisor }
 import ./combination { Combination, Label }
-import ./order { Order, OrderedLines }
+import ./order { Count, Order, OrderedLines }
 import ./paging { Listing, Paging }
 import ./scheme { Scheme }
 import ./state { State, database }
@@ -14,6 +14,7 @@ pub fn add_routes(edit router: http.Router<Text>) {
   router.read("GET /buyers/:id/orders", list)
   router.write("POST /buyers/:id/orders", create)
   router.read("GET /orders/:id", show)
+  router.write("POST /orders/:id/counts", add_counts)
 }
 
 data LineReply {
@@ -90,4 +91,14 @@ fn save(edit state: State, id: Str, take order: Order) -> OrderReply {
   reply = OrderReply.of(id, order)
   state.orders.put(id, order)
   reply
+}
+
+data Counts is Json { counts: List<Count> }
+
+fn add_counts(caller: Supervisor, request: Request, id: Str, form: Counts) -> Response {
+  database.write(request, caller, (state, _) => {
+    var order = error.found(state.orders.get(id))
+    order.add_counts(form.counts)
+    http.json_of(200, save(edit state, id, order))
+  })
 }

@@ -1,6 +1,7 @@
+import tasks
 import server/scenarios
 import ./samples { garment, navy_lines }
-import ./scenes { Factory, order_json, with_factory }
+import ./scenes { Factory, column, enter, order_json, with_factory }
 
 with scenarios
 
@@ -33,5 +34,33 @@ test "an order's lines have to fit the buyer's dimensions" {
       refused = mita.post("{buyer}/orders", order_json("PO-2", lines))
       expect refused.status() == 400 and refused.text_at("field") == "lines[2].combination{suffix}"
     }
+  })
+}
+
+test "counts add up, and a miscount can be taken back" {
+  with_factory((Factory { rafi, order, .. }) => {
+    expect column(enter(rafi, order, 10, 20, 0), "finished") == [10, 20, 0]
+    expect column(enter(rafi, order, 5, -20, 7), "finished") == [15, 0, 7]
+
+    size_first = `{"counts":[{"combination":{"size":"M","color":"Navy"},"pieces":1}]}`
+    expect column(rafi.post("{order}/counts", size_first), "finished") == [15, 1, 7]
+    unordered = rafi.post("{order}/counts", size_first.replace("Navy", "Red"))
+    expect unordered.status() == 400 and unordered.text_at("field") == "counts[0].combination"
+  })
+}
+
+test "if one count is refused, none is saved" {
+  with_factory((Factory { rafi, order, .. }) => {
+    expect enter(rafi, order, 1, 1, 1).status() == 200
+    expect enter(rafi, order, 5, 5, -2).text_at("error") == "not_left_over"
+    expect enter(rafi, order, 5, 5, 100_000_000).text_at("error") == "too_many"
+    expect column(rafi.get(order), "finished") == [1, 1, 1]
+  })
+}
+
+test "counts that are entered at the same time are all kept" {
+  with_factory((Factory { rafi, order, .. }) => {
+    _ = simulate(only: [], () => tasks.map_index(3, _ => enter(rafi, order, 1, 2, 3)))
+    expect column(rafi.get(order), "finished") == [3, 6, 9]
   })
 }

@@ -1,7 +1,7 @@
 // Values that several files' tests start from.
 import json
 import ./combination { Combination, Label }
-import ./order { OrderedLine }
+import ./order { Count, OrderedLine }
 import ./scheme { Scheme }
 
 // Sizes may share a carton, and colors may not.
@@ -38,5 +38,13 @@ pub fn navy_lines() -> List<OrderedLine> {
     OrderedLine { combination: garment("Navy", "S"), ordered: 100, piece_grams: 400 },
     OrderedLine { combination: garment("Navy", "M"), ordered: 200, piece_grams: 450 },
     OrderedLine { combination: garment("Navy", "L"), ordered: 100, piece_grams: 500 },
+  ]
+}
+
+pub fn navy_counts(small: Int, medium: Int, large: Int) -> List<Count> {
+  [
+    Count { combination: garment("Navy", "S"), pieces: small },
+    Count { combination: garment("Navy", "M"), pieces: medium },
+    Count { combination: garment("Navy", "L"), pieces: large },
   ]
 }

@@ -3,7 +3,7 @@ import json
 import server/scenarios { Reply, TestClient, anonymous, as_user }
 import ./main
 import ./order { OrderedLine }
-import ./samples { buyer_json, navy_lines }
+import ./samples { buyer_json, navy_counts, navy_lines }
 
 pub fn with_server(scene: fn()) {
   scenarios.run(main.main, settings: ["ADMIN_NAME=boss", "ADMIN_PASSWORD=boss password"], scene)
@@ -41,4 +41,14 @@ pub fn with_factory(scene: fn(Factory)) {
     placed = mita.post("{buyer}/orders", order_json("PO-1", navy_lines()))
     scene(Factory { mita, rafi, buyer, order: "/orders/{placed.text_at("id")}" })
   })
+}
+
+// Enters a count of navy garments in each size.
+pub fn enter(by: TestClient, order: Str, small: Int, medium: Int, large: Int) -> Reply {
+  by.post("{order}/counts", json.object().put("counts", navy_counts(small, medium, large)).finish())
+}
+
+// One field of each of an order's lines.
+pub fn column(order: Reply, field: Str) -> List<Int> {
+  List.filled_by(order.int_at("lines.size"), at => order.int_at("lines.{at}.{field}"))
 }
