@@ -42,5 +42,10 @@ pub fn Line.fewest_allowed(self, scheme: Scheme) -> Size {
 
 pub fn Line.leftover(self) -> Size { @finished - @packed }
 
+// How many more pieces the buyer would take.
+pub fn Line.room(self, scheme: Scheme) -> Size { @most_allowed(scheme) - @packed }
+
+pub fn Line.packable(self, scheme: Scheme) -> Size { min(@leftover(), @room(scheme)) }
+
 // How many more pieces have to be packed before the buyer accepts the quantity.
 pub fn Line.short_by(self, scheme: Scheme) -> Size { max(@fewest_allowed(scheme) - @packed, 0) }

@@ -1,0 +1,65 @@
+import json
+import ./combination { Label }
+import ./line { PieceGrams, Pieces }
+import ./samples { garment, nordic }
+import ./scheme { Rule }
+
+fn stock(color: Label, size: Label, finished: Pieces, grams: PieceGrams = 100) -> Line {
+  Line { combination: garment(color, size), ordered: 100, piece_grams: grams, finished }
+}
+
+// The sample's dimensions and limits, which leave 5,200 grams for garments, with other rules.
+fn with_rules(rules: [Str]) -> Scheme {
+  Scheme { ..nordic(), rules: rules.map(rule => json.decode<Rule>(rule)) }
+}
+
+// Describes each run, as in "2 x A: 1 Navy S, 2 Navy M".
+fn packed(scheme: Scheme, lines: [Line]) -> List<Text> {
+  fill_cartons(scheme, lines).map(run => {
+    items =
+      run.contents.map(item => "{item.pieces} {lines[item.line].combination.values().join(" ")}")
+    "{run.cartons} x {scheme.rules[run.rule].label()}: {items.join(", ")}"
+  })
+}
+
+const one_to_two = `
+  {"type": "assortment", "name": "A", "ratio": [
+    {"of": {"size": "S"}, "pieces": 1}, {"of": {"size": "M"}, "pieces": 2}]}
+  `
+
+test "each color makes its own assortments, until its scarcest size runs out" {
+  lines = [
+    stock("Navy", "M", 7),
+    stock("Red", "S", 2),
+    stock("Navy", "S", 9),
+    stock("Red", "M", 50),
+    stock("Teal", "S", 9),
+  ]
+  var scheme = with_rules([one_to_two])
+  scheme.dimensions[0].may_mix = each(false, true)
+  expect packed(scheme, lines) == ["3 x A: 1 Navy S, 2 Navy M", "2 x A: 1 Red S, 2 Red M"]
+}
+
+test "an assortment may span colors if the buyer lets them mix" {
+  two_tone = `
+    {"type": "assortment", "name": "B", "ratio": [
+      {"of": {"color": "Navy"}, "pieces": 3}, {"of": {"color": "Red"}, "pieces": 1}]}
+    `
+  var scheme = with_rules([two_tone])
+  scheme.dimensions[0].may_mix = true
+  lines = [stock("Navy", "S", 9), stock("Red", "M", 9), stock("Red", "S", 2)]
+  expect packed(scheme, lines) == ["2 x B: 3 Navy S, 1 Red S"]
+}
+
+test "an assortment may reach the weight limit, but not pass it by a gram" {
+  (scheme, medium) = (with_rules([one_to_two]), stock("Navy", "M", 2, grams: 2000))
+  expect packed(scheme, [stock("Navy", "S", 1, grams: 1200), medium]).size == 1
+  expect packed(scheme, [stock("Navy", "S", 1, grams: 1201), medium]).is_empty()
+}
+
+test "assortments stop at the allowed surplus, counting what was packed before" {
+  (scheme, small, medium) =
+    (with_rules([one_to_two]), stock("Navy", "S", 500), stock("Navy", "M", 500))
+  expect packed(scheme, [small, medium]) == ["51 x A: 1 Navy S, 2 Navy M"]
+  expect packed(scheme, [small, Line { ..medium, packed: 99 }]) == ["2 x A: 1 Navy S, 2 Navy M"]
+}
