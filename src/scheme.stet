@@ -48,6 +48,8 @@ pub data Scheme is Json {
   short_percent: Percent = 0,
 } where empty_carton_grams < max_gross_grams, "an empty carton must weigh less than the limit"
 
+pub fn Scheme.dimension_names(self) -> List<Label> { @dimensions.map(each => each.name) }
+
 pub fn Scheme.max_net_grams(self) -> Grams { @max_gross_grams - @empty_carton_grams }
 
 // Fails unless the scheme's parts fit together.
