@@ -11,6 +11,7 @@ import server/saved_state
 import ./access { Role }
 import ./accounts
 import ./buyer_routes
+import ./list_routes
 import ./order_routes
 import ./state { database }
 
@@ -22,6 +23,7 @@ fn add_routes(edit router: http.Router<Text>) {
   router.with(large_orders, group => {
     buyer_routes.add_routes(edit group)
     order_routes.add_routes(edit group)
+    list_routes.add_routes(edit group)
   })
 
   router.health("/healthz", () => true)

@@ -1,8 +1,10 @@
 // An order, with its own copy of the buyer's scheme. Only this module changes one.
 import json { Json }
 import server/store
+import ./carton { Run }
 import ./combination { Combination, CombinationKey, Label, key_of }
 import ./line { Line, PieceGrams, Pieces, max_pieces }
+import ./packing { fill_cartons }
 import ./refusal { conflict, invalid }
 import ./scheme { Scheme }
 
@@ -14,6 +16,7 @@ pub type Order {
   pub readonly reference: Label,
   pub readonly scheme: Scheme,
   pub readonly lines: List<Line>,
+  pub readonly last_carton: Size = 0,
 }
 
 pub Order is store.Row
@@ -73,4 +76,15 @@ pub fn Order.add_counts(edit self, counts: [Count]) {
 
     @lines[position].finished = finished
   }
+}
+
+// Packs all that the scheme allows, and gives those cartons the order's next numbers.
+pub fn Order.pack(edit self) -> List<Run> {
+  runs = fill_cartons(@scheme, @lines)
+  for run in runs {
+    for item in run.contents { @lines[item.line].packed += run.cartons * item.pieces }
+    @last_carton += run.cartons
+  }
+
+  runs
 }

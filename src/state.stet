@@ -6,6 +6,7 @@ import server/store
 import ./access { Role }
 import ./combination { Label }
 import ./order { Order }
+import ./packing_list { PackingList }
 import ./scheme { Scheme }
 
 pub data Buyer { name: Label, scheme: Scheme }
@@ -24,9 +25,12 @@ pub OrderIndexes is store.Indexes<Text, Order> {
   }
 }
 
+pub data Shipment { list: PackingList, packed_at: Moment }
+
 pub type State {
   pub buyers: store.Table<Text, Buyer, store.InMemory, BuyerIndexes> = store.Table(),
   pub orders: store.Table<Text, Order, store.InMemory, OrderIndexes> = store.Table(),
+  pub shipments: store.Table<(Text, Int), Shipment> = store.Table(),  // by order and list number
 }
 
 pub State is store.Tables
@@ -38,7 +42,8 @@ pub State is saved_state.Stored {
 
   // This runs after every change, whichever route made it. If a rule is broken, nothing is saved.
   fn rules(before: State, after: State, edit tx: Tx) {
-    State { buyers, orders: _ } = after  // A new table won't compile until it's listed here.
+    // A new table won't compile until it's listed here.
+    State { buyers, orders: _, shipments: _ } = after
 
     is_merchandiser = tx.role >= Role.merchandiser.rank
     tx.guard_rule(

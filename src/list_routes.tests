@@ -1,0 +1,65 @@
+import tasks
+import server/scenarios
+import ./scenes { Factory, column, enter, with_factory }
+
+with scenarios
+
+test "finished counts become numbered cartons and leftovers" {
+  with_factory((Factory { rafi, order, .. }) => {
+    _ = enter(rafi, order, 31, 43, 27)
+    packed = rafi.post("{order}/lists", "")
+    expect packed.status() == 201 and packed.int_at("number") == 1
+    expect packed.int_at("cartons.size") == 3
+    expect packed.text_at("cartons.0.rule") == "A" and packed.int_at("cartons.0.last") == 10
+    expect packed.json_at("cartons.1")
+      == `{"first":11,"last":11,"rule":"solid",`
+        + `"contents":[{"combination":{"color":"Navy","size":"S"},"pieces":10}],`
+        + `"net_grams":4000,"gross_grams":4800}`
+    expect packed.text_at("cartons.2.rule") == "rest" and packed.int_at("cartons.2.first") == 12
+    expect packed.json_at("totals")
+      == `{"cartons":12,"pieces":100,"net_grams":44750,"gross_grams":54350}`
+    expect packed.json_at("leftovers")
+      == `[{"combination":{"color":"Navy","size":"L"},"pieces":1,"beyond_surplus":0}]`
+    expect packed.int_at("short.0.pieces") == 98 - 31
+    expect column(rafi.get(order), "packed") == [31, 43, 26]
+  })
+}
+
+test "a preview shows the next list, and packs nothing" {
+  with_factory((Factory { rafi, order, .. }) => {
+    _ = enter(rafi, order, 31, 43, 27)
+    shown = rafi.get("{order}/preview")
+    expect column(rafi.get(order), "packed") == [0, 0, 0]
+    expect rafi.post("{order}/lists", "").json_at("cartons") == shown.json_at("cartons")
+  })
+}
+
+test "a second list numbers on from the first, and both together stay within the surplus" {
+  with_factory((Factory { rafi, order, .. }) => {
+    _ = enter(rafi, order, 100, 200, 100)
+    first = rafi.post("{order}/lists", "")
+    expect enter(rafi, order, -1, 0, 0).text_at("error") == "not_left_over"
+
+    _ = enter(rafi, order, 20, 40, 20)
+    second = rafi.post("{order}/lists", "")
+    expect second.int_at("cartons.0.first") == 51 and second.int_at("totals.cartons") == 1
+    expect second.int_at("leftovers.0.pieces") == 18
+      and second.int_at("leftovers.0.beyond_surplus") == 17
+    expect second.int_at("short.size") == 0
+    expect rafi.post("{order}/lists", "").text_at("error") == "nothing_to_pack"
+
+    expect rafi.get("{order}/lists/1").body == first.body
+    expect rafi.get("{order}/lists").int_at("items.1.last_carton") == 51
+    expect rafi.get("{order}/lists/3").status() == 404
+  })
+}
+
+test "people who pack at the same time don't pack the same pieces" {
+  with_factory((Factory { rafi, order, .. }) => {
+    _ = enter(rafi, order, 4, 8, 4)
+    statuses =
+      simulate(only: [], () => tasks.map_index(3, _ => rafi.post("{order}/lists", "").status()))
+    expect statuses.sorted() == [201, 409, 409]
+    expect column(rafi.get(order), "packed") == [4, 8, 4]
+  })
+}
