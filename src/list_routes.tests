@@ -34,6 +34,19 @@ test "a preview shows the next list, and packs nothing" {
   })
 }
 
+test "finishing the pieces that a list asks for completes another assortment" {
+  with_factory((Factory { rafi, order, .. }) => {
+    _ = enter(rafi, order, 4, 5, 4)
+    expect rafi.post("{order}/lists", "").json_at("next_assortments")
+      == `[{"rule":"A","missing":[{"combination":{"color":"Navy","size":"M"},"pieces":3}]}]`
+
+    _ = enter(rafi, order, 0, 2, 0)
+    expect rafi.post("{order}/lists", "").text_at("error") == "nothing_to_pack"
+    _ = enter(rafi, order, 0, 1, 0)
+    expect rafi.post("{order}/lists", "").text_at("cartons.0.rule") == "A"
+  })
+}
+
 test "a second list numbers on from the first, and both together stay within the surplus" {
   with_factory((Factory { rafi, order, .. }) => {
     _ = enter(rafi, order, 100, 200, 100)

@@ -1,17 +1,4 @@
-import json
-import ./combination { Label }
-import ./line { PieceGrams, Pieces }
-import ./samples { garment, nordic }
-import ./scheme { Rule }
-
-fn stock(color: Label, size: Label, finished: Pieces, grams: PieceGrams = 100) -> Line {
-  Line { combination: garment(color, size), ordered: 100, piece_grams: grams, finished }
-}
-
-// The sample's dimensions and limits, which leave 5,200 grams for garments, with other rules.
-fn with_rules(rules: [Str]) -> Scheme {
-  Scheme { ..nordic(), rules: rules.map(rule => json.decode<Rule>(rule)) }
-}
+import ./samples { one_to_two, stock, with_rules }
 
 // Describes each run, as in "2 x A: 1 Navy S, 2 Navy M".
 fn packed(scheme: Scheme, lines: [Line]) -> List<Text> {
@@ -21,11 +8,6 @@ fn packed(scheme: Scheme, lines: [Line]) -> List<Text> {
     "{run.cartons} x {scheme.rules[run.rule].label()}: {items.join(", ")}"
   })
 }
-
-const one_to_two = `
-  {"type": "assortment", "name": "A", "ratio": [
-    {"of": {"size": "S"}, "pieces": 1}, {"of": {"size": "M"}, "pieces": 2}]}
-  `
 
 test "each color makes its own assortments, until its scarcest size runs out" {
   lines = [

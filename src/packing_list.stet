@@ -1,8 +1,9 @@
 // A packing list, as it's stored and as people read it.
 import json { Json }
 import server/store
+import ./advice
 import ./carton { Item, Run, net_grams }
-import ./combination { Combination }
+import ./combination { Combination, Label }
 import ./line { Line }
 import ./order { Order }
 
@@ -39,12 +40,16 @@ pub data Totals { cartons: Int, pieces: Int, net_grams: Int, gross_grams: Int }
 // `beyond_surplus` is how many of the pieces the buyer won't take in any carton.
 pub data Leftover { combination: Combination, pieces: Int, beyond_surplus: Int }
 
+pub data Needed { rule: Text, missing: List<Quantity> }
+
 pub data Sheet is Json {
   reference: Text,
   cartons: List<CartonRow>,
   totals: Totals,
   leftovers: List<Leftover>,
+  next_assortments: List<Needed>,
   short: List<Quantity>,
+  overweight_rules: List<Label>,
 }
 
 pub fn PackingList.sheet(self) -> Sheet {
@@ -57,11 +62,24 @@ pub fn PackingList.sheet(self) -> Sheet {
     beyond_surplus: line.leftover() - line.packable(scheme),
   })
 
+  next_assortments = advice.next_assortments(scheme, lines).map(next => Needed {
+    rule: scheme.rules[next.rule].label(),
+    missing: quantities(lines, next.missing),
+  })
+
   short = lines
     .filter(line => line.short_by(scheme) > 0)
     .map(line => Quantity { combination: line.combination, pieces: line.short_by(scheme) })
 
-  Sheet { reference: @order.reference, cartons, totals, leftovers, short }
+  Sheet {
+    reference: @order.reference,
+    cartons,
+    totals,
+    leftovers,
+    next_assortments,
+    short,
+    overweight_rules: advice.overweight_rules(scheme, lines),
+  }
 }
 
 fn PackingList.carton_rows(self) -> List<CartonRow> {

@@ -1,8 +1,9 @@
 // Values that several files' tests start from.
 import json
 import ./combination { Combination, Label }
+import ./line { Line, PieceGrams, Pieces }
 import ./order { Count, OrderedLine }
-import ./scheme { Scheme }
+import ./scheme { Rule, Scheme }
 
 // Sizes may share a carton, and colors may not.
 pub const nordic_scheme = `
@@ -48,3 +49,17 @@ pub fn navy_counts(small: Int, medium: Int, large: Int) -> List<Count> {
     Count { combination: garment("Navy", "L"), pieces: large },
   ]
 }
+
+pub fn stock(color: Label, size: Label, finished: Pieces, grams: PieceGrams = 100) -> Line {
+  Line { combination: garment(color, size), ordered: 100, piece_grams: grams, finished }
+}
+
+// The sample's dimensions and limits, which leave 5,200 grams for garments, with other rules.
+pub fn with_rules(rules: [Str]) -> Scheme {
+  Scheme { ..nordic(), rules: rules.map(rule => json.decode<Rule>(rule)) }
+}
+
+pub const one_to_two = `
+  {"type": "assortment", "name": "A", "ratio": [
+    {"of": {"size": "S"}, "pieces": 1}, {"of": {"size": "M"}, "pieces": 2}]}
+  `

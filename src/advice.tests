@@ -1,0 +1,37 @@
+import ./samples { nordic, one_to_two, stock, with_rules }
+
+// Describes each, as in "A: 1 Navy S, 2 Navy M".
+fn needed(scheme: Scheme, lines: [Line]) -> List<Text> {
+  next_assortments(scheme, lines).map(next => {
+    items =
+      next.missing.map(item => "{item.pieces} {lines[item.line].combination.values().join(" ")}")
+    "{scheme.rules[next.rule].label()}: {items.join(", ")}"
+  })
+}
+
+test "each color is told what it lacks, with the nearest first" {
+  lines = [stock("Navy", "S", 0), stock("Navy", "M", 0), stock("Red", "S", 5), stock("Red", "M", 1)]
+  expect needed(with_rules([one_to_two]), lines) == ["A: 1 Red M", "A: 1 Navy S, 2 Navy M"]
+}
+
+test "of two assortments that want the same leftovers, the nearer is shown, or else the preferred" {
+  with_large = one_to_two.replace(`"A"`, `"B"`).replace(`"M"`, `"L"`)
+  (scheme, small) = (with_rules([one_to_two, with_large]), stock("Navy", "S", 1))
+  expect needed(scheme, [small, stock("Navy", "M", 0), stock("Navy", "L", 1)]) == ["B: 1 Navy L"]
+  expect needed(scheme, [small, stock("Navy", "M", 1), stock("Navy", "L", 1)]) == ["A: 1 Navy M"]
+}
+
+test "nobody is asked for pieces that the buyer wouldn't take" {
+  (scheme, small) = (with_rules([one_to_two]), stock("Navy", "S", 1))
+  expect needed(scheme, [small, Line { ..stock("Navy", "M", 102), packed: 101 }]) == ["A: 1 Navy M"]
+  expect needed(scheme, [small, Line { ..stock("Navy", "M", 102), packed: 102 }]).is_empty()
+}
+
+test "a rule that's too heavy is named, and no pieces are asked for it" {
+  light = [stock("Navy", "S", 0), stock("Navy", "M", 0), stock("Navy", "L", 0, grams: 520)]
+  expect overweight_rules(nordic(), light).is_empty()
+
+  heavy = [stock("Navy", "S", 0), stock("Navy", "M", 0), stock("Navy", "L", 0, grams: 2301)]
+  expect overweight_rules(nordic(), heavy) == ["A", "solid"] and needed(nordic(), heavy).is_empty()
+  expect overweight_rules(nordic(), heavy[2..]) == ["solid", "rest"]
+}
