@@ -4,16 +4,18 @@ import format
 import json { Json }
 import server/http { Created, Reply, Request, Response }
 import server/verbs { Verbs }
-import ./access { Supervisor }
+import ./access { Merchandiser, Supervisor }
 import ./packing_list { PackingList, Sheet }
 import ./paging { Listing, Paging }
-import ./state { Shipment, database }
+import ./state { Shipment, State, Status, database }
 
 pub fn add_routes(edit router: http.Router<Text>) {
   router.read("GET /orders/:id/preview", preview)
   router.read("GET /orders/:id/lists", list)
   router.write("POST /orders/:id/lists", create)
   router.read("GET /orders/:id/lists/:number", show)
+  router.write("POST /orders/:id/lists/:number/ship", ship)
+  router.write("POST /orders/:id/lists/:number/cancel", cancel)
 }
 
 // Packs a copy of the order, so nothing is saved.
@@ -24,10 +26,15 @@ fn preview(_: Supervisor, request: Request, id: Str) -> Sheet {
   })
 }
 
-data ListReply is Json { number: Int, packed_at: Moment, sheet: format.Flat<Sheet> }
+data ListReply is Json { number: Int, status: Status, packed_at: Moment, sheet: format.Flat<Sheet> }
 
 fn ListReply.of(number: Int, shipment: Shipment) -> ListReply {
-  ListReply { number, packed_at: shipment.packed_at, sheet: format.Flat(shipment.list.sheet()) }
+  ListReply {
+    number,
+    status: shipment.status,
+    packed_at: shipment.packed_at,
+    sheet: format.Flat(shipment.list.sheet()),
+  }
 }
 
 fn create(caller: Supervisor, request: Request, id: Str) -> Response {
@@ -56,7 +63,43 @@ fn show(_: Supervisor, request: Request, id: Str, number: Int) -> ListReply {
   )
 }
 
-data ListSummary is Json { number: Int, packed_at: Moment, first_carton: Int, last_carton: Int }
+fn ship(caller: Supervisor, request: Request, id: Str, number: Int) -> Response {
+  database.write(request, caller, (state, _) => {
+    http.json_of(200, ListReply.of(number, settle(edit state, id, number, :shipped)))
+  })
+}
+
+fn cancel(by: Merchandiser, request: Request, id: Str, number: Int) -> Response {
+  database.write(request, by.caller, (state, _) => {
+    shipment = settle(edit state, id, number, :canceled)
+    var order = state.orders.get(id) else panic("orders are never removed")
+    order.unpack(shipment.list.order.lines, shipment.list.runs)
+    state.orders.put(id, order)
+    http.json_of(200, ListReply.of(number, shipment))
+  })
+}
+
+fn settle(edit state: State, id: Str, number: Int, status: Status) -> Shipment {
+  var shipment = error.found(state.shipments.get((id, number)))
+  if shipment.status is not :packed {
+    fail error.conflict(
+      "That list is already {shipment.status}.",
+      code: "already_{shipment.status}",
+    )
+  }
+
+  shipment.status = status
+  state.shipments.put((id, number), shipment)
+  shipment
+}
+
+data ListSummary is Json {
+  number: Int,
+  status: Status,
+  packed_at: Moment,
+  first_carton: Int,
+  last_carton: Int,
+}
 
 fn list(_: Supervisor, request: Request, id: Str, wanted: Paging) -> Listing<ListSummary> {
   database.read(request, state => {
@@ -64,6 +107,7 @@ fn list(_: Supervisor, request: Request, id: Str, wanted: Paging) -> Listing<Lis
     shipments = state.shipments.all().under(id)
     Listing.of(shipments.page(wanted.from, wanted.limit, ((_, number), shipment) => ListSummary {
       number,
+      status: shipment.status,
       packed_at: shipment.packed_at,
       first_carton: shipment.list.first_carton,
       last_carton: shipment.list.order.last_carton,

@@ -76,3 +76,40 @@ test "people who pack at the same time don't pack the same pieces" {
     expect column(rafi.get(order), "packed") == [4, 8, 4]
   })
 }
+
+test "a canceled list gives its pieces back once, and its numbers aren't used again" {
+  with_factory((Factory { mita, rafi, order, .. }) => {
+    _ = enter(rafi, order, 4, 8, 4)
+    _ = rafi.post("{order}/lists", "")
+    expect rafi.post("{order}/lists/1/cancel", "").status() == 403
+    expect mita.post("{order}/lists/1/cancel", "").text_at("status") == "canceled"
+    expect column(rafi.get(order), "leftover") == [4, 8, 4]
+
+    again = rafi.post("{order}/lists", "")
+    expect again.int_at("number") == 2 and again.int_at("cartons.0.first") == 3
+    expect mita.post("{order}/lists/1/cancel", "").text_at("error") == "already_canceled"
+    expect rafi.post("{order}/lists/1/ship", "").text_at("error") == "already_canceled"
+    expect column(rafi.get(order), "packed") == [4, 8, 4]
+  })
+}
+
+test "a list that has shipped can't be canceled to make room for more" {
+  with_factory((Factory { mita, rafi, order, .. }) => {
+    _ = enter(rafi, order, 4, 8, 4)
+    _ = rafi.post("{order}/lists", "")
+    expect rafi.post("{order}/lists/1/ship", "").text_at("status") == "shipped"
+    expect mita.post("{order}/lists/1/cancel", "").text_at("error") == "already_shipped"
+    expect rafi.get("{order}/lists").text_at("items.0.status") == "shipped"
+  })
+}
+
+test "if a list is shipped and canceled at the same time, only one happens" {
+  with_factory((Factory { mita, rafi, order, .. }) => {
+    _ = enter(rafi, order, 4, 8, 4)
+    _ = rafi.post("{order}/lists", "")
+    paths = ["{order}/lists/1/ship", "{order}/lists/1/cancel"]
+    statuses = simulate(only: [], () => tasks.map_index(2, at => mita.post(paths[at], "").status()))
+    expect statuses.sorted() == [200, 409]
+    expect column(rafi.get(order), "packed").sum() == if statuses[0] == 200 { 16 } else { 0 }
+  })
+}

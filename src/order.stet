@@ -88,3 +88,16 @@ pub fn Order.pack(edit self) -> List<Run> {
 
   runs
 }
+
+// Returns packed pieces to the leftovers. The runs' positions are in `packed_from`, which may be
+// an earlier version of the lines. The cartons' numbers aren't used again, as they may be printed.
+pub fn Order.unpack(edit self, packed_from: [Line], runs: [Run]) {
+  positions = @positions()
+  for run in runs {
+    for item in run.contents {
+      position = positions.get(key_of(packed_from[item.line].combination))
+        else panic("a line that has packed pieces stays in its order")
+      @lines[position].packed -= run.cartons * item.pieces
+    }
+  }
+}

@@ -25,7 +25,10 @@ pub OrderIndexes is store.Indexes<Text, Order> {
   }
 }
 
-pub data Shipment { list: PackingList, packed_at: Moment }
+// A list counts toward the surplus unless it's canceled. Only a packed one can change its status.
+pub type Status = packed | shipped | canceled
+
+pub data Shipment { list: PackingList, packed_at: Moment, status: Status = :packed }
 
 pub type State {
   pub buyers: store.Table<Text, Buyer, store.InMemory, BuyerIndexes> = store.Table(),
