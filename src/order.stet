@@ -48,9 +48,9 @@ fn new_lines(scheme: Scheme, ordered: [OrderedLine]) -> List<Line> {
 }
 
 // Where each combination is in `lines`.
-fn Order.positions(self) -> Map<CombinationKey, Size> {
+fn positions_of(lines: [Line]) -> Map<CombinationKey, Size> {
   var positions = Map<CombinationKey, Size>()
-  for at, line in @lines { positions[key_of(line.combination)] = at }
+  for at, line in lines { positions[key_of(line.combination)] = at }
   positions
 }
 
@@ -60,7 +60,7 @@ pub data Count is Json { combination: Combination, pieces: CountedPieces }
 pub type CountedPieces = Int where -max_pieces <= it <= max_pieces
 
 pub fn Order.add_counts(edit self, counts: [Count]) {
-  positions = @positions()
+  positions = positions_of(@lines)
   for at, count in counts {
     position = positions.get(key_of(count.combination))
       else fail invalid("counts[{at}].combination", "isn't in the order")
@@ -92,7 +92,7 @@ pub fn Order.pack(edit self) -> List<Run> {
 // Returns packed pieces to the leftovers. The runs' positions are in `packed_from`, which may be
 // an earlier version of the lines. The cartons' numbers aren't used again, as they may be printed.
 pub fn Order.unpack(edit self, packed_from: [Line], runs: [Run]) {
-  positions = @positions()
+  positions = positions_of(@lines)
   for run in runs {
     for item in run.contents {
       position = positions.get(key_of(packed_from[item.line].combination))
@@ -100,4 +100,31 @@ pub fn Order.unpack(edit self, packed_from: [Line], runs: [Run]) {
       @lines[position].packed -= run.cartons * item.pieces
     }
   }
+}
+
+// Returns the order under new terms, with its counts kept.
+pub fn Order.amended(
+  self,
+  take reference: Label,
+  take scheme: Scheme,
+  ordered: [OrderedLine],
+) -> Order {
+  var lines = new_lines(scheme, ordered)
+  positions = positions_of(lines)
+  for earlier in @lines {
+    if earlier.finished == 0 { continue }
+
+    at = positions.get(key_of(earlier.combination)) else fail conflict(
+      "lines",
+      "already_finished",
+      "must keep each line that has finished pieces",
+    )
+    if earlier.packed > lines[at].most_allowed(scheme) {
+      fail conflict("lines[{at}].ordered", "already_packed", "allows less than is already packed")
+    }
+
+    lines[at] = Line { ..lines[at], finished: earlier.finished, packed: earlier.packed }
+  }
+
+  Order { buyer: @buyer, reference, scheme, lines, last_carton: @last_carton }
 }

@@ -14,6 +14,7 @@ pub fn add_routes(edit router: http.Router<Text>) {
   router.read("GET /buyers/:id/orders", list)
   router.write("POST /buyers/:id/orders", create)
   router.read("GET /orders/:id", show)
+  router.write("PUT /orders/:id", amend)
   router.write("POST /orders/:id/counts", add_counts)
 }
 
@@ -80,6 +81,17 @@ fn create(by: Merchandiser, request: Request, id: Str, form: NewOrder) -> Respon
     buyer = error.found(state.buyers.get(id))
     order = Order(id, form.reference, buyer.scheme, form.lines)
     Created(save(edit state, tx.new_id(), order)).respond()
+  })
+}
+
+data Amendment is Json { reference: Label, lines: OrderedLines, use_current_scheme: Bool = false }
+
+fn amend(by: Merchandiser, request: Request, id: Str, form: Amendment) -> Response {
+  database.write(request, by.caller, (state, _) => {
+    order = error.found(state.orders.get(id))
+    buyer = state.buyers.get(order.buyer) else panic("buyers are never removed")
+    scheme = if form.use_current_scheme { buyer.scheme } else { order.scheme }
+    http.json_of(200, save(edit state, id, order.amended(form.reference, scheme, form.lines)))
   })
 }
 

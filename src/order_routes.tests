@@ -1,6 +1,6 @@
 import tasks
 import server/scenarios
-import ./samples { garment, navy_lines }
+import ./samples { buyer_json, garment, navy_lines, nordic_scheme }
 import ./scenes { Factory, column, enter, order_json, with_factory }
 
 with scenarios
@@ -62,5 +62,49 @@ test "counts that are entered at the same time are all kept" {
   with_factory((Factory { rafi, order, .. }) => {
     _ = simulate(only: [], () => tasks.map_index(3, _ => enter(rafi, order, 1, 2, 3)))
     expect column(rafi.get(order), "finished") == [3, 6, 9]
+  })
+}
+
+test "an amendment keeps the counts and the lists, even if it moves the lines" {
+  with_factory((Factory { mita, rafi, order, .. }) => {
+    _ = enter(rafi, order, 13, 4, 2)
+    packed = rafi.post("{order}/lists", "")
+    var lines = navy_lines().reversed()
+    lines[0].piece_grams = 900
+    amended = mita.put(order, order_json("PO-1a", lines))
+    expect column(amended, "finished") == [2, 4, 13] and column(amended, "packed") == [2, 4, 12]
+    expect rafi.get("{order}/lists/1").body == packed.body
+
+    expect mita.post("{order}/lists/1/cancel", "").status() == 200
+    expect column(rafi.get(order), "leftover") == [2, 4, 13]
+    expect rafi.post("{order}/lists", "").int_at("cartons.0.first") == 3
+  })
+}
+
+test "an amendment can't drop finished pieces, or put packed ones over the surplus" {
+  with_factory((Factory { mita, rafi, order, .. }) => {
+    _ = enter(rafi, order, 0, 0, 40)
+    _ = rafi.post("{order}/lists", "")
+    var lines = navy_lines()
+    var large = lines.split_off(2)
+    expect mita.put(order, order_json("PO-1", lines)).text_at("error") == "already_finished"
+
+    large[0].ordered = 38
+    expect mita.put(order, order_json("PO-1", large)).text_at("error") == "already_packed"
+    large[0].ordered = 39
+    expect rafi.put(order, order_json("PO-1", large)).status() == 403
+    expect column(mita.put(order, order_json("PO-1", large)), "most_allowed") == [40]
+  })
+}
+
+test "an order keeps its scheme until a merchandiser moves it to the current one" {
+  with_factory((Factory { mita, buyer, order, .. }) => {
+    stricter = nordic_scheme.replace(`"over_percent": 3`, `"over_percent": 0`)
+    expect mita.put(buyer, buyer_json("Nordic", stricter)).status() == 200
+    for (is_moved, most) in [(false, 103), (true, 100)] {
+      form = json.object().put("reference", "PO-1").put("lines", navy_lines())
+      amended = mita.put(order, form.put("use_current_scheme", is_moved).finish())
+      expect amended.int_at("lines.0.most_allowed") == most
+    }
   })
 }
