@@ -47,6 +47,22 @@ fn new_lines(scheme: Scheme, ordered: [OrderedLine]) -> List<Line> {
   })
 }
 
+// Whether the two differ in nothing but what has been finished and packed.
+pub fn Order.has_terms_of(self, other: Order) -> Bool {
+  @buyer == other.buyer
+    and @reference == other.reference
+    and @scheme == other.scheme
+    and @lines.map(line => terms_of(line)) == other.lines.map(line => terms_of(line))
+}
+
+fn terms_of(line: Line) -> OrderedLine {
+  OrderedLine {
+    combination: line.combination,
+    ordered: line.ordered,
+    piece_grams: line.piece_grams,
+  }
+}
+
 // Where each combination is in `lines`.
 fn positions_of(lines: [Line]) -> Map<CombinationKey, Size> {
   var positions = Map<CombinationKey, Size>()
@@ -123,7 +139,8 @@ pub fn Order.amended(
       fail conflict("lines[{at}].ordered", "already_packed", "allows less than is already packed")
     }
 
-    lines[at] = Line { ..lines[at], finished: earlier.finished, packed: earlier.packed }
+    lines[at].finished = earlier.finished
+    lines[at].packed = earlier.packed
   }
 
   Order { buyer: @buyer, reference, scheme, lines, last_carton: @last_carton }

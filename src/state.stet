@@ -4,7 +4,7 @@ import unicode
 import server/saved_state { Tx }
 import server/store
 import ./access { Role }
-import ./combination { Label }
+import ./combination { CombinationKey, Label, key_of }
 import ./order { Order }
 import ./packing_list { PackingList }
 import ./scheme { Scheme }
@@ -46,12 +46,72 @@ pub State is saved_state.Stored {
   // This runs after every change, whichever route made it. If a rule is broken, nothing is saved.
   fn rules(before: State, after: State, edit tx: Tx) {
     // A new table won't compile until it's listed here.
-    State { buyers, orders: _, shipments: _ } = after
+    State { buyers, orders, shipments } = after
 
     is_merchandiser = tx.role >= Role.merchandiser.rank
     tx.guard_rule(
       "only merchandisers change buyers",
       buyers.all_changes(before.buyers, (_, _, _) => is_merchandiser),
     )
+
+    tx.guard_rule(
+      "only merchandisers set an order's terms",
+      orders.all_changes(before.orders, (_, was, now) => is_merchandiser or keeps_terms(was, now)),
+    )
+
+    tx.guard_rule(
+      "a list changes only by being shipped or canceled, once",
+      shipments.all_changes(before.shipments, (_, was, now) => is_new_or_settled(was, now)),
+    )
+
+    tx.guard_rule("an order's packed pieces are those on its lists", is_balanced(before, after))
+  }
+}
+
+fn keeps_terms(was: Order?, now: Order?) -> Bool {
+  was is some(earlier) and now is some(later) and earlier.has_terms_of(later)
+}
+
+fn is_new_or_settled(was: Shipment?, now: Shipment?) -> Bool {
+  earlier = was else return true
+  later = now else return false
+  earlier.status is :packed and later == Shipment { ..earlier, status: later.status }
+}
+
+// Pieces, by order and combination.
+type Tally = Map<(Text, CombinationKey), Int>
+
+// Whether a change moves each packed count by just what it adds to or takes from the lists.
+fn is_balanced(before: State, after: State) -> Bool {
+  var tally: Tally = Map()
+  _ = after.orders.all_changes(before.orders, (id, was, now) => {
+    if was is some(order) { tally_order(edit tally, id, order, -1) }
+    if now is some(order) { tally_order(edit tally, id, order, 1) }
+    true
+  })
+
+  _ = after.shipments.all_changes(before.shipments, ((id, _), was, now) => {
+    if was is some(shipment) { tally_shipment(edit tally, id, shipment, 1) }
+    if now is some(shipment) { tally_shipment(edit tally, id, shipment, -1) }
+    true
+  })
+
+  tally.all((_, pieces) => pieces == 0)
+}
+
+fn tally_order(edit tally: Tally, id: Str, order: Order, sign: Int) {
+  for line in order.lines {
+    tally.get_or_insert((id, key_of(line.combination)), 0) += sign * line.packed
+  }
+}
+
+fn tally_shipment(edit tally: Tally, id: Str, shipment: Shipment, sign: Int) {
+  if shipment.status is :canceled { return }
+
+  for run in shipment.list.runs {
+    for item in run.contents {
+      key = key_of(shipment.list.order.lines[item.line].combination)
+      tally.get_or_insert((id, key), 0) += sign * run.cartons * item.pieces
+    }
   }
 }

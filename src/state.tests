@@ -1,0 +1,59 @@
+// These tests break each rule in `State.rules` on purpose. The routes never do, so nothing else
+// would notice if a rule were weakened or removed.
+import ./samples { navy_counts, navy_lines, nordic }
+
+// Whether the rules let this role make the edit, starting from an order "o" that has one packed
+// list, and enough leftovers for another.
+fn is_allowed(role: Role, make_edit: fn(edit State, edit Order), status: Status = :packed) -> Bool {
+  var order = Order("b", "PO-1", nordic(), navy_lines()), before = State {}
+  order.add_counts(navy_counts(2, 4, 2))
+  before.shipments.insert(("o", 1), Shipment { ..pack(edit order), status })
+  order.add_counts(navy_counts(2, 4, 2))
+  before.orders.insert("o", order)
+
+  var after = copy before, tx = saved_state.fake_tx("someone", Moment.epoch(), role.rank)
+  make_edit(edit after, edit order)
+  after.orders.put("o", order)
+  saved_state.run_rules(before, after, edit tx)
+  tx.broken_rule is none
+}
+
+fn pack(edit order: Order) -> Shipment {
+  Shipment { list: PackingList.pack(edit order), packed_at: Moment.epoch() }
+}
+
+fn set_status(edit state: State, status: Status) {
+  expect state.shipments.update(("o", 1), shipment => { shipment.status = status })
+}
+
+test "only merchandisers change buyers and an order's terms" {
+  (role, scheme) = (each(Role.all), nordic())
+  may = role is not :supervisor
+  expect is_allowed(role, (state, _) => state.buyers.insert("b", Buyer { name: "B", scheme }))
+    == may
+
+  var lines = navy_lines(), looser = nordic()
+  if each(false, true) { lines[0].ordered += 1 } else { looser.over_percent = 50 }
+  expect is_allowed(role, (_, order) => { order = order.amended("PO-1", looser, lines) }) == may
+}
+
+test "a list changes only by being shipped or canceled, once" {
+  expect is_allowed(:admin, (state, _) => set_status(edit state, :shipped))
+  expect not is_allowed(:admin, (state, _) => set_status(edit state, :packed), status: :shipped)
+  expect not is_allowed(:admin, (state, _) => {
+    expect state.shipments.update(("o", 1), shipment => { shipment.packed_at += 1h })
+  })
+}
+
+test "an order's packed pieces are those on its lists" {
+  expect is_allowed(
+    :supervisor,
+    (state, order) => state.shipments.insert(("o", 2), pack(edit order)),
+  )
+  expect not is_allowed(
+    :admin,
+    (state, order) => state.shipments.insert(("other", 1), pack(edit order)),
+  )
+  expect not is_allowed(:admin, (_, order) => { _ = pack(edit order) })
+  expect not is_allowed(:admin, (state, _) => set_status(edit state, :canceled))
+}
