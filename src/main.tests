@@ -55,8 +55,11 @@ fn set_up(name: Str) -> Customer {
   expect supervisor.post("{order}/lists/2/ship", "").status() == 200
   expect merchandiser.post("{order}/lists/3/cancel", "").status() == 200
 
-  amendment = json.object().put("reference", "PO {name}").put("lines", navy_lines())
-  expect merchandiser.put(order, amendment.put("use_current_scheme", true).finish()).status() == 200
+  for is_moved in [false, true] {
+    form = json.object().put("reference", "PO {name}").put("lines", navy_lines())
+    expect merchandiser.put(order, form.put("use_current_scheme", is_moved).finish()).status()
+      == 200
+  }
 
   Customer {
     people: [merchandiser, supervisor],

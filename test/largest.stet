@@ -1,0 +1,120 @@
+// Runs the largest orders through the built server: 5,000 lines in 8 dimensions, nearly 2 MB, under
+// 50 assortments of 50 shares. Their lists have to outlast a kill.
+import exec
+import json { Json }
+import settings
+import web
+
+type Combination = Map<Text, Text>
+
+data Login is Json { name: Text = "boss", password: Text = "a long password" }
+data Session is Json { token: Text }
+data Dimension { name: Text, may_mix: Bool = true }
+data Share { of: Combination, pieces: Int }
+data Rule { kind: Text = "assortment", name: Text, ratio: List<Share> }
+Rule is Json { kind as "type" }
+
+data Scheme {
+  dimensions: List<Dimension>,
+  rules: List<Rule>,
+  max_gross_grams: Int = 1_000_000,
+  empty_carton_grams: Int = 1_000,
+}
+
+data Buyer is Json { name: Text, scheme: Scheme }
+data Line { combination: Combination, ordered: Int = 100_000_000, piece_grams: Int = 100 }
+data Order is Json { reference: Text = "PO", lines: List<Line> }
+data Count { combination: Combination, pieces: Int }
+data Counts is Json { counts: List<Count> }
+data Saved is Json { id: Text }
+data Totals { cartons: Int, pieces: Int }
+data Sheet is Json { totals: Totals }
+
+const line_count = 5_000
+
+fn garment(color: Int, size: Int) -> Combination {
+  values = [0, 0, 0, 0, 0, 0, color, size]
+  Map.of_pairs(List.filled_by(8, at => ("d{at}", values[at].zero_pad(33))))
+}
+
+fn start() -> exec.Child {
+  program = settings.program("PROGRAM") else panic("PROGRAM isn't set")
+  options = exec.Start {
+    output: :pipe,
+    error: :inherit,
+    settings: [
+      exec.EnvVar { name: "ADMIN_NAME", value: "boss" },
+      exec.EnvVar { name: "ADMIN_PASSWORD", value: "a long password" },
+    ],
+    overrides: exec.any_environment(),
+  }
+
+  :started(server) = exec.start(program, options) else panic("the server didn't start")
+  if Exec.stream(server, :output)?.next() is none { panic("the server didn't start") }
+  server
+}
+
+fn fetch_sheet(api: web.Client, method: Str, path: Url) -> Sheet {
+  json.decode<Sheet>(api.request(path, web.Request { method, max_body: 100_000_000 }).body)
+}
+
+// Places an order, counts it, packs it, and returns its id. `share` takes a rule's position, and a
+// position in its ratio.
+fn pack(api: web.Client, name: Str, counts: List<Count>, share: fn(Int, Int) -> Share) -> Text {
+  scheme = Scheme {
+    dimensions: List.filled_by(8, at => Dimension { name: "d{at}" }),
+    rules: List.filled_by(50, rule => Rule {
+      name: "{rule}",
+      ratio: List.filled_by(50, at => share(rule, at)),
+    }),
+  }
+
+  buyer = api.post_json<Saved>("/buyers", json.encode(Buyer { name, scheme })).id
+  lines = counts.map(count => Line { combination: count.combination })
+  order = api.post_json<Saved>("/buyers/{buyer}/orders", json.encode(Order { lines })).id
+  _ = api.post_json<Saved>("/orders/{order}/counts", json.encode(Counts { counts }))
+  preview = fetch_sheet(api, "GET", "/orders/{order}/preview")
+  if fetch_sheet(api, "POST", "/orders/{order}/lists") != preview { panic("the preview was wrong") }
+  order
+}
+
+fn check_totals(api: web.Client, order: Str, expected: Totals) {
+  if fetch_sheet(api, "GET", "/orders/{order}/lists/1").totals != expected {
+    panic("a list is wrong")
+  }
+}
+
+fn main() {
+  url = settings.url("URL") else panic("URL isn't set")
+  var api = web.Client { site: web.site(url) }, server = start()
+  api.auth =
+    web.bearer_from_secret(api.post_json<Session>("/login", json.encode(Login {})).token, url)
+
+  // Every share names all 8 dimensions, and is found among the order's last lines.
+  plenty = List.filled_by(line_count, at => Count {
+    combination: garment(at / 50, at % 50),
+    pieces: 100_000_000,
+  })
+
+  slowest =
+    pack(api, "slowest", plenty, (rule, size) => Share { of: garment(99, size), pieces: 50 - rule })
+
+  // Each rule needs a size of its own, of which there's one piece, so no two cartons are alike.
+  scarce = List.filled_by(line_count, at => Count {
+    combination: garment(at / 99, at % 99),
+    pieces: if at % 99 < 49 { 1_000 } else { 1 },
+  })
+
+  longest = pack(api, "longest", scarce, (rule, at) => {
+    size = if at < 49 { at } else { 49 + rule }
+    Share { of: Map.of_pairs([("d7", size.zero_pad(33))]), pieces: 1 }
+  })
+
+  _ = exec.stop(server, :kill, 0s)
+  server = start()
+  check_totals(api, slowest, Totals { cartons: 2_000_000, pieces: 5_000_000_000 })
+
+  // 50 colors suit every rule, and the last has just the sizes for the first rule.
+  check_totals(api, longest, Totals { cartons: 2_501, pieces: 2_501 * 50 })
+  if exec.stop(server, :term, 10s) is not :exited(0) { panic("the server didn't stop cleanly") }
+}
