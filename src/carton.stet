@@ -1,6 +1,9 @@
 // Cartons, and which of an order's lines may go in one together.
 import ./combination { Combination, Label }
 import ./line { Line, Pieces }
+import ./promises {
+  all_may_share, grams_in, holds_ratio, keeps_apart, may_share, pieces_in, pieces_packed,
+}
 import ./scheme { CartonPieces, Ratio, Scheme, Share }
 
 // `line` is a position in the order's lines.
@@ -12,7 +15,30 @@ pub type CartonCount = Pieces where it >= 1
 // rules, and `contents` is what each carton holds.
 pub data Run { rule: Size, cartons: CartonCount, contents: List<Item> }
 
+pub fn pieces_by_line(runs: [Run], line_count: Size) -> List<Size> {
+  claim result.size == line_count
+  claim every line, pieces in result { pieces == pieces_packed(runs, line) }
+
+  var totals: List<Size> = List.filled(line_count, 0)
+  for done, run in runs {
+    invariant every line, pieces in totals { pieces == pieces_packed(runs[..done], line) }
+
+    for at, item in run.contents {
+      invariant every line, pieces in totals {
+        pieces
+          == pieces_packed(runs[..done], line) + run.cartons * pieces_in(run.contents[..at], line)
+      }
+
+      totals[item.line] += run.cartons * item.pieces
+    }
+  }
+
+  totals
+}
+
 pub fn net_grams(lines: [Line], contents: [Item]) -> Int {
+  claim result == grams_in(lines, contents)
+
   contents.sum(item => item.pieces * lines[item.line].piece_grams)
 }
 
@@ -23,13 +49,24 @@ pub fn is_too_heavy(scheme: Scheme, lines: [Line], contents: [Item]) -> Bool {
 // Every carton that holds exactly this ratio, such as one for each color and destination. There's
 // none for a color that was ordered in only some of the ratio's sizes.
 pub fn assortments(scheme: Scheme, lines: [Line], ratio: Ratio) -> List<List<Item>> {
+  claim every contents in result {
+    holds_ratio(lines, contents, ratio) and keeps_apart(scheme, lines, contents)
+  }
+
   sharing_groups(scheme, lines, ratio[0].of.keys())
     .filter_map(group => assortment_in(lines, group, ratio))
 }
 
 fn assortment_in(lines: [Line], group: [Size], ratio: Ratio) -> List<Item>? {
+  claim if result is some(found) {
+    holds_ratio(lines, found, ratio) and every item in found { group.has(item.line) }
+  }
+
   var contents = List<Item>()
-  for share in ratio {
+  for done, share in ratio {
+    invariant holds_ratio(lines, contents, ratio[..done])
+    invariant every item in contents { group.has(item.line) }
+
     line = try group.first_where(at => is_of(share, lines[at].combination))
     contents.push(Item { line, pieces: share.pieces })
   }
@@ -44,11 +81,29 @@ fn is_of(share: Share, combination: Combination) -> Bool {
 // Splits the lines' positions into groups that may share a carton. A group's lines differ only in
 // those of the `varying` dimensions that the buyer lets mix.
 pub fn sharing_groups(scheme: Scheme, lines: [Line], varying: [Label]) -> List<List<Size>> {
-  fixed = scheme.dimensions.filter(each => not (each.may_mix and varying.has(each.name)))
+  claim every group in result { all_may_share(scheme, lines, group) }
+
   positions: List<Size> = List.filled_by(lines.size, at => at)
-  positions.group_by(at => fixed.map(each => value_of(lines[at], each.name))).values()
+  keys = lines.map(line => fixed_values(scheme, line, varying))
+  prove every one in 0..lines.size {
+    every other in 0..lines.size {
+      if keys[one] == keys[other] { may_share(scheme, lines, one, other) }
+    }
+  }
+
+  positions.group_by(at => keys[at]).values()
 }
 
-fn value_of(line: Line, dimension: Str) -> Text {
-  line.combination.get(dimension) else panic("a line has a value for every dimension")
+// The line's value in each dimension, or none where a group's lines may differ.
+fn fixed_values(scheme: Scheme, line: Line, varying: [Label]) -> List<Label?> {
+  claim result.size == scheme.dimensions.size
+  claim every at, each in scheme.dimensions {
+    each.may_mix or result[at] == line.combination.get(each.name)
+  }
+
+  scheme.dimensions.map(each => if each.may_mix and varying.has(each.name) {
+    none
+  } else {
+    line.combination.get(each.name)
+  })
 }

@@ -1,10 +1,11 @@
 // An order, with its own copy of the buyer's scheme. Only this module changes one.
 import json { Json }
 import server/store
-import ./carton { Run }
+import ./carton { Run, pieces_by_line }
 import ./combination { Combination, CombinationKey, Label, key_of }
-import ./line { Line, PieceGrams, Pieces, max_pieces }
+import ./line { Line, PieceGrams, Pieces, is_within_surplus, max_pieces }
 import ./packing { fill_cartons }
+import ./promises { all_acceptable, pieces_packed }
 import ./refusal { conflict, invalid }
 import ./scheme { Scheme }
 
@@ -18,6 +19,7 @@ pub type Order {
   pub readonly lines: List<Line>,
   pub readonly last_carton: Size = 0,
 }
+  claim every line in @lines { is_within_surplus(line.packed, line.ordered, @scheme) }
 
 pub Order is store.Row
 pub Order is Equal
@@ -96,12 +98,19 @@ pub fn Order.add_counts(edit self, counts: [Count]) {
 
 // Packs all that the scheme allows, and gives those cartons the order's next numbers.
 pub fn Order.pack(edit self) -> List<Run> {
-  runs = fill_cartons(@scheme, @lines)
-  for run in runs {
-    for item in run.contents { @lines[item.line].packed += run.cartons * item.pieces }
-    @last_carton += run.cartons
+  claim all_acceptable(old @scheme, old @lines, result)
+
+  // Each piece that was waiting is now in one of these cartons, or else is still left over.
+  claim @lines.size == (old @lines).size
+  claim every at, line in old @lines {
+    @lines[at].finished == line.finished
+      and pieces_packed(result, at) + @lines[at].leftover() == line.finished - line.packed
   }
 
+  runs = fill_cartons(@scheme, @lines)
+  totals = pieces_by_line(runs, @lines.size)
+  for at, pieces in totals { @lines[at].packed += pieces }
+  @last_carton += runs.sum(run => run.cartons)
   runs
 }
 
@@ -109,12 +118,12 @@ pub fn Order.pack(edit self) -> List<Run> {
 // an earlier version of the lines. The cartons' numbers aren't used again, as they may be printed.
 pub fn Order.unpack(edit self, packed_from: [Line], runs: [Run]) {
   positions = positions_of(@lines)
-  for run in runs {
-    for item in run.contents {
-      position = positions.get(key_of(packed_from[item.line].combination))
-        else panic("a line that has packed pieces stays in its order")
-      @lines[position].packed -= run.cartons * item.pieces
-    }
+  for at, pieces in pieces_by_line(runs, packed_from.size) {
+    if pieces == 0 { continue }
+
+    position = positions.get(key_of(packed_from[at].combination))
+      else panic("a line that has packed pieces stays in its order")
+    @lines[position].packed -= pieces
   }
 }
 

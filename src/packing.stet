@@ -1,18 +1,29 @@
 // Fills cartons from an order's leftover pieces, in the scheme's order of preference.
 import ./carton { Item, Run, assortments, is_too_heavy, sharing_groups }
 import ./line { Line }
+import ./promises { all_acceptable, all_may_share, grams_in, is_filled, pieces_in, pieces_packed }
 import ./scheme { Fill, Ratio, Scheme }
 
 // Each rule packs all that it can before the next has a turn.
 pub fn fill_cartons(scheme: Scheme, lines: [Line]) -> List<Run> {
+  claim all_acceptable(scheme, lines, result)
+  claim every at, line in lines { pieces_packed(result, at) <= line.packable(scheme) }
+
   var packer = Packer { available: lines.map(line => line.packable(scheme)) }
+  spec packable = packer.available
   for rule, kind in scheme.rules {
+    invariant packer.accounts_for(packable) and all_acceptable(scheme, lines, packer.runs)
+
     match kind {
       :assortment(assortment) => packer.pack_assortments(scheme, lines, rule, assortment.ratio)
       :single_size(fill) => for at in 0..lines.size {
+        invariant packer.accounts_for(packable) and all_acceptable(scheme, lines, packer.runs)
+
         packer.pack_group(scheme, lines, rule, fill, [at])
       }
       :mixed(fill) => for group in sharing_groups(scheme, lines, scheme.dimension_names()) {
+        invariant packer.accounts_for(packable) and all_acceptable(scheme, lines, packer.runs)
+
         // With the lightest first, a carton misses its minimum only if no other pieces could reach
         // it.
         packer.pack_group(scheme, lines, rule, fill, group.sorted_by(at => lines[at].piece_grams))
@@ -25,9 +36,28 @@ pub fn fill_cartons(scheme: Scheme, lines: [Line]) -> List<Run> {
 
 // `available` has the pieces of each line that may still be packed.
 type Packer { available: List<Size>, runs: List<Run> = [] }
+  claim every method {
+    @available.size == (old @available).size
+      and every line in 0..@available.size { @pieces_of(line) == (old self).pieces_of(line) }
+  }
+
+spec fn Packer.accounts_for(self, packable: [Size]) -> Bool {
+  @available.size == packable.size and every line, pieces in packable { @pieces_of(line) == pieces }
+}
+
+spec fn Packer.pieces_of(self, line: Int) -> Int {
+  (@available.get(line) else 0) + pieces_packed(@runs, line)
+}
 
 fn Packer.pack_assortments(edit self, scheme: Scheme, lines: [Line], rule: Size, ratio: Ratio) {
+  proved require scheme.rules.get(rule) is some(:assortment(chosen))
+    and identical(chosen.ratio, ratio)
+  proved require all_acceptable(scheme, lines, @runs)
+  claim all_acceptable(scheme, lines, @runs)
+
   for contents in assortments(scheme, lines, ratio) {
+    invariant all_acceptable(scheme, lines, @runs)
+
     if not is_too_heavy(scheme, lines, contents) { @pack_run(rule, contents) }
   }
 }
@@ -40,7 +70,21 @@ fn Packer.pack_group(
   fill: Fill,
   group: [Size],
 ) {
-  while @next_carton(scheme, lines, fill, group) is some(contents) { @pack_run(rule, contents) }
+  proved require all_may_share(scheme, lines, group)
+  proved require match scheme.rules.get(rule) {
+    some(:single_size(chosen)) => chosen == fill and group.size == 1
+    some(:mixed(chosen)) => chosen == fill
+    else => false
+  }
+
+  proved require all_acceptable(scheme, lines, @runs)
+  claim all_acceptable(scheme, lines, @runs)
+
+  while @next_carton(scheme, lines, fill, group) is some(contents) {
+    invariant all_acceptable(scheme, lines, @runs)
+
+    @pack_run(rule, contents)
+  }
 }
 
 // Takes all that fits from each of the group's lines in turn. Returns none if that's too few.
@@ -51,8 +95,19 @@ fn Packer.next_carton(
   fill: Fill,
   group: [Size],
 ) -> List<Item>? {
+  claim if result is some(found) {
+    is_filled(found, fill)
+      and grams_in(lines, found) <= scheme.max_net_grams()
+      and 1 <= found.size <= group.size
+      and every item in found { group.has(item.line) }
+  }
+
   var contents = List<Item>(), count = 0, grams = 0
-  for line in group {
+  for done, line in group {
+    invariant count == contents.sum(item => item.pieces) and count <= fill.max_pieces
+    invariant grams == grams_in(lines, contents) and grams <= scheme.max_net_grams()
+    invariant contents.size <= done and every item in contents { group.has(item.line) }
+
     if @available[line] == 0 { continue }
 
     piece_grams = lines[line].piece_grams
@@ -74,6 +129,13 @@ fn Packer.pack_run(edit self, rule: Size, contents: List<Item>) {
     else panic("no rule makes an empty carton")
   if cartons == 0 { return }
 
-  for item in contents { @available[item.line] -= cartons * item.pieces }
+  for done, item in contents {
+    invariant every line, pieces in @available {
+      pieces == (old @available)[line] - cartons * pieces_in(contents[..done], line)
+    }
+
+    @available[item.line] -= cartons * item.pieces
+  }
+
   @runs.push(Run { rule, cartons, contents })
 }
