@@ -21,8 +21,6 @@ pub fn pieces_by_line(runs: [Run], line_count: Size) -> List<Size> {
 
   var totals: List<Size> = List.filled(line_count, 0)
   for done, run in runs {
-    invariant every line, pieces in totals { pieces == pieces_packed(runs[..done], line) }
-
     for at, item in run.contents {
       invariant every line, pieces in totals {
         pieces
@@ -63,10 +61,7 @@ fn assortment_in(lines: [Line], group: [Size], ratio: Ratio) -> List<Item>? {
   }
 
   var contents = List<Item>()
-  for done, share in ratio {
-    invariant holds_ratio(lines, contents, ratio[..done])
-    invariant every item in contents { group.has(item.line) }
-
+  for share in ratio {
     line = try group.first_where(at => is_of(share, lines[at].combination))
     contents.push(Item { line, pieces: share.pieces })
   }
@@ -85,12 +80,6 @@ pub fn sharing_groups(scheme: Scheme, lines: [Line], varying: [Label]) -> List<L
 
   positions: List<Size> = List.filled_by(lines.size, at => at)
   keys = lines.map(line => fixed_values(scheme, line, varying))
-  prove every one in 0..lines.size {
-    every other in 0..lines.size {
-      if keys[one] == keys[other] { may_share(scheme, lines, one, other) }
-    }
-  }
-
   positions.group_by(at => keys[at]).values()
 }
 

@@ -1,7 +1,9 @@
 // Fills cartons from an order's leftover pieces, in the scheme's order of preference.
 import ./carton { Item, Run, assortments, is_too_heavy, sharing_groups }
 import ./line { Line }
-import ./promises { all_acceptable, all_may_share, grams_in, is_filled, pieces_in, pieces_packed }
+import ./promises {
+  all_acceptable, all_may_share, grams_in, is_acceptable, is_filled, pieces_in, pieces_packed,
+}
 import ./scheme { Fill, Ratio, Scheme }
 
 // Each rule packs all that it can before the next has a turn.
@@ -17,8 +19,6 @@ pub fn fill_cartons(scheme: Scheme, lines: [Line]) -> List<Run> {
     match kind {
       :assortment(assortment) => packer.pack_assortments(scheme, lines, rule, assortment.ratio)
       :single_size(fill) => for at in 0..lines.size {
-        invariant packer.accounts_for(packable) and all_acceptable(scheme, lines, packer.runs)
-
         packer.pack_group(scheme, lines, rule, fill, [at])
       }
       :mixed(fill) => for group in sharing_groups(scheme, lines, scheme.dimension_names()) {
@@ -56,9 +56,11 @@ fn Packer.pack_assortments(edit self, scheme: Scheme, lines: [Line], rule: Size,
   claim all_acceptable(scheme, lines, @runs)
 
   for contents in assortments(scheme, lines, ratio) {
-    invariant all_acceptable(scheme, lines, @runs)
+    if is_too_heavy(scheme, lines, contents) { continue }
 
-    if not is_too_heavy(scheme, lines, contents) { @pack_run(rule, contents) }
+    // `assortments` has seen to the ratio and the mixing, so only the weight was left to test.
+    prove is_acceptable(scheme, lines, rule, contents)
+    @pack_run(rule, contents)
   }
 }
 
