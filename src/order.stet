@@ -99,11 +99,13 @@ pub fn Order.add_counts(edit self, counts: [Count]) {
 // Packs all that the scheme allows, and gives those cartons the order's next numbers.
 pub fn Order.pack(edit self) -> List<Run> {
   claim all_acceptable(old @scheme, old @lines, result)
+  claim identical(@scheme, old @scheme)
+  claim @last_carton == old @last_carton + result.sum(run => run.cartons)
 
   // Each piece that was waiting is now in one of these cartons, or else is still left over.
   claim @lines.size == (old @lines).size
   claim every at, line in old @lines {
-    @lines[at].finished == line.finished
+    identical(@lines[at], Line { ..line, packed: @lines[at].packed })
       and pieces_packed(result, at) + @lines[at].leftover() == line.finished - line.packed
   }
 

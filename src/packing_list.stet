@@ -18,6 +18,10 @@ pub PackingList is store.Row
 pub PackingList is Equal
 
 pub fn PackingList.pack(edit order: Order) -> PackingList {
+  // The list takes the order's next carton numbers, and the order moves past all of them.
+  claim result.first_carton == (old order).last_carton + 1
+  claim order.last_carton + 1 == result.first_carton + result.runs.sum(run => run.cartons)
+
   first_carton = order.last_carton + 1
   runs = order.pack()
   PackingList { order, first_carton, runs }
@@ -83,8 +87,14 @@ pub fn PackingList.sheet(self) -> Sheet {
 }
 
 fn PackingList.carton_rows(self) -> List<CartonRow> {
+  // Each row numbers on from the cartons before it, with one number for each of its own.
+  claim result.size == @runs.size and @are_numbered(result)
+
   var rows = List<CartonRow>(), first: Int = @first_carton
-  for run in @runs {
+  for done, run in @runs {
+    invariant rows.size == done and @are_numbered(rows)
+    invariant first == @first_carton + @runs[..done].sum(each => each.cartons)
+
     net = net_grams(@order.lines, run.contents)
     rows.push(CartonRow {
       first,
@@ -99,6 +109,13 @@ fn PackingList.carton_rows(self) -> List<CartonRow> {
   }
 
   rows
+}
+
+spec fn PackingList.are_numbered(self, rows: [CartonRow]) -> Bool {
+  rows.size <= @runs.size and every at, row in rows {
+    row.first == @first_carton + @runs[..at].sum(run => run.cartons)
+      and row.last - row.first + 1 == @runs[at].cartons
+  }
 }
 
 fn quantities(lines: [Line], items: [Item]) -> List<Quantity> {
