@@ -7,6 +7,8 @@ SPEC.md leaves these open. Each has the answer that the program uses today.
 - **Should a shortage stop a shipment?** No. An order may go out on several lists, so each list says which combinations are still short of the tolerance.
 - **Are the pieces for another assortment counted before or after the later rules have packed theirs?** After, from the real leftovers. So a scheme whose last rule packs everything always asks for a whole ratio.
 - **Does a changed scheme apply to orders that are under way?** No. An order keeps the scheme that it was placed under, until a merchandiser moves it to the current one.
+- **Does a corrected weight or a new scheme affect cartons that are packed but not shipped?** No. A list stands by the terms that it was packed under. To pack it under the new ones, cancel it.
+- **May a single-size carton hold several colors, if the buyer lets colors mix?** No. It holds one combination.
 
 ## Rules that must always hold
 1. No piece is lost or made up: packed and leftover pieces equal the finished count, for every combination.
@@ -16,3 +18,18 @@ SPEC.md leaves these open. Each has the answer that the program uses today.
 5. All of an order's shipments together never exceed the allowed surplus.
 6. No two cartons of an order have the same number, and a list's cartons never change once it's made.
 7. Only merchandisers decide what a buyer ordered and how it's packed.
+
+## Other rules
+- Everyone who is signed in sees every buyer and order. Nobody signs up by themselves.
+- The admin sets first passwords and resets lost ones, so could sign in as that person. No admin can change an admin's account through /people.
+- A list counts toward the surplus from when it's packed, until it's canceled.
+- A canceled list stays on record, and its list and carton numbers aren't used again.
+- If no carton can be filled, no list is made, and the reply is 409 `nothing_to_pack`.
+- A mixed carton takes the lightest pieces first, and among equals goes by the order's lines.
+- An assortment doesn't apply to a color or destination for which one of its shares has no line in the order.
+- Of assortments that would use the same combination, only the one that needs the fewest pieces is suggested. None is suggested that would be too heavy or pass the surplus.
+- A request's counts are applied in order, and are saved all together or not at all. Only leftover pieces can be taken back.
+- An amendment can't drop a line that has finished pieces, or allow less than is packed. So an order with finished pieces can't move to a scheme with other dimensions.
+- Buyers' names, and one buyer's order references, are unique whatever their case. Dimensions and their values are compared exactly.
+- Buyers and orders are never removed.
+- The limits are 8 dimensions, 50 rules, 50 shares in a ratio, 10,000 pieces in a share or a carton's `max_pieces`, 1,000 kg, 5,000 lines, 100 million pieces in a line, 80 characters in a name or value, and 2 MB in a request. A tolerance is 0 to 100%, to two places.

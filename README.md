@@ -1,3 +1,113 @@
 # Buyer Packing Schemes
 
 An HTTP service where merchandisers define each buyer's order dimensions and carton rules, and finished garment counts become numbered packing lists.
+
+## Running it
+
+    stet build
+    ADMIN_NAME=boss ADMIN_PASSWORD='a long password' tmp/main
+
+One server is for one factory. It listens on `HOST` and `PORT` (127.0.0.1:8080), and keeps its data in the folder `DATA` (data/). The two `ADMIN_` settings make the first account. If it's reached by a domain name, list that in `HOSTS`.
+
+## An example
+
+Log in, and define a buyer whose cartons may mix sizes but not colors:
+
+```sh
+field() { sed "s/.*\"$1\":\"\([^\"]*\)\".*/\1/"; }
+TOKEN=$(curl -s 127.0.0.1:8080/login --json '{"name": "boss", "password": "a long password"}' | field token)
+post() { curl -s "127.0.0.1:8080$1" -H "Authorization: Bearer $TOKEN" --json "$2"; }
+
+BUYER=$(post /buyers '{"name": "Nordic", "scheme": {
+  "dimensions": [{"name": "color"}, {"name": "size", "values": ["S", "M"], "may_mix": true}],
+  "max_gross_grams": 6000, "empty_carton_grams": 800, "over_percent": 3, "short_percent": 2,
+  "rules": [
+    {"type": "assortment", "name": "A", "ratio": [
+      {"of": {"size": "S"}, "pieces": 4}, {"of": {"size": "M"}, "pieces": 6}]},
+    {"type": "single_size", "name": "solid", "max_pieces": 10}]}}' | field id)
+```
+
+Place an order, enter the finished counts, and pack them:
+
+```sh
+ORDER=$(post /buyers/$BUYER/orders '{"reference": "PO-1", "lines": [
+  {"combination": {"color": "Navy", "size": "S"}, "ordered": 50, "piece_grams": 400},
+  {"combination": {"color": "Navy", "size": "M"}, "ordered": 60, "piece_grams": 450}]}' | field id)
+
+post /orders/$ORDER/counts '{"counts": [
+  {"combination": {"color": "Navy", "size": "S"}, "pieces": 50},
+  {"combination": {"color": "Navy", "size": "M"}, "pieces": 58}]}'
+
+post /orders/$ORDER/lists ''
+```
+
+Cartons 1 to 9 are assortment A, and carton 10 holds ten small. Four small and four medium are left over, and two more medium would complete another A.
+
+## Routes
+
+A merchandiser may do all that a supervisor may, and an admin all that either may.
+
+| Route | Who | What it takes or does |
+|-|-|-|
+| `POST /login` | anyone | `name`, `password`. Returns a `token` |
+| `GET /healthz` | anyone | Says that the server is up |
+| `POST /logout` | supervisor | Ends the session |
+| `PUT /me/password` | supervisor | `old_password`, `new_password` |
+| `GET /people`, `POST /people` | admin | `name`, `password`, `role` |
+| `PATCH /people/:id` | admin | Any of `role`, `disabled`, `password` |
+| `GET /buyers`, `GET /buyers/:id` | supervisor | Lists buyers, or shows one's scheme |
+| `POST /buyers`, `PUT /buyers/:id` | merchandiser | `name`, `scheme` |
+| `GET /buyers/:id/orders`, `GET /orders/:id` | supervisor | Shows what's ordered, finished and packed |
+| `POST /buyers/:id/orders` | merchandiser | `reference`, `lines` |
+| `PUT /orders/:id` | merchandiser | The same, and `use_current_scheme` to take up the buyer's changes |
+| `POST /orders/:id/counts` | supervisor | Adds `counts` to the finished pieces. A negative one takes back a miscount |
+| `GET /orders/:id/preview` | supervisor | Shows the next list, and saves nothing |
+| `POST /orders/:id/lists` | supervisor | Packs the leftovers into the next list |
+| `GET /orders/:id/lists`, `GET /orders/:id/lists/:number` | supervisor | Shows the saved lists |
+| `POST /orders/:id/lists/:number/ship` | supervisor | Makes a list final |
+| `POST /orders/:id/lists/:number/cancel` | merchandiser | Returns an unshipped list's pieces to the leftovers |
+
+Since counts add up, send an `Idempotency-Key` header with each write, so that a retry within a day isn't counted twice. Buyers, orders and lists come in pages of `items`: pass a page's `next` as `?from=`. An error has an `error` code, a `message`, and where it helps a `field`.
+
+## Schemes
+
+A dimension is kept apart unless it has `"may_mix": true`, and takes any value unless it lists its `values`. The `rules` are in order of preference, and each packs all that it can before the next has a turn.
+
+| Rule | Its cartons hold |
+|-|-|
+| `assortment` | Exactly its `ratio`. A share may name several dimensions, such as size and leg length, and the pieces agree in all the others |
+| `single_size` | One combination, up to `max_pieces` or the weight limit |
+| `mixed` | Any combinations that may mix, up to the same limits |
+
+The last two make only full cartons, unless they have a lower `min_pieces`.
+
+## Packing lists
+
+| Field | What it has |
+|-|-|
+| `cartons` | A row for each run of identical cartons, numbered `first` to `last`, with one carton's contents and weights |
+| `totals` | The list's cartons, pieces and weights |
+| `leftovers` | Finished pieces that are in no carton, and how many of them are `beyond_surplus` |
+| `next_assortments` | The pieces that are `missing` from another assortment, nearest first |
+| `short` | The pieces still to pack before each combination is within the short tolerance |
+| `overweight_rules` | Rules that the weight limit keeps from packing some part of the order |
+
+## What's proved, and what's tested
+
+Proved, for every call that returns (the terms are in src/promises.stet):
+- Packing puts each waiting piece in one of its cartons or leaves it over, for every combination.
+- An assortment carton holds exactly its ratio. Any other has from its rule's minimum to its maximum, and a single-size one has one combination.
+- No carton is over its weight limit or mixes what the buyer keeps apart, by the order's scheme and piece weights when it's packed.
+- An order's packed count never passes the allowed surplus, however it's counted, packed or amended. The fewest and most pieces that the tolerances allow are worked out exactly.
+- A list takes its order's next carton numbers, and its rows use each once.
+
+Checked on every change, which isn't saved otherwise:
+- An order's packed counts equal what's on its lists that aren't canceled, and never pass its finished counts.
+- A list changes only by being shipped or canceled, once.
+- Supervisors don't change buyers or an order's terms.
+
+Only tested:
+- That the rules go in order of preference and pack all that they can, and that the missing pieces are just those needed. Generated orders are compared with a slow model.
+- Adding up counts, carrying counts and carton numbers through an amendment, and the contents, weights and leftovers as a reply shows them.
+- Who may use each route, people acting at the same time, and crashes, a bad disk and retries.
+- The largest orders, on the built server.
