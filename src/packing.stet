@@ -56,6 +56,8 @@ fn Packer.pack_assortments(edit self, scheme: Scheme, lines: [Line], rule: Size,
   claim all_acceptable(scheme, lines, @runs)
 
   for contents in assortments(scheme, lines, ratio) {
+    invariant all_acceptable(scheme, lines, @runs)  // Without this, the proof takes a long search.
+
     if is_too_heavy(scheme, lines, contents) { continue }
 
     // `assortments` has seen to the ratio and the mixing, so only the weight was left to test.
@@ -127,6 +129,10 @@ fn Packer.next_carton(
 
 // Packs as many cartons with these contents as there are pieces for, which may be none.
 fn Packer.pack_run(edit self, rule: Size, contents: List<Item>) {
+  claim every run in @runs {
+    (old @runs).has(run) or (run.rule == rule and run.contents == contents)
+  }
+
   cartons = contents.map(item => @available[item.line] / item.pieces).min()
     else panic("no rule makes an empty carton")
   if cartons == 0 { return }
