@@ -80,5 +80,5 @@ test "each route refuses strangers, and the roles that may not use it" {
 
 test "no sequence of requests breaks a rule" (seed: request_search.Seed) {
   set_time_limit(5m)
-  request_search.run(with_server, seed, set_up, requests: 200)
+  request_search.run(with_server, seed, set_up)
 }
