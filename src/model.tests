@@ -1,0 +1,238 @@
+// A slow model of an order, which packs one piece at a time and calls none of the program's code.
+import ./combination { Combination }
+import ./order { Count, OrderedLine }
+import ./packing_list { CartonRow, Leftover, Needed, Quantity, Sheet, Totals }
+import ./scheme { Dimension, Fill, Scheme, Share }
+
+// More pieces or grams than any generated order comes near.
+const plenty = 1_000_000
+
+pub type Model {
+  scheme: Scheme,
+  lines: List<OrderedLine>,
+  finished: List<Int>,
+  packed: List<Int>,
+  last_carton: Int = 0,
+}
+
+pub fn Model.new(scheme: Scheme, lines: List<OrderedLine>) -> Model {
+  zeros = List.filled(lines.size, 0)
+  Model { scheme, lines, finished: zeros, packed: zeros }
+}
+
+// The name of the rule, and the line of each piece in the carton, sorted.
+type Carton = (Text, List<Int>)
+
+fn Model.is_over(self, at: Int, pieces: Int) -> Bool {
+  pieces * 10_000 > @lines[at].ordered * (10_000 + @scheme.over_percent.units)
+}
+
+fn Model.is_short(self, at: Int, pieces: Int) -> Bool {
+  pieces * 10_000 < @lines[at].ordered * (10_000 - @scheme.short_percent.units)
+}
+
+fn Model.grams_of(self, pieces: [Int]) -> Int { pieces.sum(at => @lines[at].piece_grams) }
+
+// Adds one piece, unless there's none to spare or the buyer would object.
+fn Model.add_piece(self, edit pieces: List<Int>, at: Int) -> Bool {
+  (line, total) = (@lines[at], @packed[at] + pieces.count(other => other == at) + 1)
+  grams = @scheme.empty_carton_grams + @grams_of(pieces)
+  if total > @finished[at] or grams + line.piece_grams > @scheme.max_gross_grams { return false }
+  if @is_over(at, total) { return false }
+  for Dimension { name, may_mix, .. } in @scheme.dimensions {
+    differs = pieces.any(other => @lines[other].combination.get(name) != line.combination.get(name))
+    if differs and not may_mix { return false }
+  }
+
+  pieces.push(at)
+  true
+}
+
+fn Model.loose(self, fill: Fill, from: [Int]) -> List<Int>? {
+  var pieces = List<Int>()
+  for at in from {
+    while pieces.size < fill.max_pieces and @add_piece(edit pieces, at) {}
+  }
+
+  if pieces.size >= (fill.min_pieces else fill.max_pieces) { pieces } else { none }
+}
+
+fn Model.assorted(self, ratio: [Share], like: Combination) -> List<Int>? {
+  var pieces = List<Int>()
+  for share in ratio {
+    var wanted = copy like
+    for name, value in share.of { wanted[name] = value }
+    at = try @find(wanted)
+    for _ in 0..share.pieces {
+      if not @add_piece(edit pieces, at) { return none }
+    }
+  }
+
+  pieces
+}
+
+// One carton of the most preferred rule that can make any.
+fn Model.next_carton(self) -> Carton? {
+  lightest_first =
+    List.filled_by(@lines.size, at => Int(at)).sorted_by(at => @lines[at].piece_grams)
+  for rule in @scheme.rules {
+    for skipped, at in lightest_first {
+      (name, found) = match rule {
+        :assortment(each) => (each.name, @assorted(each.ratio, @lines[at].combination))
+        :single_size(fill) => (fill.name, @loose(fill, [at]))
+        :mixed(fill) => (fill.name, @loose(fill, lightest_first[skipped..]))
+      }
+
+      if found is some(pieces) { return (name, pieces.sorted()) }
+    }
+  }
+
+  none
+}
+
+fn Model.pack(edit self) -> List<Carton> {
+  var cartons = List<Carton>()
+  while @next_carton() is some(carton) {
+    for at in carton.1 { @packed[at] += 1 }
+    cartons.push(carton)
+  }
+
+  cartons
+}
+
+fn Model.pieces_of(self, contents: [Quantity]) -> List<Int> {
+  var pieces = List<Int>()
+  for each in contents {
+    at = @find(each.combination) else panic("not ordered")
+    pieces.grow_by(each.pieces, at)
+  }
+
+  pieces.sorted()
+}
+
+fn Model.find(self, combination: Combination) -> Size? {
+  @lines.find_where(line => line.combination == combination)
+}
+
+pub fn Model.add_counts(edit self, counts: [Count]) {
+  for count in counts {
+    @finished[@find(count.combination) else panic("not ordered")] += count.pieces
+  }
+}
+
+// Packs all that it can, and expects the sheet to say the same.
+pub fn Model.pack_and_compare(edit self, sheet: Sheet) {
+  cartons = @pack()
+  @check_rows(sheet.cartons, cartons)
+  @last_carton += cartons.size
+  expect sheet.totals == @totals(cartons)
+  expect sheet.leftovers == @leftovers()
+  expect sheet.short == @short()
+
+  // No order is promised among one rule's assortments that are equally near.
+  shown = sheet.next_assortments.map(each => (each.rule, @pieces_of(each.missing)))
+  expected = @next_assortments()
+  expect shown.sorted() == expected.sorted()
+  expect shown.map(each => (each.0, each.1.size)) == expected.map(each => (each.0, each.1.size))
+  for needed in sheet.next_assortments { @check_needed(needed) }
+}
+
+fn Model.check_rows(self, rows: [CartonRow], expected: [Carton]) {
+  var cartons = List<Carton>()
+  for row in rows {
+    pieces = @pieces_of(row.contents)
+    expect row.first == @last_carton + cartons.size + 1
+    expect row.net_grams == @grams_of(pieces)
+    expect row.gross_grams == @grams_of(pieces) + @scheme.empty_carton_grams
+    for _ in row.first..=row.last { cartons.push((row.rule, pieces)) }
+  }
+
+  expect cartons.sorted() == expected.sorted()
+  expect cartons.map(carton => carton.0) == expected.map(carton => carton.0)
+}
+
+fn Model.totals(self, cartons: [Carton]) -> Totals {
+  pieces = cartons.flat_map(carton => carton.1)
+  Totals {
+    cartons: cartons.size,
+    pieces: pieces.size,
+    net_grams: @grams_of(pieces),
+    gross_grams: @grams_of(pieces) + cartons.size * @scheme.empty_carton_grams,
+  }
+}
+
+fn Model.leftovers(self) -> List<Leftover> {
+  var leftovers = List<Leftover>()
+  for at, line in @lines {
+    var left = Leftover { combination: line.combination, pieces: 0, beyond_surplus: 0 }
+    for nth in @packed[at] + 1..=@finished[at] {
+      left.pieces += 1
+      if @is_over(at, nth) { left.beyond_surplus += 1 }
+    }
+
+    if left.pieces > 0 { leftovers.push(left) }
+  }
+
+  leftovers
+}
+
+fn Model.short(self) -> List<Quantity> {
+  var short = List<Quantity>()
+  for at, line in @lines {
+    var pieces = 0
+    while @is_short(at, @packed[at] + pieces) { pieces += 1 }
+    if pieces > 0 {
+      short.push(Quantity { combination: line.combination, pieces })
+    }
+  }
+
+  short
+}
+
+data Wanted { rule: Text, pieces: List<Int>, missing: List<Int> }
+
+// Each rule's name, with just the pieces that its carton lacks.
+fn Model.next_assortments(self) -> List<Carton> {
+  well_stocked = Model { ..self, finished: @lines.map(_ => plenty) }
+  var wanted = List<Wanted>(), chosen = List<Carton>()
+  for rule in @scheme.rules {
+    :assortment(assortment) = rule else continue
+    for line in @lines {
+      pieces = well_stocked.assorted(assortment.ratio, line.combination) else continue
+      wanted.push(Wanted { rule: assortment.name, pieces, missing: @missing_from(pieces) })
+    }
+  }
+
+  while wanted.find_min_by(each => each.missing.size) is some(position) {
+    nearest = wanted.remove(position)
+    chosen.push((nearest.rule, nearest.missing))
+    wanted.retain(other => not other.pieces.any(at => nearest.pieces.has(at)))
+  }
+
+  chosen
+}
+
+fn Model.missing_from(self, pieces: [Int]) -> List<Int> {
+  var used = copy @packed, missing = List<Int>()
+  for at in pieces {
+    used[at] += 1
+    if used[at] > @finished[at] { missing.push(at) }
+  }
+
+  missing.sorted()
+}
+
+// The pieces that are asked for make another carton of that rule, and each of them is needed.
+fn Model.check_needed(self, needed: Needed) {
+  rule = @scheme.rules.first_where(each => each is :assortment(one) and one.name == needed.rule)
+  some(:assortment(assortment)) = rule else panic("only an assortment asks for pieces")
+  (missing, like) = (@pieces_of(needed.missing), needed.missing[0].combination)
+  var topped_up = copy self
+  for at in missing { topped_up.finished[at] += 1 }
+  expect topped_up.assorted(assortment.ratio, like) is not none
+  for at in missing {
+    topped_up.finished[at] -= 1
+    expect topped_up.assorted(assortment.ratio, like) is none
+    topped_up.finished[at] += 1
+  }
+}
