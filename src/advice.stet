@@ -1,7 +1,7 @@
 // What stands between the leftovers and more cartons.
 import ./carton { Item, assortments, is_too_heavy, sharing_groups }
 import ./combination { Label }
-import ./line { Line }
+import ./line { Line, PieceGrams }
 import ./scheme { CartonPieces, Fill, Scheme }
 
 // An assortment carton, and the pieces of it that aren't among the leftovers.
@@ -53,16 +53,19 @@ pub fn overweight_rules(scheme: Scheme, lines: [Line]) -> List<Label> {
     :assortment(assortment) => {
       assortments(scheme, lines, assortment.ratio).any(each => is_too_heavy(scheme, lines, each))
     }
-    :single_size(fill) => lines.any(line => cannot_fill(scheme, fill, line))
+    :single_size(fill) => lines.any(line => leaves_out_heaviest(scheme, fill, [line.piece_grams]))
     :mixed(fill) => {
       groups = sharing_groups(scheme, lines, scheme.dimension_names())
-      groups.any(group => group.all(at => cannot_fill(scheme, fill, lines[at])))
+      groups.any(group => leaves_out_heaviest(scheme, fill, group.map(at => lines[at].piece_grams)))
     }
   })
 
   overweight.map(rule => rule.label())
 }
 
-fn cannot_fill(scheme: Scheme, fill: Fill, line: Line) -> Bool {
-  fill.fewest() * line.piece_grams > scheme.max_net_grams()
+// Whether one of the heaviest pieces is too much, even in the emptiest carton of the lightest.
+fn leaves_out_heaviest(scheme: Scheme, fill: Fill, weights: [PieceGrams]) -> Bool {
+  weights.min() is some(lightest)
+    and weights.max() is some(heaviest)
+    and heaviest + (fill.fewest() - 1) * lightest > scheme.max_net_grams()
 }

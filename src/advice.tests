@@ -35,3 +35,10 @@ test "a rule that's too heavy is named, and no pieces are asked for it" {
   expect overweight_rules(nordic(), heavy) == ["A", "solid"] and needed(nordic(), heavy).is_empty()
   expect overweight_rules(nordic(), heavy[2..]) == ["solid", "rest"]
 }
+
+test "a mixed rule is named if even one line is too heavy for it" {
+  scheme = with_rules([`{"type": "mixed", "name": "rest", "max_pieces": 10, "min_pieces": 8}`])
+  small = stock("Navy", "S", 0, grams: 100)
+  expect overweight_rules(scheme, [small, stock("Navy", "L", 0, grams: 4500)]).is_empty()
+  expect overweight_rules(scheme, [small, stock("Navy", "L", 0, grams: 4501)]) == ["rest"]
+}

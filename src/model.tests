@@ -1,8 +1,8 @@
 // A slow model of an order, which packs one piece at a time and calls none of the program's code.
-import ./combination { Combination }
+import ./combination { Combination, Label }
 import ./order { Count, OrderedLine }
 import ./packing_list { CartonRow, Leftover, Needed, Quantity, Sheet, Totals }
-import ./scheme { Dimension, Fill, Scheme, Share }
+import ./scheme { Dimension, Fill, Rule, Scheme, Share }
 
 // More pieces or grams than any generated order comes near.
 const plenty = 1_000_000
@@ -48,8 +48,12 @@ fn Model.add_piece(self, edit pieces: List<Int>, at: Int) -> Bool {
   true
 }
 
-fn Model.loose(self, fill: Fill, from: [Int]) -> List<Int>? {
-  var pieces = List<Int>()
+fn Model.lightest_first(self) -> List<Int> {
+  List.filled_by(@lines.size, at => Int(at)).sorted_by(at => @lines[at].piece_grams)
+}
+
+// Fills a carton that already holds `pieces`.
+fn Model.loose(self, fill: Fill, from: [Int], take pieces: List<Int> = []) -> List<Int>? {
   for at in from {
     while pieces.size < fill.max_pieces and @add_piece(edit pieces, at) {}
   }
@@ -73,8 +77,7 @@ fn Model.assorted(self, ratio: [Share], like: Combination) -> List<Int>? {
 
 // One carton of the most preferred rule that can make any.
 fn Model.next_carton(self) -> Carton? {
-  lightest_first =
-    List.filled_by(@lines.size, at => Int(at)).sorted_by(at => @lines[at].piece_grams)
+  lightest_first = @lightest_first()
   for rule in @scheme.rules {
     for skipped, at in lightest_first {
       (name, found) = match rule {
@@ -128,6 +131,7 @@ pub fn Model.pack_and_compare(edit self, sheet: Sheet) {
   expect sheet.totals == @totals(cartons)
   expect sheet.leftovers == @leftovers()
   expect sheet.short == @short()
+  expect sheet.overweight_rules == @overweight_rules()
 
   // No order is promised among one rule's assortments that are equally near.
   shown = sheet.next_assortments.map(each => (each.rule, @pieces_of(each.missing)))
@@ -234,5 +238,38 @@ fn Model.check_needed(self, needed: Needed) {
     topped_up.finished[at] -= 1
     expect topped_up.assorted(assortment.ratio, like) is none
     topped_up.finished[at] += 1
+  }
+}
+
+// The rules that can't pack some line however many pieces there are, but could with no weight
+// limit.
+fn Model.overweight_rules(self) -> List<Label> {
+  lines = @lines.map(line => OrderedLine { ..line, ordered: plenty })
+  limited = Model { ..self, lines, finished: lines.map(_ => plenty) }
+  unlimited = Model { ..limited, scheme: Scheme { ..@scheme, max_gross_grams: plenty } }
+  var names = List<Label>()
+  for rule in @scheme.rules {
+    name = match rule {
+      :assortment(each) => each.name
+      :single_size(fill) | :mixed(fill) => fill.name
+    }
+
+    for at in 0..lines.size {
+      if not limited.can_pack(rule, at) and unlimited.can_pack(rule, at) { names.push_unique(name) }
+    }
+  }
+
+  names
+}
+
+// Whether the rule can make a carton that has a piece of this line.
+fn Model.can_pack(self, rule: Rule, at: Int) -> Bool {
+  match rule {
+    :assortment(each) => @assorted(each.ratio, @lines[at].combination) is not none
+    :single_size(fill) => @loose(fill, [at]) is not none
+    :mixed(fill) => {
+      var pieces = List<Int>()
+      @add_piece(edit pieces, at) and @loose(fill, @lightest_first(), pieces) is not none
+    }
   }
 }
