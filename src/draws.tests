@@ -1,7 +1,9 @@
-// Generates orders in two colors, three sizes and two destinations, and schemes to pack them by.
+// Generates orders in two colors, three sizes and two destinations, with their schemes and
+// histories.
 import sim
 import ./combination { Combination, Label }
-import ./order { OrderedLine }
+import ./model { Model }
+import ./order { Count, OrderedLine }
 import ./scheme { Assortment, Dimension, Fill, Hundredths, Rule, Scheme, Share }
 
 const colors: List<Label> = ["Navy", "Red"]
@@ -9,6 +11,13 @@ const sizes: List<Label> = ["S", "M", "L"]
 const ports: List<Label> = ["Hamburg", "Oslo"]
 
 fn combination_of(values: [(Label, Label)]) -> Combination { Map.of_pairs(values) }
+
+// The same combination, with its dimensions in any order.
+fn reordered(combination: Combination) -> Combination {
+  var values = List<(Label, Label)>()
+  for name, value in combination { values.insert(Sim.below(values.size + 1), (name, value)) }
+  combination_of(values)
+}
 
 fn draw_ratio(mixes_colors: Bool) -> List<Share> {
   by_color = Sim.below(if mixes_colors { 2 } else { 4 }) == 0
@@ -57,14 +66,70 @@ pub fn draw_lines() -> List<OrderedLine> {
   for color in colors {
     for size in sizes {
       for destination in ports {
-        if Sim.below(8) == 7 { continue }
+        if Sim.below(8) == 7 and not lines.is_empty() { continue }
 
         combination = combination_of([("color", color), ("size", size), ("port", destination)])
-        line = OrderedLine { combination, ordered: Sim.below(60), piece_grams: 1 + Sim.below(6) }
+        line = OrderedLine {
+          combination: reordered(combination),
+          ordered: Sim.below(60),
+          piece_grams: 1 + Sim.below(6),
+        }
+
         lines.insert(Sim.below(lines.size + 1), line)
       }
     }
   }
 
   lines
+}
+
+fn draw_counts(lines: [OrderedLine]) -> List<Count> {
+  lines.map(line => Count { combination: reordered(line.combination), pieces: Sim.below(20) })
+}
+
+// Two counts of one combination, which may take back more than is left over.
+fn draw_corrections(lines: [OrderedLine]) -> List<Count> {
+  combination = lines[Sim.below(lines.size)].combination
+  List.filled_by(2, _ => Count { combination: reordered(combination), pieces: Sim.below(12) - 8 })
+}
+
+// New lines for the model's order. Most keep what's finished and packed, or few would be accepted.
+fn draw_amendment(model: Model) -> List<OrderedLine> {
+  var lines = draw_lines()
+  if Sim.below(4) == 3 { return lines }
+
+  for at, earlier in model.lines {
+    if model.finished[at] == 0 { continue }
+
+    lines.retain(line => line.combination != earlier.combination)
+    lines.insert(Sim.below(lines.size + 1), OrderedLine {
+      combination: reordered(earlier.combination),
+      ordered: max(model.packed[at] + 30 - Sim.below(33), 0),
+      piece_grams: 1 + Sim.below(6),
+    })
+  }
+
+  lines
+}
+
+// `ship` and `cancel` hold a position in the order's lists, which may be one past the last.
+pub type Step =
+  | count(List<Count>)
+  | amend(Scheme, List<OrderedLine>)
+  | pack
+  | ship(Int)
+  | cancel(Int)
+
+// Each round of four turns enters counts, makes any two changes, and packs.
+pub fn draw_step(model: Model, turn: Int) -> Step {
+  if turn % 4 == 0 { return :count(draw_counts(model.lines)) }
+  if turn % 4 == 3 { return :pack }
+
+  match Sim.below(6) {
+    0 => :count(draw_corrections(model.lines))
+    1 => :amend(model.scheme, draw_amendment(model))
+    2 => :amend(draw_scheme(), draw_amendment(model))
+    3 => :ship(Sim.below(model.lists.size + 1))
+    else => :cancel(Sim.below(model.lists.size + 1))
+  }
 }

@@ -8,12 +8,16 @@ import ./scheme { Dimension, Fill, Rule, Scheme, Share }
 const plenty = 1_000_000
 
 pub type Model {
-  scheme: Scheme,
-  lines: List<OrderedLine>,
-  finished: List<Int>,
-  packed: List<Int>,
+  pub readonly scheme: Scheme,
+  pub readonly lines: List<OrderedLine>,
+  pub readonly finished: List<Int>,
+  pub readonly packed: List<Int>,
   last_carton: Int = 0,
+  pub readonly lists: List<PackedList> = [],
 }
+
+// A list has each piece's combination, since an amendment may move the lines.
+pub data PackedList { pieces: List<Combination>, is_settled: Bool = false }
 
 pub fn Model.new(scheme: Scheme, lines: List<OrderedLine>) -> Model {
   zeros = List.filled(lines.size, 0)
@@ -117,10 +121,48 @@ fn Model.find(self, combination: Combination) -> Size? {
   @lines.find_where(line => line.combination == combination)
 }
 
-pub fn Model.add_counts(edit self, counts: [Count]) {
+// This and the next three return false, and change nothing, where the program should refuse.
+pub fn Model.add_counts(edit self, counts: [Count]) -> Bool {
+  var finished = copy @finished
   for count in counts {
-    @finished[@find(count.combination) else panic("not ordered")] += count.pieces
+    at = @find(count.combination) else return false
+    finished[at] += count.pieces
+    if finished[at] < @packed[at] { return false }
   }
+
+  @finished = finished
+  true
+}
+
+pub fn Model.amend(edit self, scheme: Scheme, lines: List<OrderedLine>) -> Bool {
+  sources = lines.map(line => @find(line.combination))
+  amended = Model {
+    ..self,
+    scheme,
+    lines,
+    finished: sources.map(source => source.map(at => @finished[at]) else 0),
+    packed: sources.map(source => source.map(at => @packed[at]) else 0),
+  }
+
+  if amended.finished.sum() != @finished.sum() { return false }
+  for at, pieces in amended.packed {
+    if amended.is_over(at, pieces) { return false }
+  }
+
+  self = amended
+  true
+}
+
+pub fn Model.ship(edit self, list: Int) -> Bool {
+  list < @lists.size and not replace(edit @lists[list].is_settled, true)
+}
+
+pub fn Model.cancel(edit self, list: Int) -> Bool {
+  if list >= @lists.size or @lists[list].is_settled { return false }
+
+  @lists[list].is_settled = true
+  for piece in @lists[list].pieces { @packed[@find(piece) else panic("not ordered")] -= 1 }
+  true
 }
 
 // Packs all that it can, and expects the sheet to say the same.
@@ -128,6 +170,9 @@ pub fn Model.pack_and_compare(edit self, sheet: Sheet) {
   cartons = @pack()
   @check_rows(sheet.cartons, cartons)
   @last_carton += cartons.size
+  pieces = cartons.flat_map(carton => carton.1).map(at => @lines[at].combination)
+  if not pieces.is_empty() { @lists.push(PackedList { pieces }) }
+
   expect sheet.totals == @totals(cartons)
   expect sheet.leftovers == @leftovers()
   expect sheet.short == @short()

@@ -1,18 +1,37 @@
-import sim
-import ./draws { draw_lines, draw_scheme }
+import ./draws { draw_lines, draw_scheme, draw_step }
 import ./model { Model }
-import ./order { Count }
 
-type Rounds = Int where 2 <= it <= 3
+type Rounds = Int where 2 <= it <= 4
 
-test "each list of an order matches the model's" (rounds: Rounds) {
-  (scheme, lines) = (draw_scheme(), draw_lines())
-  scheme.validate()
-  var order = Order("buyer", "PO", scheme, lines), model = Model(scheme, lines)
-  for _ in 0..rounds {
-    counts = lines.map(line => Count { combination: line.combination, pieces: Sim.below(20) })
-    model.add_counts(counts)
-    order.add_counts(counts)
-    model.pack_and_compare(PackingList.pack(edit order).sheet())
+test "an order matches the model, however it's counted, amended, packed and canceled" (
+  rounds: Rounds,
+) {
+  var model = Model(draw_scheme(), draw_lines())
+  model.scheme.validate()
+  var order = Order("buyer", "PO", model.scheme, model.lines), lists = List<PackingList>()
+  for turn in 0..rounds * 4 {
+    match draw_step(model, turn) {
+      :count(counts) => if model.add_counts(counts) {
+        order.add_counts(counts)
+      } else {
+        var discarded = copy order
+        expect discarded.add_counts(counts) fails _
+      }
+      :amend(scheme, lines) => if model.amend(scheme, lines) {
+        order = order.amended("PO", scheme, lines)
+      } else {
+        expect order.amended("PO", scheme, lines) fails _
+      }
+      :pack => {
+        list = PackingList.pack(edit order)
+        model.pack_and_compare(list.sheet())
+        if not list.runs.is_empty() { lists.push(list) }
+      }
+      :ship(at) => _ = model.ship(at)
+      :cancel(at) => if model.cancel(at) { order.unpack(lists[at].order.lines, lists[at].runs) }
+    }
+
+    expect order.lines.map(line => Int(line.finished)) == model.finished
+    expect order.lines.map(line => Int(line.packed)) == model.packed
   }
 }
