@@ -1,5 +1,9 @@
+import json
 import tasks
 import server/scenarios
+import ./draws { Step, draw_lines, draw_scheme, draw_step }
+import ./model { Model }
+import ./samples { buyer_json, navy_lines, nordic }
 import ./scenes { Factory, column, enter, with_factory }
 
 with scenarios
@@ -111,5 +115,56 @@ test "if a list is shipped and canceled at the same time, only one happens" {
     statuses = simulate(only: [], () => tasks.map_index(2, at => mita.post(paths[at], "").status()))
     expect statuses.sorted() == [200, 409]
     expect column(rafi.get(order), "packed").sum() == if statuses[0] == 200 { 16 } else { 0 }
+  })
+}
+
+fn expect_verdict(reply: scenarios.Reply, is_accepted: Bool) {
+  expect reply.status() == if is_accepted { 200 } else { 409 }
+}
+
+fn take_step(factory: Factory, edit model: Model, step: Step) {
+  Factory { mita, rafi, buyer, order } = factory
+  match step {
+    :count(counts) => {
+      form = json.object().put("counts", counts).finish()
+      expect_verdict(rafi.post("{order}/counts", form), model.add_counts(counts))
+    }
+    :amend(scheme, lines) => {
+      expect mita.put(buyer, buyer_json("Nordic", json.encode(scheme))).status() == 200
+      form =
+        json.object().put("reference", "PO-1").put("lines", lines).put("use_current_scheme", true)
+      expect_verdict(mita.put(order, form.finish()), model.amend(scheme, lines))
+    }
+    :pack => {
+      preview = json.decode<Sheet>(rafi.get("{order}/preview").body)
+      model.pack_and_compare(preview)
+      packed = rafi.post("{order}/lists", "")
+      if preview.cartons.is_empty() {
+        expect packed.text_at("error") == "nothing_to_pack"
+      } else {
+        expect json.decode<Sheet>(packed.body) == preview
+        expect packed.int_at("number") == model.lists.size
+      }
+    }
+    :ship(at) | :cancel(at) if at == model.lists.size => for action in ["ship", "cancel"] {
+      expect mita.post("{order}/lists/{at + 1}/{action}", "").status() == 404
+    }
+    :ship(at) => expect_verdict(rafi.post("{order}/lists/{at + 1}/ship", ""), model.ship(at))
+    :cancel(at) => expect_verdict(mita.post("{order}/lists/{at + 1}/cancel", ""), model.cancel(at))
+  }
+}
+
+type Rounds = Int where 3 <= it <= 4
+
+test "the routes accept and refuse as the model does, and show its counts" (rounds: Rounds) {
+  set_time_limit(120s)
+  with_factory(factory => {
+    var model = Model(nordic(), navy_lines())
+    take_step(factory, edit model, :amend(draw_scheme(), draw_lines()))
+    for turn in 0..rounds * 4 {
+      take_step(factory, edit model, draw_step(model, turn))
+      shown = factory.rafi.get(factory.order)
+      expect column(shown, "finished") == model.finished and column(shown, "packed") == model.packed
+    }
   })
 }
