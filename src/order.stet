@@ -1,8 +1,12 @@
 // An order, with its own copy of the buyer's scheme. Only this module changes one.
 import json { Json }
 import server/store
+import ./amounts {
+  amounts_are_on_line, are_distinct, finished_of, in_runs, in_runs_before, packed_of,
+  runs_add_up_by_line,
+}
 import ./carton { Run, pieces_by_line }
-import ./combination { Combination, CombinationKey, Label, key_of }
+import ./combination { Combination, CombinationKey, Label, identity, key_of }
 import ./line { Line, PieceGrams, Pieces, is_within_surplus, max_pieces }
 import ./packing { fill_cartons }
 import ./promises { all_acceptable, pieces_packed }
@@ -30,13 +34,32 @@ pub fn Order.new(
   take scheme: Scheme,
   ordered: [OrderedLine],
 ) -> Order {
+  claim if succeeds {
+    are_distinct(result.lines)
+      and result.last_carton == 0
+      and every line in result.lines { line.finished == 0 }
+  }
+
   lines = new_lines(scheme, ordered)
   Order { buyer, reference, scheme, lines }
 }
 
 fn new_lines(scheme: Scheme, ordered: [OrderedLine]) -> List<Line> {
+  claim if succeeds {
+    are_distinct(result) and every line in result { line.finished == 0 }
+  }
+
+  claim if succeeds { are_as_ordered(result, ordered) }
+
   var seen = Set<CombinationKey>()
   for at, each in ordered {
+    invariant every done in 0..at { seen.has(identity(ordered[done].combination)) }
+    invariant every later in 0..at {
+      every earlier in 0..later {
+        identity(ordered[earlier].combination) != identity(ordered[later].combination)
+      }
+    }
+
     field = "lines[{at}].combination"
     scheme.validate_combination(each.combination, field)
     if not seen.add(key_of(each.combination)) { fail invalid(field, "is already in the order") }
@@ -49,12 +72,33 @@ fn new_lines(scheme: Scheme, ordered: [OrderedLine]) -> List<Line> {
   })
 }
 
+spec fn are_as_ordered(lines: [Line], ordered: [OrderedLine]) -> Bool {
+  lines.size == ordered.size and every at, each in ordered {
+    identical(lines[at].combination, each.combination)
+      and lines[at].ordered == each.ordered
+      and lines[at].piece_grams == each.piece_grams
+  }
+}
+
 // Whether the two differ in nothing but what has been finished and packed.
 pub fn Order.has_terms_of(self, other: Order) -> Bool {
   @buyer == other.buyer
     and @reference == other.reference
     and @scheme == other.scheme
     and @lines.map(line => terms_of(line)) == other.lines.map(line => terms_of(line))
+}
+
+// The same, for claims.
+pub spec fn Order.keeps_terms_of(self, earlier: Order) -> Bool {
+  @buyer == earlier.buyer
+    and @reference == earlier.reference
+    and identical(@scheme, earlier.scheme)
+    and @lines.size == earlier.lines.size
+    and every at, line in earlier.lines {
+      identical(@lines[at].combination, line.combination)
+        and @lines[at].ordered == line.ordered
+        and @lines[at].piece_grams == line.piece_grams
+    }
 }
 
 fn terms_of(line: Line) -> OrderedLine {
@@ -67,6 +111,9 @@ fn terms_of(line: Line) -> OrderedLine {
 
 // Where each combination is in `lines`.
 fn positions_of(lines: [Line]) -> Map<CombinationKey, Size> {
+  claim every key, at in result { at < lines.size and identity(lines[at].combination) == key }
+  claim every line in lines { result.has(identity(line.combination)) }
+
   var positions = Map<CombinationKey, Size>()
   for at, line in lines { positions[key_of(line.combination)] = at }
   positions
@@ -77,9 +124,30 @@ fn positions_of(lines: [Line]) -> Map<CombinationKey, Size> {
 pub data Count is Json { combination: Combination, pieces: CountedPieces }
 pub type CountedPieces = Int where -max_pieces <= it <= max_pieces
 
+pub spec fn counted_of(counts: [Count], key: CombinationKey) -> Int {
+  counts.sum(count => if identity(count.combination) == key { count.pieces } else { 0 })
+}
+
 pub fn Order.add_counts(edit self, counts: [Count]) {
+  // Each combination's finished count moves by just what was entered for it.
+  claim if succeeds {
+    every key: CombinationKey {
+      finished_of(@lines, key) == finished_of(old @lines, key) + counted_of(counts, key)
+    }
+  }
+
+  claim every key: CombinationKey { packed_of(@lines, key) == packed_of(old @lines, key) }
+  claim @keeps_terms_of(old self) and @last_carton == old @last_carton
+
   positions = positions_of(@lines)
   for at, count in counts {
+    invariant @keeps_terms_of(old self)
+    invariant every key: CombinationKey {
+      finished_of(@lines, key) == finished_of(old @lines, key) + counted_of(counts[..at], key)
+    }
+
+    invariant every key: CombinationKey { packed_of(@lines, key) == packed_of(old @lines, key) }
+
     position = positions.get(key_of(count.combination))
       else fail invalid("counts[{at}].combination", "isn't in the order")
     field = "counts[{at}].pieces"
@@ -109,9 +177,30 @@ pub fn Order.pack(edit self) -> List<Run> {
       and pieces_packed(result, at) + @lines[at].leftover() == line.finished - line.packed
   }
 
+  claim every key: CombinationKey {
+    finished_of(@lines, key) == finished_of(old @lines, key)
+      and packed_of(@lines, key) == packed_of(old @lines, key) + in_runs(old @lines, result, key)
+  }
+
   runs = fill_cartons(@scheme, @lines)
   totals = pieces_by_line(runs, @lines.size)
-  for at, pieces in totals { @lines[at].packed += pieces }
+  for at, pieces in totals {
+    invariant @keeps_terms_of(old self)
+    invariant every key: CombinationKey {
+      finished_of(@lines, key) == finished_of(old @lines, key)
+        and packed_of(@lines, key)
+          == packed_of(old @lines, key) + in_runs_before(old @lines, runs, key, at)
+    }
+
+    @lines[at].packed += pieces
+  }
+
+  prove every key: CombinationKey {
+    in_runs(old @lines, runs, key) == in_runs_before(old @lines, runs, key, totals.size)
+  } by {
+    runs_add_up_by_line(old @lines, runs, key)
+  }
+
   @last_carton += runs.sum(run => run.cartons)
   runs
 }
@@ -119,13 +208,34 @@ pub fn Order.pack(edit self) -> List<Run> {
 // Returns packed pieces to the leftovers. The runs' positions are in `packed_from`, which may be
 // an earlier version of the lines. The cartons' numbers aren't used again, as they may be printed.
 pub fn Order.unpack(edit self, packed_from: [Line], runs: [Run]) {
+  // Just the cartons' pieces are unpacked, and every finished count stays as it was.
+  claim every key: CombinationKey {
+    finished_of(@lines, key) == finished_of(old @lines, key)
+      and packed_of(@lines, key) == packed_of(old @lines, key) - in_runs(packed_from, runs, key)
+  }
+
+  claim @keeps_terms_of(old self) and @last_carton == old @last_carton
+
   positions = positions_of(@lines)
   for at, pieces in pieces_by_line(runs, packed_from.size) {
+    invariant @keeps_terms_of(old self)
+    invariant every key: CombinationKey {
+      finished_of(@lines, key) == finished_of(old @lines, key)
+        and packed_of(@lines, key)
+          == packed_of(old @lines, key) - in_runs_before(packed_from, runs, key, at)
+    }
+
     if pieces == 0 { continue }
 
     position = positions.get(key_of(packed_from[at].combination))
       else panic("a line that has packed pieces stays in its order")
     @lines[position].packed -= pieces
+  }
+
+  prove every key: CombinationKey {
+    in_runs(packed_from, runs, key) == in_runs_before(packed_from, runs, key, packed_from.size)
+  } by {
+    runs_add_up_by_line(packed_from, runs, key)
   }
 }
 
@@ -136,9 +246,34 @@ pub fn Order.amended(
   take scheme: Scheme,
   ordered: [OrderedLine],
 ) -> Order {
+  claim if succeeds and are_distinct(@lines) {
+    every key: CombinationKey {
+      finished_of(result.lines, key) == finished_of(@lines, key)
+        and packed_of(result.lines, key) == packed_of(@lines, key)
+    }
+  }
+
+  claim if succeeds {
+    result.last_carton == @last_carton and are_distinct(result.lines)
+  }
+
+  claim if succeeds {
+    identical(result.scheme, old scheme) and are_as_ordered(result.lines, ordered)
+  }
+
   var lines = new_lines(scheme, ordered)
   positions = positions_of(lines)
-  for earlier in @lines {
+  for done, earlier in @lines {
+    invariant are_as_ordered(lines, ordered)
+    invariant are_distinct(lines)
+    invariant every line in lines { is_within_surplus(line.packed, line.ordered, scheme) }
+    invariant if are_distinct(@lines) {
+      every key: CombinationKey {
+        finished_of(lines, key) == finished_of(@lines[..done], key)
+          and packed_of(lines, key) == packed_of(@lines[..done], key)
+      }
+    }
+
     if earlier.finished == 0 { continue }
 
     at = positions.get(key_of(earlier.combination)) else fail conflict(
@@ -148,6 +283,12 @@ pub fn Order.amended(
     )
     if earlier.packed > lines[at].most_allowed(scheme) {
       fail conflict("lines[{at}].ordered", "already_packed", "allows less than is already packed")
+    }
+
+    // No other line had this combination, so there's nothing here to overwrite.
+    prove if are_distinct(@lines) { lines[at].finished == 0 } by {
+      amounts_are_on_line(lines, at)
+      prove finished_of(@lines[..done], identity(earlier.combination)) == 0
     }
 
     lines[at].finished = earlier.finished
