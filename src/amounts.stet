@@ -81,3 +81,18 @@ proof fn last_run_adds_up(lines: [Line], runs: [Run], key: CombinationKey, end: 
 
   if end > 0 { last_run_adds_up(lines, runs, key, end - 1) }
 }
+
+pub proof fn only_combinations_matter(
+  lines: [Line],
+  others: [Line],
+  runs: [Run],
+  key: CombinationKey,
+) {
+  require lines.size == others.size
+  require every at, line in lines { identical(others[at].combination, line.combination) }
+
+  claim in_runs(lines, runs, key) == in_runs(others, runs, key)
+
+  runs_add_up_by_line(lines, runs, key)
+  runs_add_up_by_line(others, runs, key)
+}

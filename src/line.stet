@@ -22,7 +22,7 @@ pub spec fn is_within_surplus(pieces: Int, ordered: Int, scheme: Scheme) -> Bool
   (pieces - ordered) * 10_000 <= ordered * scheme.over_percent.units
 }
 
-spec fn is_within_shortage(pieces: Int, ordered: Int, scheme: Scheme) -> Bool {
+pub spec fn is_within_shortage(pieces: Int, ordered: Int, scheme: Scheme) -> Bool {
   (ordered - pieces) * 10_000 <= ordered * scheme.short_percent.units
 }
 

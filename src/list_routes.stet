@@ -5,7 +5,7 @@ import json { Json }
 import server/http { Created, Reply, Request, Response }
 import server/verbs { Verbs }
 import ./access { Merchandiser, Supervisor }
-import ./packing_list { PackingList, Sheet }
+import ./packing_list { PackingList, Sheet, next_sheet }
 import ./paging { Listing, Paging }
 import ./state { Shipment, State, Status, database }
 
@@ -18,12 +18,8 @@ pub fn add_routes(edit router: http.Router<Text>) {
   router.write("POST /orders/:id/lists/:number/cancel", cancel)
 }
 
-// Packs a copy of the order, so nothing is saved.
 fn preview(_: Supervisor, request: Request, id: Str) -> Sheet {
-  database.read(request, state => {
-    var order = error.found(state.orders.get(id))
-    PackingList.pack(edit order).sheet()
-  })
+  database.read(request, state => next_sheet(error.found(state.orders.get(id))))
 }
 
 data ListReply is Json { number: Int, status: Status, packed_at: Moment, sheet: format.Flat<Sheet> }

@@ -2,10 +2,19 @@
 import json { Json }
 import server/store
 import ./advice
+import ./amounts {
+  are_distinct, finished_of, in_carton, in_runs, only_combinations_matter, packed_of,
+}
 import ./carton { Item, Run, net_grams }
-import ./combination { Combination, Label }
+import ./combination { Combination, CombinationKey, Label }
 import ./line { Line }
 import ./order { Order }
+import ./promises { all_acceptable, grams_in, is_acceptable }
+import ./scheme { Scheme }
+import ./sheet_promises {
+  adds_up, in_contents, in_leftovers, in_rows, is_good_row, shows_excess, shows_shortfalls,
+  weight_of,
+}
 
 // `order` is a copy from just after the packing, so later counts and amendments don't show in it.
 pub type PackingList {
@@ -17,13 +26,38 @@ pub type PackingList {
 pub PackingList is store.Row
 pub PackingList is Equal
 
+// The buyer would accept each carton, by the terms that it was packed under. This isn't a claim on
+// the type, since that would be tested on every saved list each time that the server starts.
+pub spec fn PackingList.is_sound(self) -> Bool {
+  are_distinct(@order.lines) and all_acceptable(@order.scheme, @order.lines, @runs)
+}
+
+pub spec fn PackingList.pieces_of(self, key: CombinationKey) -> Int {
+  in_runs(@order.lines, @runs, key)
+}
+
 pub fn PackingList.pack(edit order: Order) -> PackingList {
   // The list takes the order's next carton numbers, and the order moves past all of them.
   claim result.first_carton == (old order).last_carton + 1
   claim order.last_carton + 1 == result.first_carton + result.runs.sum(run => run.cartons)
 
+  // The order counts just the list's pieces as newly packed.
+  claim every key: CombinationKey {
+    finished_of(order.lines, key) == finished_of((old order).lines, key)
+      and packed_of(order.lines, key) == packed_of((old order).lines, key) + result.pieces_of(key)
+  }
+
+  claim identical(result.order, order) and order.keeps_terms_of(old order)
+  claim if are_distinct((old order).lines) { result.is_sound() }
+
   first_carton = order.last_carton + 1
   runs = order.pack()
+  prove every key: CombinationKey {
+    in_runs((old order).lines, runs, key) == in_runs(order.lines, runs, key)
+  } by {
+    only_combinations_matter((old order).lines, order.lines, runs, key)
+  }
+
   PackingList { order, first_carton, runs }
 }
 
@@ -56,59 +90,122 @@ pub data Sheet is Json {
   overweight_rules: List<Label>,
 }
 
+// The sheet of the list that would be packed next. This packs a copy of the order.
+pub fn next_sheet(take order: Order) -> Sheet {
+  // Each finished piece was packed before, or is in one of these cartons, or is shown as left over.
+  claim every key: CombinationKey {
+    packed_of((old order).lines, key)
+        + in_rows(result.cartons, key)
+        + in_leftovers(result.leftovers, key)
+      == finished_of((old order).lines, key)
+  }
+
+  PackingList.pack(edit order).sheet()
+}
+
 pub fn PackingList.sheet(self) -> Sheet {
+  claim every key: CombinationKey {
+    in_rows(result.cartons, key) == @pieces_of(key)
+      and in_leftovers(result.leftovers, key) + packed_of(@order.lines, key)
+        == finished_of(@order.lines, key)
+  }
+
+  claim if @is_sound() {
+    every row in result.cartons { is_good_row(@order.scheme, @order.lines, row) }
+  }
+
+  claim result.cartons.size == @runs.size and @are_numbered(result.cartons)
+  claim adds_up(result.totals, result.cartons)
+  claim shows_excess(result.leftovers, @order.scheme, @order.lines)
+  claim shows_shortfalls(result.short, @order.scheme, @order.lines)
+
   (scheme, lines) = (@order.scheme, @order.lines)
   cartons = @carton_rows()
   totals = totals_of(cartons)
-  leftovers = lines.filter(line => line.leftover() > 0).map(line => Leftover {
-    combination: line.combination,
-    pieces: line.leftover(),
-    beyond_surplus: line.leftover() - line.packable(scheme),
-  })
-
   next_assortments = advice.next_assortments(scheme, lines).map(next => Needed {
     rule: scheme.rules[next.rule].label(),
     missing: quantities(lines, next.missing),
   })
 
-  short = lines
-    .filter(line => line.short_by(scheme) > 0)
-    .map(line => Quantity { combination: line.combination, pieces: line.short_by(scheme) })
-
   Sheet {
     reference: @order.reference,
     cartons,
     totals,
-    leftovers,
+    leftovers: leftovers(scheme, lines),
     next_assortments,
-    short,
+    short: shortfalls(scheme, lines),
     overweight_rules: advice.overweight_rules(scheme, lines),
   }
+}
+
+fn leftovers(scheme: Scheme, lines: [Line]) -> List<Leftover> {
+  claim every key: CombinationKey {
+    in_leftovers(result, key) + packed_of(lines, key) == finished_of(lines, key)
+  }
+
+  claim shows_excess(result, scheme, lines)
+
+  lines.filter(line => line.leftover() > 0).map(line => Leftover {
+    combination: line.combination,
+    pieces: line.leftover(),
+    beyond_surplus: line.leftover() - line.packable(scheme),
+  })
+}
+
+fn shortfalls(scheme: Scheme, lines: [Line]) -> List<Quantity> {
+  claim shows_shortfalls(result, scheme, lines)
+
+  lines
+    .filter(line => line.short_by(scheme) > 0)
+    .map(line => Quantity { combination: line.combination, pieces: line.short_by(scheme) })
 }
 
 fn PackingList.carton_rows(self) -> List<CartonRow> {
   // Each row numbers on from the cartons before it, with one number for each of its own.
   claim result.size == @runs.size and @are_numbered(result)
+  claim every key: CombinationKey { in_rows(result, key) == @pieces_of(key) }
+  claim if @is_sound() {
+    every row in result { is_good_row(@order.scheme, @order.lines, row) }
+  }
 
   var rows = List<CartonRow>(), first: Int = @first_carton
   for done, run in @runs {
     invariant rows.size == done and @are_numbered(rows)
     invariant first == @first_carton + @runs[..done].sum(each => each.cartons)
+    invariant every key: CombinationKey {
+      in_rows(rows, key) == in_runs(@order.lines, @runs[..done], key)
+    }
 
-    net = net_grams(@order.lines, run.contents)
-    rows.push(CartonRow {
-      first,
-      last: first + run.cartons - 1,
-      rule: @order.scheme.rules[run.rule].label(),
-      contents: quantities(@order.lines, run.contents),
-      net_grams: net,
-      gross_grams: net + @order.scheme.empty_carton_grams,
-    })
+    invariant if @is_sound() {
+      every row in rows { is_good_row(@order.scheme, @order.lines, row) }
+    }
 
+    rows.push(row_of(@order.scheme, @order.lines, run, first))
     first += run.cartons
   }
 
   rows
+}
+
+fn row_of(scheme: Scheme, lines: [Line], run: Run, first: Int) -> CartonRow {
+  claim result.first == first and result.last == first + run.cartons - 1
+  claim every key: CombinationKey {
+    in_contents(result.contents, key) == in_carton(lines, run.contents, key)
+  }
+
+  claim if are_distinct(lines) and is_acceptable(scheme, lines, run.rule, run.contents) {
+    is_good_row(scheme, lines, result)
+  }
+
+  net = net_grams(lines, run.contents)
+  CartonRow {
+    first,
+    last: first + run.cartons - 1,
+    rule: scheme.rules[run.rule].label(),
+    contents: quantities(lines, run.contents),
+    net_grams: net,
+    gross_grams: net + scheme.empty_carton_grams,
+  }
 }
 
 spec fn PackingList.are_numbered(self, rows: [CartonRow]) -> Bool {
@@ -119,12 +216,16 @@ spec fn PackingList.are_numbered(self, rows: [CartonRow]) -> Bool {
 }
 
 fn quantities(lines: [Line], items: [Item]) -> List<Quantity> {
+  claim if are_distinct(lines) { weight_of(lines, result) == grams_in(lines, items) }
+
   items.map(item => Quantity { combination: lines[item.line].combination, pieces: item.pieces })
 }
 
 fn CartonRow.cartons(self) -> Int { @last - @first + 1 }
 
 fn totals_of(rows: [CartonRow]) -> Totals {
+  claim adds_up(result, rows)
+
   Totals {
     cartons: rows.sum(row => row.cartons()),
     pieces: rows.sum(row => row.cartons() * row.contents.sum(each => each.pieces)),
