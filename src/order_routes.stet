@@ -80,7 +80,9 @@ fn create(by: Merchandiser, request: Request, id: Str, form: NewOrder) -> Respon
   database.write(request, by.caller, (state, tx) => {
     buyer = error.found(state.buyers.get(id))
     order = Order(id, form.reference, buyer.scheme, form.lines)
-    Created(save(edit state, tx.new_id(), order)).respond()
+    order_id = tx.new_id()
+    if state.orders.has(order_id) { panic("a new id is never in use") }
+    Created(save(edit state, order_id, order)).respond()
   })
 }
 

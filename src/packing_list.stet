@@ -29,11 +29,17 @@ pub PackingList is Equal
 // The buyer would accept each carton, by the terms that it was packed under. This isn't a claim on
 // the type, since that would be tested on every saved list each time that the server starts.
 pub spec fn PackingList.is_sound(self) -> Bool {
+  opaque
+
   are_distinct(@order.lines) and all_acceptable(@order.scheme, @order.lines, @runs)
 }
 
 pub spec fn PackingList.pieces_of(self, key: CombinationKey) -> Int {
   in_runs(@order.lines, @runs, key)
+}
+
+pub spec fn PackingList.has_carton(self, number: Int) -> Bool {
+  @first_carton <= number < @first_carton + @runs.sum(run => run.cartons)
 }
 
 pub fn PackingList.pack(edit order: Order) -> PackingList {

@@ -8,6 +8,7 @@ import ./combination { CombinationKey, Label, key_of }
 import ./order { Order }
 import ./packing_list { PackingList }
 import ./scheme { Scheme }
+import ./state_promises { has_unique_cartons }
 
 pub data Buyer { name: Label, scheme: Scheme }
 pub data BuyerIndexes { name: store.Index<Text> }
@@ -59,12 +60,33 @@ pub State is saved_state.Stored {
       orders.all_changes(before.orders, (_, was, now) => is_merchandiser or keeps_terms(was, now)),
     )
 
-    tx.guard_rule(
+    kept_lists = tx.keeps_rule(
       "a list changes only by being shipped or canceled, once",
       shipments.all_changes(before.shipments, (_, was, now) => is_new_or_settled(was, now)),
     )
+    proved require kept_lists
+
+    kept_last_carton = tx.keeps_rule(
+      "an order never forgets the carton numbers that it has used",
+      orders.all_changes(before.orders, (_, was, now) => keeps_used_numbers(was, now)),
+    )
+    proved require kept_last_carton
+
+    kept_new_numbers = tx.keeps_rule(
+      "a new list takes its order's next numbers",
+      shipments.all_changes(before.shipments, ((id, number), was, now) => {
+        was is not none
+          or (now is some(added) and takes_next_numbers(before, after, id, number, added.list))
+      }),
+    )
+    proved require kept_new_numbers
 
     tx.guard_rule("an order's packed pieces are those on its lists", is_balanced(before, after))
+
+    // The rules above look at one change. These are about all that's saved, and never run.
+    if not tx.skips_proof {
+      proved require if has_unique_cartons(before) { has_unique_cartons(after) }
+    }
   }
 }
 
@@ -76,6 +98,27 @@ fn is_new_or_settled(was: Shipment?, now: Shipment?) -> Bool {
   earlier = was else return true
   later = now else return false
   earlier.status is :packed and later == Shipment { ..earlier, status: later.status }
+}
+
+fn keeps_used_numbers(was: Order?, now: Order?) -> Bool {
+  now is some(later) and later.last_carton >= (was?.last_carton else 0)
+}
+
+// Only one list can have the next list number, so one change can't add two with the same cartons.
+fn takes_next_numbers(
+  before: State,
+  after: State,
+  id: Str,
+  number: Int,
+  list: PackingList,
+) -> Bool {
+  number == before.shipments.count_under(id) + 1
+    and list.first_carton == before.last_carton_of(id) + 1
+    and list.order.last_carton == after.last_carton_of(id)
+}
+
+fn State.last_carton_of(self, id: Str) -> Size {
+  @orders.read(id, order => order.last_carton) else 0
 }
 
 // Pieces, by order and combination.

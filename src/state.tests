@@ -57,3 +57,27 @@ test "an order's packed pieces are those on its lists" {
   expect not is_allowed(:admin, (_, order) => { _ = pack(edit order) })
   expect not is_allowed(:admin, (state, _) => set_status(edit state, :canceled))
 }
+
+test "an order never forgets the carton numbers that it has used" {
+  // Either way, the list's pieces are unpacked. But a new order starts again at carton 1.
+  is_renewed = each(false, true)
+  expect is_renewed != is_allowed(:admin, (state, order) => {
+    list = (state.shipments.get(("o", 1)) else panic("it has a list")).list
+    set_status(edit state, :canceled)
+    order.unpack(list.order.lines, list.runs)
+    if is_renewed { order = Order("b", "PO-1", nordic(), navy_lines()) }
+  })
+}
+
+test "a new list takes its order's next numbers" {
+  expect not is_allowed(
+    :admin,
+    (state, order) => state.shipments.insert(("o", 3), pack(edit order)),
+  )
+
+  // The first list again has the right pieces for the second, but a carton number that's taken.
+  expect not is_allowed(:admin, (state, order) => {
+    _ = pack(edit order)
+    state.shipments.insert(("o", 2), state.shipments.get(("o", 1)) else panic("it has a list"))
+  })
+}
