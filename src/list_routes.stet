@@ -8,6 +8,7 @@ import ./access { Merchandiser, Supervisor }
 import ./packing_list { PackingList, Sheet, next_sheet }
 import ./paging { Listing, Paging }
 import ./state { Shipment, State, Status, database }
+import ./state_promises { has_true_counts, one_list_changes }
 
 pub fn add_routes(edit router: http.Router<Text>) {
   router.read("GET /orders/:id/preview", preview)
@@ -35,21 +36,25 @@ fn ListReply.of(number: Int, shipment: Shipment) -> ListReply {
 
 fn create(caller: Supervisor, request: Request, id: Str) -> Response {
   database.write(request, caller, (state, tx) => {
-    var order = error.found(state.orders.get(id))
-    shipment = Shipment { list: PackingList.pack(edit order), packed_at: tx.now }
-    if shipment.list.runs.is_empty() {
-      fail error.conflict(
-        "No carton can be filled. The preview shows why.",
-        code: "nothing_to_pack",
-      )
-    }
-
-    number = state.shipments.count_under(id) + 1
-    reply = ListReply.of(number, shipment)
-    state.orders.put(id, order)
-    state.shipments.insert((id, number), shipment)
-    Created(reply).respond()
+    Created(add_list(edit state, id, tx.now)).respond()
   })
+}
+
+fn add_list(edit state: State, id: Str, now: Moment) -> ListReply {
+  claim if has_true_counts(old state) { has_true_counts(state) }
+
+  var order = error.found(state.orders.get(id))
+  shipment = Shipment { list: PackingList.pack(edit order), packed_at: now }
+  if shipment.list.runs.is_empty() {
+    fail error.conflict("No carton can be filled. The preview shows why.", code: "nothing_to_pack")
+  }
+
+  number = state.shipments.count_under(id) + 1
+  reply = ListReply.of(number, shipment)
+  state.orders.put(id, order)
+  state.shipments.insert((id, number), shipment)
+  proof one_list_changes((old state).shipments, state.shipments, (id, number))
+  reply
 }
 
 fn show(_: Supervisor, request: Request, id: Str, number: Int) -> ListReply {
@@ -86,6 +91,7 @@ fn settle(edit state: State, id: Str, number: Int, status: Status) -> Shipment {
 
   shipment.status = status
   state.shipments.put((id, number), shipment)
+  proof one_list_changes((old state).shipments, state.shipments, (id, number))
   shipment
 }
 

@@ -35,6 +35,8 @@ pub spec fn PackingList.is_sound(self) -> Bool {
 }
 
 pub spec fn PackingList.pieces_of(self, key: CombinationKey) -> Int {
+  opaque
+
   in_runs(@order.lines, @runs, key)
 }
 

@@ -8,7 +8,7 @@ import ./combination { CombinationKey, Label, key_of }
 import ./order { Order }
 import ./packing_list { PackingList }
 import ./scheme { Scheme }
-import ./state_promises { has_unique_cartons }
+import ./state_promises { has_sound_rows, has_true_counts, has_unique_cartons }
 
 pub data Buyer { name: Label, scheme: Scheme }
 pub data BuyerIndexes { name: store.Index<Text> }
@@ -86,6 +86,10 @@ pub State is saved_state.Stored {
     // The rules above look at one change. These are about all that's saved, and never run.
     if not tx.skips_proof {
       proved require if has_unique_cartons(before) { has_unique_cartons(after) }
+      proved require if has_sound_rows(before) { has_sound_rows(after) }
+      proved require if has_sound_rows(before) and has_true_counts(before) {
+        has_true_counts(after)
+      }
     }
   }
 }

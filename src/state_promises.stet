@@ -1,6 +1,10 @@
 // What's true of all the saved data, after any series of requests. A new server starts out with
 // each of these, and `State.rules` has every change prove that it keeps them. None of this runs.
-import ./state { State }
+import server/store
+import ./amounts { amounts_are_on_line, are_distinct, finished_of, packed_of }
+import ./combination { CombinationKey, identity }
+import ./line { is_within_surplus }
+import ./state { Shipment, State }
 
 // No two lists of an order share a carton number, even if one was canceled.
 pub spec fn has_unique_cartons(state: State) -> Bool {
@@ -32,4 +36,77 @@ spec fn remembers_cartons(state: State) -> Bool {
   }
 }
 
-pub proof fn new_state_is_valid() { claim has_unique_cartons(State {}) }
+pub type Shipments = store.Table<(Text, Int), Shipment>
+
+spec fn pieces_out(row: Shipment?, key: CombinationKey) -> Int {
+  if row is some(shipment) and shipment.status is not :canceled {
+    shipment.list.pieces_of(key)
+  } else {
+    0
+  }
+}
+
+// A combination's pieces on all of an order's lists that are packed or shipped.
+spec fn on_lists(shipments: Shipments, id: Text, key: CombinationKey) -> Int {
+  opaque
+
+  shipments.entries().sum(entry => if entry.0.0 == id { pieces_out(entry.1, key) } else { 0 })
+}
+
+// An order's packed count of each combination is what's on its lists.
+pub spec fn has_true_counts(state: State) -> Bool {
+  every id: Text {
+    every key: CombinationKey {
+      on_lists(state.shipments, id, key)
+        == if state.orders.row(id) is some(order) { packed_of(order.lines, key) } else { 0 }
+    }
+  }
+}
+
+// Each order and list meets the conditions of the claims about amendments and sheets.
+pub spec fn has_sound_rows(state: State) -> Bool {
+  every id: Text {
+    (if state.orders.row(id) is some(order) { are_distinct(order.lines) }) and every number: Int {
+      if state.shipments.row((id, number)) is some(shipment) { shipment.list.is_sound() }
+    }
+  }
+}
+
+pub proof fn new_state_is_valid() {
+  claim has_unique_cartons(State {}) and has_sound_rows(State {}) and has_true_counts(State {})
+}
+
+// All of an order's lists together hold no more of a combination than was finished, no more than
+// the buyer allows, and nothing that wasn't ordered.
+pub proof fn lists_stay_within_surplus(state: State, id: Text, key: CombinationKey) {
+  require has_sound_rows(state), has_true_counts(state)
+
+  claim on_lists(state.shipments, id, key) == 0
+    or (state.orders.row(id) is some(order) and any line in order.lines {
+      identity(line.combination) == key
+        and on_lists(state.shipments, id, key) <= line.finished
+        and is_within_surplus(on_lists(state.shipments, id, key), line.ordered, order.scheme)
+    })
+
+  if state.orders.row(id) is some(order)
+      and order.lines.find_where(line => identity(line.combination) == key) is some(at) {
+    amounts_are_on_line(order.lines, at)
+  }
+}
+
+// Adding or editing one list changes its order's total by just that list's pieces.
+pub proof fn one_list_changes(was: Shipments, now: Shipments, changed: (Text, Int)) {
+  require now.differs_only_at(was, changed)
+
+  claim every id: Text {
+    every key: CombinationKey {
+      on_lists(now, id, key)
+        == on_lists(was, id, key)
+          + if id == changed.0 {
+            pieces_out(now.row(changed), key) - pieces_out(was.row(changed), key)
+          } else {
+            0
+          }
+    }
+  }
+}
