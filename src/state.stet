@@ -8,7 +8,9 @@ import ./combination { CombinationKey, Label, key_of }
 import ./order { Order }
 import ./packing_list { PackingList }
 import ./scheme { Scheme }
-import ./state_promises { has_sound_rows, has_true_counts, has_unique_cartons }
+import ./state_promises {
+  has_sound_rows, has_true_counts, has_unique_cartons, keeps_finished_counts,
+}
 
 pub data Buyer { name: Label, scheme: Scheme }
 pub data BuyerIndexes { name: store.Index<Text> }
@@ -90,6 +92,8 @@ pub State is saved_state.Stored {
       proved require if has_sound_rows(before) and has_true_counts(before) {
         has_true_counts(after)
       }
+
+      proved require if has_sound_rows(before) { keeps_finished_counts(before, after) }
     }
   }
 }

@@ -72,6 +72,16 @@ pub spec fn has_sound_rows(state: State) -> Bool {
   }
 }
 
+// A change that touches an order's terms or any list leaves every finished count as it was.
+pub spec fn keeps_finished_counts(before: State, after: State) -> Bool {
+  every id: Text {
+    if before.orders.row(id) is some(was) and after.orders.row(id) is some(now) {
+      (now.keeps_terms_of(was) and identical(after.shipments, before.shipments))
+        or every key: CombinationKey { finished_of(now.lines, key) == finished_of(was.lines, key) }
+    }
+  }
+}
+
 pub proof fn new_state_is_valid() {
   claim has_unique_cartons(State {}) and has_sound_rows(State {}) and has_true_counts(State {})
 }
