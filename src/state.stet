@@ -68,6 +68,8 @@ pub State is saved_state.Stored {
     )
     proved require kept_lists
 
+    tx.guard_rule("an order's packed pieces are those on its lists", is_balanced(before, after))
+
     kept_last_carton = tx.keeps_rule(
       "an order never forgets the carton numbers that it has used",
       orders.all_changes(before.orders, (_, was, now) => keeps_used_numbers(was, now)),
@@ -82,8 +84,6 @@ pub State is saved_state.Stored {
       }),
     )
     proved require kept_new_numbers
-
-    tx.guard_rule("an order's packed pieces are those on its lists", is_balanced(before, after))
 
     // The rules above look at one change. These are about all that's saved, and never run.
     if not tx.skips_proof {

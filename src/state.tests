@@ -2,9 +2,9 @@
 // would notice if a rule were weakened or removed.
 import ./samples { navy_counts, navy_lines, nordic }
 
-// Whether the rules let this role make the edit, starting from an order "o" that has one packed
-// list, and enough leftovers for another.
-fn is_allowed(role: Role, make_edit: fn(edit State, edit Order), status: Status = :packed) -> Bool {
+// The first rule that refuses this role's edit, starting from an order "o" that has one packed
+// list, and enough leftovers for another. Tests name the rule, so that one can't cover for another.
+fn refusal(role: Role, make_edit: fn(edit State, edit Order), status: Status = :packed) -> Text? {
   var order = Order("b", "PO-1", nordic(), navy_lines()), before = State {}
   order.add_counts(navy_counts(2, 4, 2))
   before.shipments.insert(("o", 1), Shipment { ..pack(edit order), status })
@@ -15,7 +15,7 @@ fn is_allowed(role: Role, make_edit: fn(edit State, edit Order), status: Status 
   make_edit(edit after, edit order)
   after.orders.put("o", order)
   saved_state.run_rules(before, after, edit tx)
-  tx.broken_rule is none
+  tx.broken_rule.map(rule => "{rule.text()}")
 }
 
 fn pack(edit order: Order) -> Shipment {
@@ -26,58 +26,71 @@ fn set_status(edit state: State, status: Status) {
   expect state.shipments.update(("o", 1), shipment => { shipment.status = status })
 }
 
+fn first_shipment(state: State) -> Shipment {
+  state.shipments.get(("o", 1)) else panic("it's always there")
+}
+
 test "only merchandisers change buyers and an order's terms" {
   (role, scheme) = (each(Role.all), nordic())
   may = role is not :supervisor
-  expect is_allowed(role, (state, _) => state.buyers.insert("b", Buyer { name: "B", scheme }))
-    == may
+  expect refusal(role, (state, _) => state.buyers.insert("b", Buyer { name: "B", scheme }))
+    == if may { none } else { "only merchandisers change buyers" }
 
   var lines = navy_lines(), looser = nordic()
   if each(false, true) { lines[0].ordered += 1 } else { looser.over_percent = 50 }
-  expect is_allowed(role, (_, order) => { order = order.amended("PO-1", looser, lines) }) == may
+  expect refusal(role, (_, order) => { order = order.amended("PO-1", looser, lines) })
+    == if may { none } else { "only merchandisers set an order's terms" }
 }
 
 test "a list changes only by being shipped or canceled, once" {
-  expect is_allowed(:admin, (state, _) => set_status(edit state, :shipped))
-  expect not is_allowed(:admin, (state, _) => set_status(edit state, :packed), status: :shipped)
-  expect not is_allowed(:admin, (state, _) => {
+  rule = "a list changes only by being shipped or canceled, once"
+  expect refusal(:admin, (state, _) => set_status(edit state, :shipped)) is none
+  expect rule == refusal(:admin, (state, _) => set_status(edit state, :packed), status: :shipped)
+  expect rule == refusal(:admin, (state, _) => {
     expect state.shipments.update(("o", 1), shipment => { shipment.packed_at += 1h })
   })
 }
 
 test "an order's packed pieces are those on its lists" {
-  expect is_allowed(
-    :supervisor,
-    (state, order) => state.shipments.insert(("o", 2), pack(edit order)),
-  )
-  expect not is_allowed(
-    :admin,
-    (state, order) => state.shipments.insert(("other", 1), pack(edit order)),
-  )
-  expect not is_allowed(:admin, (_, order) => { _ = pack(edit order) })
-  expect not is_allowed(:admin, (state, _) => set_status(edit state, :canceled))
+  rule = "an order's packed pieces are those on its lists"
+  expect refusal(:supervisor, (state, order) => state.shipments.insert(("o", 2), pack(edit order)))
+    is none
+  expect rule
+    == refusal(:admin, (state, order) => state.shipments.insert(("other", 1), pack(edit order)))
+  expect rule == refusal(:admin, (_, order) => { _ = pack(edit order) })
+  expect rule == refusal(:admin, (state, _) => set_status(edit state, :canceled))
 }
 
 test "an order never forgets the carton numbers that it has used" {
   // Either way, the list's pieces are unpacked. But a new order starts again at carton 1.
   is_renewed = each(false, true)
-  expect is_renewed != is_allowed(:admin, (state, order) => {
-    list = (state.shipments.get(("o", 1)) else panic("it has a list")).list
+  broken = refusal(:admin, (state, order) => {
+    list = first_shipment(state).list
     set_status(edit state, :canceled)
     order.unpack(list.order.lines, list.runs)
     if is_renewed { order = Order("b", "PO-1", nordic(), navy_lines()) }
   })
+
+  expect broken
+    == if is_renewed { "an order never forgets the carton numbers that it has used" } else { none }
 }
 
 test "a new list takes its order's next numbers" {
-  expect not is_allowed(
-    :admin,
-    (state, order) => state.shipments.insert(("o", 3), pack(edit order)),
-  )
+  rule = "a new list takes its order's next numbers"
+  expect rule
+    == refusal(:admin, (state, order) => state.shipments.insert(("o", 3), pack(edit order)))
 
   // The first list again has the right pieces for the second, but a carton number that's taken.
-  expect not is_allowed(:admin, (state, order) => {
+  expect rule == refusal(:admin, (state, order) => {
     _ = pack(edit order)
-    state.shipments.insert(("o", 2), state.shipments.get(("o", 1)) else panic("it has a list"))
+    state.shipments.insert(("o", 2), first_shipment(state))
+  })
+
+  // The order stays as it is, so an old list starts too early and a new one ends too late.
+  is_old = each(false, true)
+  expect rule == refusal(:admin, (state, order) => {
+    var unsaved = copy order
+    added = if is_old { first_shipment(state) } else { pack(edit unsaved) }
+    state.shipments.insert(("o", 2), Shipment { ..added, status: :canceled })
   })
 }
