@@ -54,6 +54,8 @@ fn new_lines(scheme: Scheme, ordered: [OrderedLine]) -> List<Line> {
   var seen = Set<CombinationKey>()
   for at, each in ordered {
     invariant every done in 0..at { seen.has(identity(ordered[done].combination)) }
+
+    // Each line so far was new to `seen`, so no two of them are alike.
     invariant every later in 0..at {
       every earlier in 0..later {
         identity(ordered[earlier].combination) != identity(ordered[later].combination)

@@ -22,8 +22,6 @@ pub fn fill_cartons(scheme: Scheme, lines: [Line]) -> List<Run> {
         packer.pack_group(scheme, lines, rule, fill, [at])
       }
       :mixed(fill) => for group in sharing_groups(scheme, lines, scheme.dimension_names()) {
-        invariant packer.accounts_for(packable) and all_acceptable(scheme, lines, packer.runs)
-
         // With the lightest first, a carton misses its minimum only if no other pieces could reach
         // it.
         packer.pack_group(scheme, lines, rule, fill, group.sorted_by(at => lines[at].piece_grams))
@@ -107,10 +105,9 @@ fn Packer.next_carton(
   }
 
   var contents = List<Item>(), count = 0, grams = 0
-  for done, line in group {
+  for line in group {
     invariant count == contents.sum(item => item.pieces) and count <= fill.max_pieces
     invariant grams == grams_in(lines, contents) and grams <= scheme.max_net_grams()
-    invariant contents.size <= done and every item in contents { group.has(item.line) }
 
     if @available[line] == 0 { continue }
 

@@ -184,10 +184,6 @@ fn PackingList.carton_rows(self) -> List<CartonRow> {
       in_rows(rows, key) == in_runs(@order.lines, @runs[..done], key)
     }
 
-    invariant if @is_sound() {
-      every row in rows { is_good_row(@order.scheme, @order.lines, row) }
-    }
-
     rows.push(row_of(@order.scheme, @order.lines, run, first))
     first += run.cartons
   }
