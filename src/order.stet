@@ -40,6 +40,10 @@ pub fn Order.new(
       and every line in result.lines { line.finished == 0 }
   }
 
+  claim if succeeds {
+    identical(result.scheme, old scheme) and are_as_ordered(result.lines, ordered)
+  }
+
   lines = new_lines(scheme, ordered)
   Order { buyer, reference, scheme, lines }
 }
@@ -126,7 +130,7 @@ fn positions_of(lines: [Line]) -> Map<CombinationKey, Size> {
 pub data Count is Json { combination: Combination, pieces: CountedPieces }
 pub type CountedPieces = Int where -max_pieces <= it <= max_pieces
 
-pub spec fn counted_of(counts: [Count], key: CombinationKey) -> Int {
+spec fn counted_of(counts: [Count], key: CombinationKey) -> Int {
   counts.sum(count => if identity(count.combination) == key { count.pieces } else { 0 })
 }
 

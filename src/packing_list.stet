@@ -12,8 +12,8 @@ import ./order { Order }
 import ./promises { all_acceptable, grams_in, is_acceptable }
 import ./scheme { Scheme }
 import ./sheet_promises {
-  adds_up, in_contents, in_leftovers, in_rows, is_good_row, shows_excess, shows_shortfalls,
-  weight_of,
+  adds_up, counts_leave_weights_alone, in_contents, in_leftovers, in_rows, is_good_row,
+  shows_excess, shows_shortfalls, weight_of,
 }
 
 // `order` is a copy from just after the packing, so later counts and amendments don't show in it.
@@ -108,7 +108,18 @@ pub fn next_sheet(take order: Order) -> Sheet {
       == finished_of((old order).lines, key)
   }
 
-  PackingList.pack(edit order).sheet()
+  claim if are_distinct((old order).lines) {
+    every row in result.cartons { is_good_row((old order).scheme, (old order).lines, row) }
+  }
+
+  sheet = PackingList.pack(edit order).sheet()
+  prove every row in sheet.cartons {
+    weight_of((old order).lines, row.contents) == weight_of(order.lines, row.contents)
+  } by {
+    counts_leave_weights_alone((old order).lines, order.lines, row.contents)
+  }
+
+  sheet
 }
 
 pub fn PackingList.sheet(self) -> Sheet {

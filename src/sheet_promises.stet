@@ -105,3 +105,16 @@ spec fn is_shortfall(short: Quantity, line: Line, scheme: Scheme) -> Bool {
     and is_within_shortage(line.packed + short.pieces, line.ordered, scheme)
     and not is_within_shortage(line.packed + short.pieces - 1, line.ordered, scheme)
 }
+
+pub proof fn counts_leave_weights_alone(was: [Line], now: [Line], contents: [Quantity]) {
+  require was.size == now.size
+  require every at, line in was {
+    identical(now[at].combination, line.combination) and now[at].piece_grams == line.piece_grams
+  }
+
+  claim weight_of(was, contents) == weight_of(now, contents)
+
+  prove every each in contents {
+    grams_of(was, each.combination) == grams_of(now, each.combination)
+  }
+}
