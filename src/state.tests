@@ -1,6 +1,7 @@
 // These tests break each rule in `State.rules` on purpose. The routes never do, so nothing else
 // would notice if a rule were weakened or removed.
-import ./samples { navy_counts, navy_lines, nordic }
+import ./order { OrderedLine }
+import ./samples { garment, navy_counts, navy_lines, nordic }
 
 // The first rule that refuses this role's edit, starting from an order "o" that has one packed
 // list, and enough leftovers for another. Tests name the rule, so that one can't cover for another.
@@ -30,15 +31,24 @@ fn first_shipment(state: State) -> Shipment {
   state.shipments.get(("o", 1)) else panic("it's always there")
 }
 
+type Term = quantity | weight | new_line | scheme | reference
+
 test "only merchandisers change buyers and an order's terms" {
   (role, scheme) = (each(Role.all), nordic())
   may = role is not :supervisor
   expect refusal(role, (state, _) => state.buyers.insert("b", Buyer { name: "B", scheme }))
     == if may { none } else { "only merchandisers change buyers" }
 
-  var lines = navy_lines(), looser = nordic()
-  if each(false, true) { lines[0].ordered += 1 } else { looser.over_percent = 50 }
-  expect refusal(role, (_, order) => { order = order.amended("PO-1", looser, lines) })
+  var lines = navy_lines(), looser = nordic(), reference: Label = "PO-1"
+  match each(Term.all) {
+    :quantity => lines[0].ordered += 1
+    :weight => lines[0].piece_grams += 1
+    :new_line => lines.push(OrderedLine { ..lines[0], combination: garment("Red", "S") })
+    :scheme => looser.over_percent = 50
+    :reference => reference = "PO-2"
+  }
+
+  expect refusal(role, (_, order) => { order = order.amended(reference, looser, lines) })
     == if may { none } else { "only merchandisers set an order's terms" }
 }
 
