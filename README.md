@@ -94,20 +94,37 @@ The last two make only full cartons, unless they have a lower `min_pieces`.
 
 ## What's proved, and what's tested
 
-Proved, for every call that returns (the terms are in src/promises.stet):
-- Packing puts each waiting piece in one of its cartons or leaves it over, for every combination.
-- An assortment carton holds exactly its ratio. Any other has from its rule's minimum to its maximum, and a single-size one has one combination.
-- No carton is over its weight limit or mixes what the buyer keeps apart, by the order's scheme and piece weights when it's packed.
-- An order's packed count never passes the allowed surplus, however it's counted, packed or amended. The fewest and most pieces that the tolerances allow are worked out exactly.
-- A list takes its order's next carton numbers, and its rows use each once.
-
-Checked on every change, which isn't saved otherwise:
-- An order's packed counts equal what's on its lists that aren't canceled, and never pass its finished counts.
+Proved of the saved data, for every route (src/state.stet and src/state_promises.stet):
+- No two lists of an order share a carton number, even if one was canceled.
+- An order's packed count of each combination is what's on its lists that aren't canceled. Together those never hold more than was finished, or than the order's surplus allows.
+- Every saved carton was within its weight limit, mixed nothing that the buyer keeps apart and followed its rule, by the order's terms when it was packed. An assortment carton holds exactly its ratio. Any other has from its rule's minimum to its maximum, and a single-size one has one combination.
 - A list changes only by being shipped or canceled, once.
+- Packing, shipping, canceling and amending leave every combination's finished count as it was.
+- No order has two lines for one combination, whatever order its dimensions are sent in.
+
+Proved of entering counts (src/order.stet):
+- Each combination's finished count moves by just what's entered for it.
+- Counts are refused only if one isn't in the order, takes back more than is left over, or passes the limit on a line. Those always are.
+
+Proved of what a list or a preview shows (src/packing_list.stet and src/sheet_promises.stet):
+- For every combination, the pieces in its cartons, its leftovers and what was packed before add up to the finished count.
+- Each row keeps the promises about cartons above, under the rule that it names. Its weights are those of its contents, and the totals are those of the rows.
+- The rows use each of the list's carton numbers once.
+- `beyond_surplus` and `short` are exact, and no combination that's short is left out.
+
+Where the proofs stop:
+- They cover calls that return. One that panics gets an error, and saves nothing.
+- They take the store's tables on trust. Those about all the saved data show that an empty server meets them and that each change keeps them. Data that an earlier build saved isn't checked again.
+- They end at the values that a handler takes and returns. That it passes on the counts and terms that were sent, picks the list that was asked for, and writes the right JSON is only tested.
+
+Checked on every change, which isn't saved otherwise, but not proved:
 - Supervisors don't change buyers or an order's terms.
 
 Only tested:
-- That the rules go in order of preference and pack all that they can, and that the missing pieces are just those needed. Generated orders are compared with a slow model.
-- Adding up counts, carrying counts and carton numbers through an amendment, and the contents, weights and leftovers as a reply shows them.
+- That the rules go in order of preference and pack all that they can, and that an assortment's pieces agree in the dimensions that may mix but that its ratio doesn't name.
+- `next_assortments` and `overweight_rules`.
+- That a valid order, amendment, shipment or cancellation is accepted, and that a bad scheme is refused, such as one with two rules of one name or the same share twice.
 - Who may use each route, people acting at the same time, and crashes, a bad disk and retries.
 - The largest orders, on the built server.
+
+Generated orders are also counted, corrected, amended, packed, shipped and canceled beside a slow model (src/model.tests), both directly and through the routes. They have to agree on what's refused, and on each field in the table of a packing list above.
