@@ -114,7 +114,7 @@ Proved of what a list or a preview shows (src/packing_list.stet and src/sheet_pr
 
 Where the proofs stop:
 - They cover calls that return. One that panics gets an error, and saves nothing.
-- They take the store's tables on trust. Those about all the saved data show that an empty server meets them and that each change keeps them. Data that an earlier build saved isn't checked again.
+- They take the store's tables on trust. Those about all the saved data show that an empty server meets them and that each change keeps them. Data that an earlier build saved isn't checked against them.
 - They end at the values that a handler takes and returns. That it passes on the counts and terms that were sent, picks the list that was asked for, and writes the right JSON is only tested.
 
 Checked on every change, which isn't saved otherwise, but not proved:
