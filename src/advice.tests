@@ -27,6 +27,33 @@ test "nobody is asked for pieces that the buyer wouldn't take" {
   expect needed(scheme, [small, Line { ..stock("Navy", "M", 102), packed: 102 }]).is_empty()
 }
 
+test "nobody is asked for pieces that an earlier single-size rule would take" {
+  solid = `{"type": "single_size", "name": "solid", "max_pieces": 10, "min_pieces": 2}`
+  lines = [stock("Navy", "S", 1), stock("Navy", "M", 1)]
+  expect needed(with_rules([solid, one_to_two]), lines) == []
+  expect needed(with_rules([solid.replace("2", "3"), one_to_two]), lines) == ["A: 1 Navy M"]
+  expect needed(with_rules([one_to_two, solid]), lines) == ["A: 1 Navy M"]
+}
+
+test "nobody is asked for pieces that an earlier mixed rule would take" {
+  scheme = with_rules([`{"type": "mixed", "name": "mix", "max_pieces": 10}`, one_to_two])
+  (small, medium) = (stock("Navy", "S", 1), stock("Navy", "M", 0))
+  expect needed(scheme, [small, medium, stock("Navy", "L", 7, grams: 700)]) == []
+
+  // These are too few, too heavy or kept apart, so they don't fill the mixed carton.
+  others = each(stock("Navy", "L", 6), stock("Navy", "L", 7, grams: 701), stock("Red", "L", 7))
+  expect needed(scheme, [small, medium, others]) == ["A: 2 Navy M"]
+}
+
+test "nobody is asked for pieces that an earlier assortment would take, even one that isn't shown" {
+  small_only = `{"type": "assortment", "name": "B", "ratio": [{"of": {"size": "S"}, "pieces": 2}]}`
+  medium_only = small_only.replace(`"B"`, `"C"`).replace(`"S"`, `"M"`)
+  lines = [stock("Navy", "S", 1), stock("Navy", "M", 0)]
+  expect needed(with_rules([one_to_two, small_only, medium_only]), lines) == ["B: 1 Navy S"]
+  expect needed(with_rules([medium_only, one_to_two, small_only]), lines)
+    == ["B: 1 Navy S", "C: 2 Navy M"]
+}
+
 test "a rule that's too heavy is named, and no pieces are asked for it" {
   light = [stock("Navy", "S", 0), stock("Navy", "M", 0), stock("Navy", "L", 0, grams: 520)]
   expect overweight_rules(nordic(), light).is_empty()
