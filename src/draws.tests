@@ -22,7 +22,7 @@ fn reordered(combination: Combination) -> Combination {
 fn draw_ratio(mixes_colors: Bool) -> List<Share> {
   by_color = Sim.below(if mixes_colors { 2 } else { 4 }) == 0
   var ratio = List<Share>()
-  for size in sizes[Sim.below(2)..] {
+  for size in sizes[Sim.below(3)..].first_items(3 - Sim.below(3)) {
     for color in colors.first_items(if by_color and mixes_colors { 2 } else { 1 }) {
       var of = combination_of([("size", size)])
       if by_color { of["color"] = color }

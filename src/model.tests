@@ -177,13 +177,13 @@ pub fn Model.pack_and_compare(edit self, sheet: Sheet) {
   expect sheet.leftovers == @leftovers()
   expect sheet.short == @short()
   expect sheet.overweight_rules == @overweight_rules()
+  for needed in sheet.next_assortments { @check_needed(needed) }
 
   // No order is promised among one rule's assortments that are equally near.
   shown = sheet.next_assortments.map(each => (each.rule, @pieces_of(each.missing)))
   expected = @next_assortments()
   expect shown.sorted() == expected.sorted()
   expect shown.map(each => (each.0, each.1.size)) == expected.map(each => (each.0, each.1.size))
-  for needed in sheet.next_assortments { @check_needed(needed) }
 }
 
 fn Model.check_rows(self, rows: [CartonRow], expected: [Carton]) {
@@ -248,7 +248,10 @@ fn Model.next_assortments(self) -> List<Carton> {
     :assortment(assortment) = rule else continue
     for line in @lines {
       pieces = well_stocked.assorted(assortment.ratio, line.combination) else continue
-      wanted.push(Wanted { rule: assortment.name, pieces, missing: @missing_from(pieces) })
+      missing = @missing_from(pieces)
+      if @topped_up(missing).next_carton() == (assortment.name, pieces.sorted()) {
+        wanted.push(Wanted { rule: assortment.name, pieces, missing })
+      }
     }
   }
 
@@ -271,14 +274,20 @@ fn Model.missing_from(self, pieces: [Int]) -> List<Int> {
   missing.sorted()
 }
 
-// The pieces that are asked for make another carton of that rule, and each of them is needed.
+fn Model.topped_up(take self, pieces: [Int]) -> Model {
+  for at in pieces { @finished[at] += 1 }
+  self
+}
+
+// With the pieces that are asked for, the whole scheme's next carton is of that rule. Each of them
+// is needed.
 fn Model.check_needed(self, needed: Needed) {
   rule = @scheme.rules.first_where(each => each is :assortment(one) and one.name == needed.rule)
   some(:assortment(assortment)) = rule else panic("only an assortment asks for pieces")
   (missing, like) = (@pieces_of(needed.missing), needed.missing[0].combination)
-  var topped_up = copy self
-  for at in missing { topped_up.finished[at] += 1 }
+  var topped_up = @topped_up(missing)
   expect topped_up.assorted(assortment.ratio, like) is not none
+  expect topped_up.next_carton().map(carton => carton.0) == needed.rule
   for at in missing {
     topped_up.finished[at] -= 1
     expect topped_up.assorted(assortment.ratio, like) is none
