@@ -1,7 +1,9 @@
-// What stands between the leftovers and more cartons.
+// What stands between the leftovers and more cartons. The lines here have just been packed, so no
+// rule can make a carton of what's left.
 import ./carton { Item, assortments, is_too_heavy, sharing_groups }
 import ./combination { Label }
 import ./line { Line, PieceGrams }
+import ./piles { Pile, fullest_load, most_that_fit, packable_piles }
 import ./scheme { CartonPieces, Fill, Scheme }
 
 // An assortment carton, and the pieces of it that aren't among the leftovers.
@@ -13,9 +15,11 @@ pub fn next_assortments(scheme: Scheme, lines: [Line]) -> List<NextAssortment> {
   var candidates = possible_assortments(scheme, lines)
   candidates.sort_by_int(each => each.missing.sum(item => item.pieces))
 
+  rivals = Rivals(scheme, lines, candidates)
   var chosen = List<NextAssortment>(), is_used = List.filled(lines.size, false)
   for candidate in take candidates {
     if candidate.contents.any(item => is_used[item.line]) { continue }
+    if rivals.would_take(scheme, lines, candidate) { continue }
 
     for item in candidate.contents { is_used[item.line] = true }
     chosen.push(candidate)
@@ -44,6 +48,57 @@ fn missing_from(lines: [Line], contents: [Item]) -> List<Item> {
   contents.filter_map(item => {
     Item { line: item.line, pieces: try CartonPieces.of(item.pieces - lines[item.line].leftover()) }
   })
+}
+
+// The other cartons that new pieces could go to. Asking these saves packing the whole order again
+// for each of thousands of assortments.
+type Rivals {
+  assortments: Map<Size, List<NextAssortment>>,  // by the first line that each is missing
+  mixed_loads: Map<Size, Frozen<List<Pile>>>,    // by each line that may join the load
+}
+
+fn Rivals.new(scheme: Scheme, lines: [Line], candidates: [NextAssortment]) -> Rivals {
+  var mixed_loads = Map<Size, Frozen<List<Pile>>>()
+  for group in sharing_groups(scheme, lines, scheme.dimension_names()) {
+    load = Frozen.of(fullest_load(scheme, packable_piles(scheme, lines, group)))
+    for line in group { mixed_loads[line] = load }
+  }
+
+  Rivals { assortments: candidates.group_by(each => each.missing[0].line), mixed_loads }
+}
+
+// Whether the missing pieces would let an earlier rule make a carton. It can make none without
+// them, so it would take at least one, and leave the assortment short again.
+fn Rivals.would_take(self, scheme: Scheme, lines: [Line], next: NextAssortment) -> Bool {
+  if @completes_earlier_assortment(next) { return true }
+
+  most_mixed = @most_in_mixed_carton(scheme, lines, next.missing)
+  scheme.rules[..next.rule].any(rule => match rule {
+    :assortment(_) => false
+    // A share weighs no more than its whole assortment, which is within the limit.
+    :single_size(fill) => next.contents.any(item => item.pieces >= fill.fewest())
+    :mixed(fill) => most_mixed >= fill.fewest()
+  })
+}
+
+// One assortment's lines may all mix, so they share a load.
+fn Rivals.most_in_mixed_carton(self, scheme: Scheme, lines: [Line], missing: [Item]) -> Int {
+  piles =
+    missing.map(item => Pile { piece_grams: lines[item.line].piece_grams, pieces: item.pieces })
+
+  load = @mixed_loads.get(missing[0].line) else panic("every line is in a group")
+  most_that_fit(scheme, load.value + piles)
+}
+
+fn Rivals.completes_earlier_assortment(self, next: NextAssortment) -> Bool {
+  next.missing.any(item => {
+    @assortments.get(item.line) is some(others)
+      and others.any(other => other.rule < next.rule and covers(next.missing, other.missing))
+  })
+}
+
+fn covers(offered: [Item], wanted: [Item]) -> Bool {
+  wanted.all(need => offered.any(item => item.line == need.line and item.pieces >= need.pieces))
 }
 
 // The rules that the weight limit keeps from packing some part of the order, however many pieces
