@@ -69,3 +69,12 @@ test "a mixed rule is named if even one line is too heavy for it" {
   expect overweight_rules(scheme, [small, stock("Navy", "L", 0, grams: 4500)]).is_empty()
   expect overweight_rules(scheme, [small, stock("Navy", "L", 0, grams: 4501)]) == ["rest"]
 }
+
+test "a mixed rule is named if the light pieces are gone, and the rest are too heavy by themselves" {
+  scheme = with_rules([`{"type": "mixed", "name": "rest", "max_pieces": 10, "min_pieces": 8}`])
+  small = Line { ..stock("Navy", "S", 103, grams: 400), packed: 103 }
+  expect overweight_rules(scheme, [small, stock("Navy", "L", 8, grams: 700)]) == ["rest"]
+
+  // Seven are too few for a carton, whatever they weigh.
+  expect overweight_rules(scheme, [small, stock("Navy", "L", 7, grams: 700)]).is_empty()
+}
