@@ -295,12 +295,11 @@ fn Model.check_needed(self, needed: Needed) {
   }
 }
 
-// The rules that can't pack some line however many pieces there are, but could with no weight
-// limit.
+// The rules that only the weight limit keeps from packing some line, either from the pieces that
+// are left or from any number of them.
 fn Model.overweight_rules(self) -> List<Label> {
   lines = @lines.map(line => OrderedLine { ..line, ordered: plenty })
-  limited = Model { ..self, lines, finished: lines.map(_ => plenty) }
-  unlimited = Model { ..limited, scheme: Scheme { ..@scheme, max_gross_grams: plenty } }
+  well_stocked = Model { ..self, lines, finished: lines.map(_ => plenty) }
   var names = List<Label>()
   for rule in @scheme.rules {
     name = match rule {
@@ -308,12 +307,19 @@ fn Model.overweight_rules(self) -> List<Label> {
       :single_size(fill) | :mixed(fill) => fill.name
     }
 
-    for at in 0..lines.size {
-      if not limited.can_pack(rule, at) and unlimited.can_pack(rule, at) { names.push_unique(name) }
-    }
+    if @is_stopped_by_weight(rule) or well_stocked.is_stopped_by_weight(rule) { names.push(name) }
   }
 
   names
+}
+
+fn Model.is_stopped_by_weight(self, rule: Rule) -> Bool {
+  unlimited = Model { ..self, scheme: Scheme { ..@scheme, max_gross_grams: plenty } }
+  for at in 0..@lines.size {
+    if not @can_pack(rule, at) and unlimited.can_pack(rule, at) { return true }
+  }
+
+  false
 }
 
 // Whether the rule can make a carton that has a piece of this line.
