@@ -28,7 +28,7 @@ SPEC.md leaves these open. Each has the answer that the program uses today.
 - A mixed carton takes the lightest pieces first, and among equals goes by the order's lines.
 - An assortment doesn't apply to a color or destination for which one of its shares has no line in the order.
 - Of assortments that would use the same combination, only the one that needs the fewest pieces is suggested. None is suggested that would be too heavy or pass the surplus, or whose missing pieces an earlier rule would take. Each suggestion is for when the list has been packed, and just those pieces are added.
-- A mixed rule is in `overweight_rules` if one piece of some line is too heavy for it, even with the lightest pieces that may join it making up the carton's minimum.
+- A mixed rule is in `overweight_rules` if one piece of some line is too heavy for it, even with the lightest pieces that may join it making up the carton's minimum. It's also there if enough pieces are left over for that minimum, within the surplus, and even the lightest of them are too heavy together.
 - A request's counts are applied in order, and are saved all together or not at all. Only leftover pieces can be taken back.
 - An amendment can't drop a line that has finished pieces, or allow less than is packed. So an order with finished pieces can't move to a scheme with other dimensions.
 - Buyers' names, and one buyer's order references, are unique whatever their case. Dimensions and their values are compared exactly.

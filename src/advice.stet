@@ -101,18 +101,18 @@ fn covers(offered: [Item], wanted: [Item]) -> Bool {
   wanted.all(need => offered.any(item => item.line == need.line and item.pieces >= need.pieces))
 }
 
-// The rules that the weight limit keeps from packing some part of the order, however many pieces
-// are finished. That's often a mistake in a weight, which would otherwise go unexplained.
+// The rules that the weight limit keeps from packing some part of the order. That's often a mistake
+// in a weight, which would otherwise go unexplained.
 pub fn overweight_rules(scheme: Scheme, lines: [Line]) -> List<Label> {
   overweight = scheme.rules.filter(rule => match rule {
     :assortment(assortment) => {
       assortments(scheme, lines, assortment.ratio).any(each => is_too_heavy(scheme, lines, each))
     }
     :single_size(fill) => lines.any(line => leaves_out_heaviest(scheme, fill, [line.piece_grams]))
-    :mixed(fill) => {
-      groups = sharing_groups(scheme, lines, scheme.dimension_names())
-      groups.any(group => leaves_out_heaviest(scheme, fill, group.map(at => lines[at].piece_grams)))
-    }
+    :mixed(fill) => sharing_groups(scheme, lines, scheme.dimension_names()).any(group => {
+      leaves_out_heaviest(scheme, fill, group.map(at => lines[at].piece_grams))
+        or are_enough_but_too_heavy(scheme, fill, packable_piles(scheme, lines, group))
+    })
   })
 
   overweight.map(rule => rule.label())
@@ -123,4 +123,8 @@ fn leaves_out_heaviest(scheme: Scheme, fill: Fill, weights: [PieceGrams]) -> Boo
   weights.min() is some(lightest)
     and weights.max() is some(heaviest)
     and heaviest + (fill.fewest() - 1) * lightest > scheme.max_net_grams()
+}
+
+fn are_enough_but_too_heavy(scheme: Scheme, fill: Fill, piles: [Pile]) -> Bool {
+  most_that_fit(scheme, piles) < fill.fewest() <= piles.sum(pile => pile.pieces)
 }
