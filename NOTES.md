@@ -4,11 +4,16 @@
 SPEC.md leaves these open. Each has the answer that the program uses today.
 
 - **Are the over and short tolerances for each combination, or for the whole order?** For each combination, which is stricter. Both are rounded in the buyer's favor.
-- **Should a shortage stop a shipment?** No. An order may go out on several lists, so each list says which combinations are still short of the tolerance.
-- **Are the pieces for another assortment counted before or after the later rules have packed theirs?** After, from the real leftovers. So a scheme whose last rule packs everything always asks for a whole ratio.
+- **Should a shortage stop a shipment?** No. An order may go out on several lists, so each list says which combinations were short of the tolerance when it was packed. If an earlier list is then canceled, only the order and its preview show the new shortage.
+- **Are the pieces for another assortment counted before or after the later rules have packed theirs?** After, from the real leftovers. So a scheme whose last rule packs everything always asks for a whole ratio. With 4 small and 5 medium finished for a ratio of 4 to 6, its preview puts all nine in a mixed carton and asks for ten more. Counting before would ask for one medium.
 - **Does a changed scheme apply to orders that are under way?** No. An order keeps the scheme that it was placed under, until a merchandiser moves it to the current one.
-- **Does a corrected weight or a new scheme affect cartons that are packed but not shipped?** No. A list stands by the terms that it was packed under. To pack it under the new ones, cancel it.
+- **Does a corrected weight or a new scheme affect cartons that are packed but not shipped?** No. A list stands by the terms that it was packed under. To pack it under the new ones, cancel it. So if a piece is corrected from 400 g to 900 g, a carton of ten still ships as 4,800 g, with no warning, though it weighs 9,800 g against a limit of 6,000. The alternative is to refuse to ship a list that breaks the order's current weight limit or mixing rules.
 - **May a single-size carton hold several colors, if the buyer lets colors mix?** No. It holds one combination.
+- **Should a rule spread its pieces so that fewer are left over?** No. It fills each carton as far as it can. So 23 pieces in cartons of 4 to 10 leave 3, though 10, 9 and 4 would leave none. A mixed rule can also use up the light pieces, and leave heavy ones that can't make its minimum within the weight limit.
+- **Is a carton full when it reaches the weight limit?** No, only at `max_pieces`. If just 5 of 10 coats fit, a rule with no `min_pieces` packs none, and is named in `overweight_rules`.
+- **Should values that look alike be one value?** No. "m" isn't "M", and the two ways to type a Bengali letter such as য় differ too. A count in the other spelling is refused, but an assortment in it is skipped with no warning, unless the dimension lists its `values`.
+- **Should an admin be removable?** Nobody can demote or disable one, even one who has left or was promoted by mistake. The alternative is to rank the account from `ADMIN_NAME` above the other admins.
+- **How long are lists kept?** For good, in memory, each with a copy of its order. One takes about 0.2 MB for an order of 500 lines, and 2 MB for 5,000. Once three quarters of the server's memory is used, new lists get 507. The alternatives are to remove old orders, or to move lists to Stet's experimental tables on disk.
 
 ## Rules that must always hold
 1. No piece is lost or made up: packed and leftover pieces equal the finished count, for every combination.
