@@ -67,19 +67,21 @@ A merchandiser may do all that a supervisor may, and an admin all that either ma
 | `POST /orders/:id/lists/:number/ship` | supervisor | Makes a list final |
 | `POST /orders/:id/lists/:number/cancel` | merchandiser | Returns an unshipped list's pieces to the leftovers |
 
-Since counts add up, send an `Idempotency-Key` header with each write, so that a retry within a day isn't counted twice. Buyers, orders and lists come in pages of `items`: pass a page's `next` as `?from=`. An error has an `error` code, a `message`, and where it helps a `field`.
+Since counts add up, send an `Idempotency-Key` header with each write, so that a retry within a day isn't counted twice. If the write was saved, a retry gets the first reply, or 409 `already_done` if that was too large to keep.
+
+Buyers, orders and lists come in pages of `items`: pass a page's `next` as `?from=`. An error has an `error` code, a `message`, and where it helps a `field`.
 
 ## Schemes
 
-A dimension is kept apart unless it has `"may_mix": true`, and takes any value unless it lists its `values`. The `rules` are in order of preference, and each packs all that it can before the next has a turn.
+A dimension is kept apart unless it has `"may_mix": true`, and takes any value unless it lists its `values`. The `rules` are in order of preference, and each fills one carton after another until it can't make any more. Then the next has a turn.
 
 | Rule | Its cartons hold |
 |-|-|
 | `assortment` | Exactly its `ratio`. A share may name several dimensions, such as size and leg length, and the pieces agree in all the others |
-| `single_size` | One combination, up to `max_pieces` or the weight limit |
-| `mixed` | Any combinations that may mix, up to the same limits |
+| `single_size` | One combination, from `min_pieces` to `max_pieces` |
+| `mixed` | Any combinations that may mix, within the same limits |
 
-The last two make only full cartons, unless they have a lower `min_pieces`.
+If `min_pieces` is left out, it's the same as `max_pieces`. A carton is filled as far as the weight limit allows, and isn't made if that's below `min_pieces`.
 
 ## Packing lists
 
@@ -91,6 +93,8 @@ The last two make only full cartons, unless they have a lower `min_pieces`.
 | `next_assortments` | The pieces that are `missing` from another assortment, nearest first |
 | `short` | The pieces still to pack before each combination is within the short tolerance |
 | `overweight_rules` | Rules that the weight limit keeps from packing some part of the order |
+
+A saved list shows the order as it stood when that list was packed. For what's left over or short today, see the order or its preview.
 
 ## What's proved, and what's tested
 
@@ -106,7 +110,7 @@ Proved of entering counts (src/order.stet):
 - Each combination's finished count moves by just what's entered for it.
 - Counts are refused only if one isn't in the order, takes back more than is left over, or passes the limit on a line. Those always are.
 
-Proved of what a list or a preview shows (src/packing_list.stet and src/sheet_promises.stet):
+Proved of what a list or a preview shows, as of when it's made (src/packing_list.stet and src/sheet_promises.stet):
 - For every combination, the pieces in its cartons, its leftovers and what was packed before add up to the finished count.
 - Each row keeps the promises about cartons above, under the rule that it names. Its weights are those of its contents, and the totals are those of the rows.
 - The rows use each of the list's carton numbers once.
@@ -121,9 +125,10 @@ Checked on every change, which isn't saved otherwise, but not proved:
 - Supervisors don't change buyers or an order's terms.
 
 Only tested:
-- That the rules go in order of preference and pack all that they can, and that an assortment's pieces agree in the dimensions that may mix but that its ratio doesn't name.
-- `next_assortments` and `overweight_rules`.
+- That the rules go in order of preference and each goes on until it can't make another carton, and that an assortment's pieces agree in the dimensions that may mix but that its ratio doesn't name.
+- `overweight_rules` and `next_assortments`, including that finishing the pieces that one asks for makes that assortment.
 - That a valid order, amendment, shipment or cancellation is accepted, and that a bad scheme is refused, such as one with two rules of one name or the same share twice.
+- That each line of an order has an allowed value for each of the buyer's dimensions. The proof about mixing compares the values that the lines have.
 - Who may use each route, people acting at the same time, and crashes, a bad disk and retries.
 - The largest orders, on the built server.
 
