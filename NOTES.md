@@ -13,7 +13,7 @@ SPEC.md leaves these open. Each has the answer that the program uses today.
 - **Is a carton full when it reaches the weight limit?** No, only at `max_pieces`. If just 5 of 10 coats fit, a rule with no `min_pieces` packs none, and is named in `overweight_rules`.
 - **Should values that look alike be one value?** No. "m" isn't "M", and the two ways to type a Bengali letter such as য় differ too. A count in the other spelling is refused, but an assortment in it is skipped with no warning, unless the dimension lists its `values`.
 - **Should an admin be removable?** Nobody can demote or disable one, even one who has left or was promoted by mistake. The alternative is to rank the account from `ADMIN_NAME` above the other admins.
-- **How long are lists kept?** For good, in memory, each with a copy of its order. One takes about 0.2 MB for an order of 500 lines, and 2 MB for 5,000. Once three quarters of the server's memory is used, new lists get 507. The alternatives are to remove old orders, or to move lists to Stet's experimental tables on disk.
+- **How long are lists kept?** For good, in memory, each with a copy of its order. One takes about 0.2 MB for an order of 500 lines, and 2 MB for 5,000. Once three quarters of the server's memory is used, new lists get 507, and so can counts for any order. The alternatives are to remove old orders, or to move lists to Stet's experimental tables on disk.
 
 ## Rules that must always hold
 1. No piece is lost or made up: packed and leftover pieces equal the finished count, for every combination.
