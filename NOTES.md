@@ -1,19 +1,7 @@
 # Notes
 
 ## Open questions
-SPEC.md leaves these open. Each has the answer that the program uses today.
-
-- **Are the over and short tolerances for each combination, or for the whole order?** For each combination, which is stricter. Both are rounded in the buyer's favor.
-- **Should a shortage stop a shipment?** No. An order may go out on several lists, so each list says which combinations were short of the tolerance when it was packed. If an earlier list is then canceled, only the order and its preview show the new shortage.
-- **Are the pieces for another assortment counted before or after the later rules have packed theirs?** After, from the real leftovers. So a scheme whose last rule packs everything always asks for a whole ratio. With 4 small and 5 medium finished for a ratio of 4 to 6, its preview puts all nine in a mixed carton and asks for ten more. Counting before would ask for one medium.
-- **Does a changed scheme apply to orders that are under way?** No. An order keeps the scheme that it was placed under, until a merchandiser moves it to the current one.
 - **Does a corrected weight or a new scheme affect cartons that are packed but not shipped?** No. A list stands by the terms that it was packed under. To pack it under the new ones, cancel it. So if a piece is corrected from 400 g to 900 g, a carton of ten still ships as 4,800 g, with no warning, though it weighs 9,800 g against a limit of 6,000. The alternative is to refuse to ship a list that breaks the order's current weight limit or mixing rules.
-- **May a single-size carton hold several colors, if the buyer lets colors mix?** No. It holds one combination.
-- **Should a rule spread its pieces so that fewer are left over?** No. It fills each carton as far as it can. So 23 pieces in cartons of 4 to 10 leave 3, though 10, 9 and 4 would leave none. A mixed rule can also use up the light pieces, and leave heavy ones that can't make its minimum within the weight limit.
-- **Is a carton full when it reaches the weight limit?** No, only at `max_pieces`. If just 5 of 10 coats fit, a rule with no `min_pieces` packs none, and is named in `overweight_rules`.
-- **Should values that look alike be one value?** No. "m" isn't "M", and the two ways to type a Bengali letter such as য় differ too. A count in the other spelling is refused, but an assortment in it is skipped with no warning, unless the dimension lists its `values`.
-- **Should an admin be removable?** Nobody can demote or disable one, even one who has left or was promoted by mistake. The alternative is to rank the account from `ADMIN_NAME` above the other admins.
-- **How long are lists kept?** For good, in memory, each with a copy of its order. One takes about 0.2 MB for an order of 500 lines, and 2 MB for 5,000. Once three quarters of the server's memory is used, new lists get 507, and so can counts for any order. The alternatives are to remove old orders, or to move lists to Stet's experimental tables on disk.
 
 ## Rules that must always hold
 1. No piece is lost or made up: packed and leftover pieces equal the finished count, for every combination.
@@ -26,16 +14,25 @@ SPEC.md leaves these open. Each has the answer that the program uses today.
 
 ## Other rules
 - Everyone who is signed in sees every buyer and order. Nobody signs up by themselves.
-- The admin sets first passwords and resets lost ones, so could sign in as that person. No admin can change an admin's account through /people.
+- An admin sets first passwords and resets lost ones, so could sign in as that person.
+- An account that `ADMIN_NAME` makes outranks the other admins, and may disable, enable or demote them, or reset their password. Its role shows as `admin`. Nobody can change it through /people, itself included, or give its rank there. Other admins can't change any admin. A saved account keeps its rank when the server starts.
+- An order keeps the scheme that it was placed under, until a merchandiser moves it to the current one.
+- The over and short tolerances are for each combination, and both are rounded in the buyer's favor.
+- A shortage doesn't stop a shipment, since an order may go out on several lists. Each list says which combinations were short when it was packed. If an earlier list is then canceled, only the order and its preview show the new shortage.
 - A list counts toward the surplus from when it's packed, until it's canceled.
 - A canceled list stays on record, and its list and carton numbers aren't used again.
 - If no carton can be filled, no list is made, and the reply is 409 `nothing_to_pack`.
-- A mixed carton takes the lightest pieces first, and among equals goes by the order's lines.
-- An assortment doesn't apply to a color or destination for which one of its shares has no line in the order.
+- A single-size carton holds one combination, even if the buyer lets colors mix.
+- A rule fills each carton as far as it can, and doesn't spread its pieces so that fewer are left. So 23 pieces in cartons of 4 to 10 leave 3.
+- A carton is full only at `max_pieces`, and not at the weight limit. If just 5 of 10 coats fit, a rule with no `min_pieces` packs none, and is named in `overweight_rules`.
+- A mixed carton takes the lightest pieces first, and among equals goes by the order's lines. That can leave heavy ones that can't make its minimum within the weight limit.
+- An assortment doesn't apply to a color or destination for which one of its shares has no line in the order. If it applies to no part of the order, it's named in `unmatched_rules`, whatever the counts and weights. That's only a warning, and a saved list gives it by the terms that it was packed under.
+- The pieces for another assortment are counted from the real leftovers, after the later rules have packed theirs. So a scheme whose last rule packs everything always asks for a whole ratio.
 - Of assortments that would use the same combination, only the one that needs the fewest pieces is suggested. None is suggested that would be too heavy or pass the surplus, or whose missing pieces an earlier rule would take. Each suggestion is for when the list has been packed, and just those pieces are added.
 - A mixed rule is in `overweight_rules` if one piece of some line is too heavy for it, even with the lightest pieces that may join it making up the carton's minimum. It's also there if enough pieces are left over for that minimum, within the surplus, and even the lightest of them are too heavy together.
 - A request's counts are applied in order, and are saved all together or not at all. Only leftover pieces can be taken back.
 - An amendment can't drop a line that has finished pieces, or allow less than is packed. So an order with finished pieces can't move to a scheme with other dimensions.
-- Buyers' names, and one buyer's order references, are unique whatever their case. Dimensions and their values are compared exactly.
-- Buyers and orders are never removed.
+- Buyers' names, and one buyer's order references, are unique whatever their case.
+- Dimensions and their values are compared exactly. "m" isn't "M", and the two ways to type a Bengali letter such as য় differ too. A count in the other spelling is refused. So is a ratio in it, if the dimension lists its `values`. Otherwise its assortment is skipped, and named in `unmatched_rules`.
+- Buyers, orders and lists are never removed. Lists are kept in memory, and README.md gives the limit that this puts on them.
 - The limits are 8 dimensions, 50 rules, 50 shares in a ratio, 10,000 pieces in a share or a carton's `max_pieces`, 1,000 kg, 5,000 lines, 100 million pieces in a line, 80 characters in a name or value, and 2 MB in a request. A tolerance is 0 to 100%, to two places.

@@ -9,6 +9,8 @@ An HTTP service where merchandisers define each buyer's order dimensions and car
 
 One server is for one factory. It listens on `HOST` and `PORT` (127.0.0.1:8080), and keeps its data in the folder `DATA` (data/). The two `ADMIN_` settings make the first account. If it's reached by a domain name, list that in `HOSTS`.
 
+Memory limits how many lists a server can hold. Every list stays in memory for good, with a copy of its order, even once it's shipped or canceled. One takes about 0.2 MB for an order of 500 lines, and 2 MB for 5,000. Once three quarters of the server's memory is used, new lists get 507, and so can counts for any order. With 1 GB, that's after about 330 lists of 5,000 lines.
+
 ## An example
 
 Log in, and define a buyer whose cartons may mix sizes but not colors:
