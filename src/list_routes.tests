@@ -3,8 +3,9 @@ import tasks
 import server/scenarios
 import ./draws { Step, draw_lines, draw_scheme, draw_step }
 import ./model { Model }
-import ./samples { buyer_json, navy_lines, nordic }
-import ./scenes { Factory, column, enter, with_factory }
+import ./samples { hundred, mixed_tens, navy_lines, nordic, plain_scheme, solid_tens }
+import ./scenes { Factory, column, enter, with_factory, with_order }
+import ./scheme { Scheme }
 
 with scenarios
 
@@ -118,22 +119,84 @@ test "if a list is shipped and canceled at the same time, only one happens" {
   })
 }
 
+// Shipping the first list is refused, and changes nothing.
+fn expect_held_back(factory: Factory) {
+  Factory { rafi, order, .. } = factory
+  before = (rafi.get(order).body, rafi.get("{order}/lists/1").body)
+  refused = rafi.post("{order}/lists/1/ship", "")
+  expect refused.status() == 409 and refused.text_at("error") == "unfit_cartons"
+
+  shown = rafi.get("{order}/lists/1")
+  expect shown.text_at("status") == "packed" and (rafi.get(order).body, shown.body) == before
+}
+
+test "a list doesn't ship while a corrected weight puts its cartons over the limit" {
+  small = hundred("Navy", "S")
+  with_order(plain_scheme([solid_tens]), [small, hundred("Navy", "M")], factory => {
+    Factory { rafi, order, .. } = factory
+    factory.finish(10, "Navy", "S")
+    factory.finish(20, "Navy", "M")
+    packed = rafi.post("{order}/lists", "")
+    expect packed.int_at("cartons.1.first") == 2 and packed.int_at("cartons.1.last") == 3
+    for row in 0..2 { expect packed.int_at("cartons.{row}.gross_grams") == 4800 }
+
+    expect factory.amend([small, hundred("Navy", "M", grams: 900)]).status() == 200
+    expect_held_back(factory)
+    expect rafi.get("{order}/lists/1").json_at("cartons") == packed.json_at("cartons")
+
+    expect factory.amend([small, hundred("Navy", "M", grams: 521)]).status() == 200
+    expect_held_back(factory)
+
+    // This makes exactly the limit.
+    expect factory.amend([small, hundred("Navy", "M", grams: 520)]).status() == 200
+    shipped = rafi.post("{order}/lists/1/ship", "")
+    expect shipped.status() == 200 and shipped.json_at("cartons") == packed.json_at("cartons")
+
+    expect factory.amend([small, hundred("Navy", "M", grams: 900)]).status() == 200
+    again = rafi.post("{order}/lists/1/ship", "")
+    expect again.status() == 409 and again.text_at("error") == "already_shipped"
+  })
+}
+
+test "a carton of two colors doesn't ship once its order's scheme keeps them apart" {
+  (navy, red) = (hundred("Navy", "S"), hundred("Red", "S"))
+  var lenient = plain_scheme([mixed_tens])
+  lenient.dimensions[0].may_mix = true
+  with_order(lenient, [navy, red], factory => {
+    Factory { mita, rafi, order, .. } = factory
+    factory.finish(5, "Navy", "S")
+    factory.finish(5, "Red", "S")
+    expect rafi.post("{order}/lists", "").int_at("totals.cartons") == 1
+
+    strict = plain_scheme([mixed_tens])
+    factory.change_scheme(Scheme { ..strict, max_gross_grams: 4900, empty_carton_grams: 1000 })
+    expect factory.amend([red, navy], use_current_scheme: true).status() == 200
+    expect_held_back(factory)
+
+    // Within the weight limit, the colors are still enough to stop it.
+    factory.change_scheme(strict)
+    expect factory.amend([red, navy], use_current_scheme: true).status() == 200
+    expect_held_back(factory)
+
+    canceled = mita.post("{order}/lists/1/cancel", "")
+    expect canceled.status() == 200
+  })
+}
+
 fn expect_verdict(reply: scenarios.Reply, is_accepted: Bool) {
   expect reply.status() == if is_accepted { 200 } else { 409 }
 }
 
 fn take_step(factory: Factory, edit model: Model, step: Step) {
-  Factory { mita, rafi, buyer, order } = factory
+  Factory { mita, rafi, order, .. } = factory
   match step {
     :count(counts) => {
       form = json.object().put("counts", counts).finish()
       expect_verdict(rafi.post("{order}/counts", form), model.add_counts(counts))
     }
     :amend(scheme, lines) => {
-      expect mita.put(buyer, buyer_json("Nordic", json.encode(scheme))).status() == 200
-      form =
-        json.object().put("reference", "PO-1").put("lines", lines).put("use_current_scheme", true)
-      expect_verdict(mita.put(order, form.finish()), model.amend(scheme, lines))
+      factory.change_scheme(scheme)
+      expect_verdict(factory.amend(lines, use_current_scheme: true), model.amend(scheme, lines))
     }
     :pack => {
       preview = json.decode<Sheet>(rafi.get("{order}/preview").body)

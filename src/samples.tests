@@ -63,3 +63,17 @@ pub const one_to_two = `
   {"type": "assortment", "name": "A", "ratio": [
     {"of": {"size": "S"}, "pieces": 1}, {"of": {"size": "M"}, "pieces": 2}]}
   `
+
+pub const solid_tens = `{"type": "single_size", "name": "solid", "max_pieces": 10}`
+pub const mixed_tens = `{"type": "mixed", "name": "mix", "max_pieces": 10}`
+
+// Like `with_rules`, but it takes any size, and tolerates nothing over or short.
+pub fn plain_scheme(rules: [Str]) -> Scheme {
+  var scheme = Scheme { ..with_rules(rules), over_percent: 0, short_percent: 0 }
+  scheme.dimensions[1].values = none
+  scheme
+}
+
+pub fn hundred(color: Label, size: Label, grams: PieceGrams = 400) -> OrderedLine {
+  OrderedLine { combination: garment(color, size), ordered: 100, piece_grams: grams }
+}

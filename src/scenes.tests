@@ -1,9 +1,11 @@
 // Helpers for the tests that run the real server on a simulated network, disk and clock.
 import json
 import server/scenarios { Reply, TestClient, anonymous, as_user }
+import ./combination { Label }
 import ./main
-import ./order { OrderedLine }
-import ./samples { buyer_json, navy_counts, navy_lines }
+import ./order { Count, OrderedLine }
+import ./samples { buyer_json, garment, navy_counts, navy_lines, nordic }
+import ./scheme { Scheme }
 
 pub fn with_server(scene: fn()) {
   scenarios.run(main.main, settings: ["ADMIN_NAME=boss", "ADMIN_PASSWORD=boss password"], scene)
@@ -31,16 +33,33 @@ pub fn order_json(reference: Str, lines: List<OrderedLine>) -> Text {
   json.object().put("reference", reference).put("lines", lines).finish()
 }
 
-// A merchandiser, a supervisor, and the paths of one buyer and their order of `navy_lines`.
+// A merchandiser, a supervisor, and the paths of one buyer and their order.
 pub data Factory { mita: TestClient, rafi: TestClient, buyer: Text, order: Text }
 
-pub fn with_factory(scene: fn(Factory)) {
+pub fn with_factory(scene: fn(Factory)) { with_order(nordic(), navy_lines(), scene) }
+
+pub fn with_order(scheme: Scheme, lines: List<OrderedLine>, scene: fn(Factory)) {
   with_server(() => {
     (mita, rafi) = (hire("mita", "merchandiser"), hire("rafi", "supervisor"))
-    buyer = "/buyers/{mita.post("/buyers", buyer_json("Nordic")).text_at("id")}"
-    placed = mita.post("{buyer}/orders", order_json("PO-1", navy_lines()))
+    added = mita.post("/buyers", buyer_json("Nordic", json.encode(scheme)))
+    buyer = "/buyers/{added.text_at("id")}"
+    placed = mita.post("{buyer}/orders", order_json("PO-1", lines))
     scene(Factory { mita, rafi, buyer, order: "/orders/{placed.text_at("id")}" })
   })
+}
+
+pub fn Factory.change_scheme(self, scheme: Scheme) {
+  expect @mita.put(@buyer, buyer_json("Nordic", json.encode(scheme))).status() == 200
+}
+
+pub fn Factory.amend(self, lines: List<OrderedLine>, use_current_scheme: Bool = false) -> Reply {
+  form = json.object().put("reference", "PO-1").put("lines", lines)
+  @mita.put(@order, form.put("use_current_scheme", use_current_scheme).finish())
+}
+
+pub fn Factory.finish(self, pieces: Int, color: Label, size: Label) {
+  counts: List<Count> = [Count { combination: garment(color, size), pieces }]
+  expect @rafi.post("{@order}/counts", json.object().put("counts", counts).finish()).status() == 200
 }
 
 // Enters a count of navy garments in each size.
