@@ -229,5 +229,8 @@ test "the routes accept and refuse as the model does, and show its counts" (roun
       shown = factory.rafi.get(factory.order)
       expect column(shown, "finished") == model.finished and column(shown, "packed") == model.packed
     }
+
+    // The lists that are still packed have been through the most amendments.
+    for at in 0..model.lists.size { take_step(factory, edit model, :ship(at)) }
   })
 }

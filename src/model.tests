@@ -16,8 +16,8 @@ pub type Model {
   pub readonly lists: List<PackedList> = [],
 }
 
-// A list has each piece's combination, since an amendment may move the lines.
-pub data PackedList { pieces: List<Combination>, is_settled: Bool = false }
+// A list's rows have each piece's combination, since an amendment may move the lines.
+pub data PackedList { rows: List<CartonRow>, is_settled: Bool = false }
 
 pub fn Model.new(scheme: Scheme, lines: List<OrderedLine>) -> Model {
   zeros = List.filled(lines.size, 0)
@@ -154,14 +154,33 @@ pub fn Model.amend(edit self, scheme: Scheme, lines: List<OrderedLine>) -> Bool 
 }
 
 pub fn Model.ship(edit self, list: Int) -> Bool {
-  list < @lists.size and not replace(edit @lists[list].is_settled, true)
+  if list >= @lists.size or @lists[list].is_settled { return false }
+  for row in @lists[list].rows {
+    pieces = @pieces_of(row.contents)
+    if @gross_grams_of(pieces) > @scheme.max_gross_grams or @mixes(pieces) { return false }
+  }
+
+  @lists[list].is_settled = true
+  true
+}
+
+fn Model.gross_grams_of(self, pieces: [Int]) -> Int { @scheme.empty_carton_grams + @grams_of(pieces) }
+
+// Whether the pieces have several values in a dimension that's kept apart.
+fn Model.mixes(self, pieces: [Int]) -> Bool {
+  @scheme.dimensions.any(each => {
+    not each.may_mix and Set.of(pieces.map(at => @lines[at].combination.get(each.name))).size > 1
+  })
 }
 
 pub fn Model.cancel(edit self, list: Int) -> Bool {
   if list >= @lists.size or @lists[list].is_settled { return false }
 
   @lists[list].is_settled = true
-  for piece in @lists[list].pieces { @packed[@find(piece) else panic("not ordered")] -= 1 }
+  for row in @lists[list].rows {
+    for at in @pieces_of(row.contents) { @packed[at] -= row.last - row.first + 1 }
+  }
+
   true
 }
 
@@ -170,8 +189,7 @@ pub fn Model.pack_and_compare(edit self, sheet: Sheet) {
   cartons = @pack()
   @check_rows(sheet.cartons, cartons)
   @last_carton += cartons.size
-  pieces = cartons.flat_map(carton => carton.1).map(at => @lines[at].combination)
-  if not pieces.is_empty() { @lists.push(PackedList { pieces }) }
+  if not cartons.is_empty() { @lists.push(PackedList { rows: sheet.cartons }) }
 
   expect sheet.totals == @totals(cartons)
   expect sheet.leftovers == @leftovers()

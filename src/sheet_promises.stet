@@ -19,7 +19,7 @@ pub spec fn in_leftovers(leftovers: [Leftover], key: CombinationKey) -> Int {
   leftovers.sum(each => if identity(each.combination) == key { each.pieces } else { 0 })
 }
 
-spec fn grams_of(lines: [Line], combination: Combination) -> Int {
+pub spec fn grams_of(lines: [Line], combination: Combination) -> Int {
   lines.first_where(line => identity(line.combination) == identity(combination))?.piece_grams else 0
 }
 

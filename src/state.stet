@@ -9,7 +9,7 @@ import ./order { Order }
 import ./packing_list { PackingList }
 import ./scheme { Scheme }
 import ./state_promises {
-  has_sound_rows, has_true_counts, has_unique_cartons, keeps_finished_counts,
+  has_sound_rows, has_true_counts, has_unique_cartons, keeps_finished_counts, ships_only_fit_cartons,
 }
 
 pub data Buyer { name: Label, scheme: Scheme }
@@ -94,6 +94,7 @@ pub State is saved_state.Stored {
       }
 
       proved require if has_sound_rows(before) { keeps_finished_counts(before, after) }
+      proved require if has_sound_rows(before) { ships_only_fit_cartons(before, after) }
     }
   }
 }

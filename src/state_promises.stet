@@ -3,6 +3,7 @@
 import server/store
 import ./amounts { amounts_are_on_line, are_distinct, finished_of, packed_of }
 import ./combination { CombinationKey, identity }
+import ./fitness_promises { is_fit }
 import ./line { is_within_surplus }
 import ./state { Shipment, State }
 
@@ -78,6 +79,18 @@ pub spec fn keeps_finished_counts(before: State, after: State) -> Bool {
     if before.orders.row(id) is some(was) and after.orders.row(id) is some(now) {
       (now.keeps_terms_of(was) and identical(after.shipments, before.shipments))
         or every key: CombinationKey { finished_of(now.lines, key) == finished_of(was.lines, key) }
+    }
+  }
+}
+
+// A list becomes shipped only if its cartons are fit by its order's terms at that moment.
+pub spec fn ships_only_fit_cartons(before: State, after: State) -> Bool {
+  every id: Text {
+    every number: Int {
+      if after.shipments.row((id, number)) is some(now) and now.status is :shipped {
+        (before.shipments.row((id, number)) is some(was) and was.status is :shipped)
+          or (after.orders.row(id) is some(order) and is_fit(now.list, order))
+      }
     }
   }
 }
