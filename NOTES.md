@@ -1,16 +1,17 @@
 # Notes
 
 ## Open questions
-- **Does a corrected weight or a new scheme affect cartons that are packed but not shipped?** No. A list stands by the terms that it was packed under. To pack it under the new ones, cancel it. So if a piece is corrected from 400 g to 900 g, a carton of ten still ships as 4,800 g, with no warning, though it weighs 9,800 g against a limit of 6,000. The alternative is to refuse to ship a list that breaks the order's current weight limit or mixing rules.
+There are none.
 
 ## Rules that must always hold
 1. No piece is lost or made up: packed and leftover pieces equal the finished count, for every combination.
 2. An assortment carton holds exactly its ratio.
-3. No carton is over its weight limit, counting the carton itself.
-4. No carton mixes what the buyer keeps apart.
+3. No carton is packed over its weight limit, counting the carton itself.
+4. No carton is packed with a mix of what the buyer keeps apart.
 5. All of an order's shipments together never exceed the allowed surplus.
 6. No two cartons of an order have the same number, and a list's cartons never change once it's made.
 7. Only merchandisers decide what a buyer ordered and how it's packed.
+8. No list is shipped with a carton that, by its order's terms at that moment, is over the weight limit or mixes what the buyer keeps apart.
 
 ## Other rules
 - Everyone who is signed in sees every buyer and order. Nobody signs up by themselves.
@@ -20,6 +21,8 @@
 - The over and short tolerances are for each combination, and both are rounded in the buyer's favor.
 - A shortage doesn't stop a shipment, since an order may go out on several lists. Each list says which combinations were short when it was packed. If an earlier list is then canceled, only the order and its preview show the new shortage.
 - A list counts toward the surplus from when it's packed, until it's canceled.
+- A carton is unfit if it's over the weight limit or mixes what's kept apart, by the order's piece weights today and the scheme that the order is under. Exactly the limit is fit. A changed ratio, rule or number of pieces doesn't make a carton unfit.
+- An amendment is accepted even if it makes cartons unfit, and a list's rows keep the weights that they were packed with.
 - A canceled list stays on record, and its list and carton numbers aren't used again.
 - If no carton can be filled, no list is made, and the reply is 409 `nothing_to_pack`.
 - A single-size carton holds one combination, even if the buyer lets colors mix.

@@ -66,7 +66,7 @@ A merchandiser may do all that a supervisor may, and an admin all that either ma
 | `GET /orders/:id/preview` | supervisor | Shows the next list, and saves nothing |
 | `POST /orders/:id/lists` | supervisor | Packs the leftovers into the next list |
 | `GET /orders/:id/lists`, `GET /orders/:id/lists/:number` | supervisor | Shows the saved lists |
-| `POST /orders/:id/lists/:number/ship` | supervisor | Makes a list final |
+| `POST /orders/:id/lists/:number/ship` | supervisor | Makes a list final, unless it has unfit cartons |
 | `POST /orders/:id/lists/:number/cancel` | merchandiser | Returns an unshipped list's pieces to the leftovers |
 
 Since counts add up, send an `Idempotency-Key` header with each write, so that a retry within a day isn't counted twice. If the write was saved, a retry gets the first reply, or 409 `already_done` if that was too large to keep.
@@ -98,12 +98,15 @@ If `min_pieces` is left out, it's the same as `max_pieces`. A carton is filled a
 
 A saved list shows the order as it stood when that list was packed. For what's left over or short today, see the order or its preview.
 
+Correcting a weight, or moving the order to a new scheme, can leave a packed carton over the weight limit or mixing what's now kept apart. Shipping its list then gets 409 `unfit_cartons`, and changes nothing. Cancel the list and pack again, or ship it once the order's terms make it fit.
+
 ## What's proved, and what's tested
 
 Proved of the saved data, for every route (src/state.stet and src/state_promises.stet):
 - No two lists of an order share a carton number, even if one was canceled.
 - An order's packed count of each combination is what's on its lists that aren't canceled. Together those never hold more than was finished, or than the order's surplus allows.
 - Every saved carton was within its weight limit, mixed nothing that the buyer keeps apart and followed its rule, by the order's terms when it was packed. An assortment carton holds exactly its ratio. Any other has from its rule's minimum to its maximum, and a single-size one has one combination.
+- No list is shipped with a carton that, by its order's terms at that moment, is over the weight limit or mixes what the buyer keeps apart.
 - A list changes only by being shipped or canceled, once.
 - Packing, shipping, canceling and amending leave every combination's finished count as it was.
 - No order has two lines for one combination, whatever order its dimensions are sent in.

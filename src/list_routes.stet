@@ -5,10 +5,12 @@ import json { Json }
 import server/http { Created, Reply, Request, Response }
 import server/verbs { Verbs }
 import ./access { Merchandiser, Supervisor }
+import ./fitness { UnfitRow, unfit_cartons }
+import ./fitness_promises { is_fit }
 import ./packing_list { PackingList, Sheet, next_sheet }
 import ./paging { Listing, Paging }
 import ./state { Shipment, State, Status, database }
-import ./state_promises { has_true_counts, one_list_changes }
+import ./state_promises { has_sound_rows, has_true_counts, one_list_changes }
 
 pub fn add_routes(edit router: http.Router<Text>) {
   router.read("GET /orders/:id/preview", preview)
@@ -66,8 +68,37 @@ fn show(_: Supervisor, request: Request, id: Str, number: Int) -> ListReply {
 
 fn ship(caller: Supervisor, request: Request, id: Str, number: Int) -> Response {
   database.write(request, caller, (state, _) => {
-    http.json_of(200, ListReply.of(number, settle(edit state, id, number, :shipped)))
+    http.json_of(200, ListReply.of(number, ship_list(edit state, id, number)))
   })
+}
+
+fn ship_list(edit state: State, id: Str, number: Int) -> Shipment {
+  // A list ships exactly when it's packed and fit.
+  claim if has_sound_rows(old state) {
+    succeeds
+      == ((old state).shipments.row((id, number)) is some(was)
+        and was.status is :packed
+        and (old state).orders.row(id) is some(today)
+        and is_fit(was.list, today))
+  }
+
+  claim if fails { identical(state, old state) }
+
+  shipment = error.found(state.shipments.get((id, number)))
+  if not unfit_today(state, id, shipment).is_empty() {
+    fail error.conflict(
+      "Some cartons are too heavy, or mix what the buyer keeps apart. The list shows which.",
+      code: "unfit_cartons",
+    )
+  }
+
+  settle(edit state, id, number, :shipped)
+}
+
+fn unfit_today(state: State, id: Str, shipment: Shipment) -> List<UnfitRow> {
+  if shipment.status is not :packed { return [] }
+
+  unfit_cartons(shipment.list, state.orders.get(id) else panic("orders are never removed"))
 }
 
 fn cancel(by: Merchandiser, request: Request, id: Str, number: Int) -> Response {

@@ -164,7 +164,9 @@ pub fn Model.ship(edit self, list: Int) -> Bool {
   true
 }
 
-fn Model.gross_grams_of(self, pieces: [Int]) -> Int { @scheme.empty_carton_grams + @grams_of(pieces) }
+fn Model.gross_grams_of(self, pieces: [Int]) -> Int {
+  @scheme.empty_carton_grams + @grams_of(pieces)
+}
 
 // Whether the pieces have several values in a dimension that's kept apart.
 fn Model.mixes(self, pieces: [Int]) -> Bool {

@@ -12,6 +12,7 @@ import ./packing { fill_cartons }
 import ./promises { all_acceptable, pieces_packed }
 import ./refusal { conflict, invalid }
 import ./scheme { Scheme }
+import ./sheet_promises { grams_of }
 
 pub data OrderedLine is Json { combination: Combination, ordered: Pieces, piece_grams: PieceGrams }
 pub type OrderedLines = List<OrderedLine> where 1 <= it.size <= 5_000
@@ -123,6 +124,19 @@ fn positions_of(lines: [Line]) -> Map<CombinationKey, Size> {
   var positions = Map<CombinationKey, Size>()
   for at, line in lines { positions[key_of(line.combination)] = at }
   positions
+}
+
+// What a piece of each of an earlier version's lines weighs now, or none if the line was dropped.
+pub fn Order.piece_weights(self, earlier: [Line]) -> List<PieceGrams?> {
+  claim result.size == earlier.size
+  claim if are_distinct(@lines) {
+    every at, line in earlier {
+      if result[at] is some(grams) { grams == grams_of(@lines, line.combination) }
+    }
+  }
+
+  positions = positions_of(@lines)
+  earlier.map(line => positions.get(key_of(line.combination)).map(at => @lines[at].piece_grams))
 }
 
 // Newly finished pieces, or a negative number to take back a miscount. Counts are added up, so that

@@ -9,7 +9,8 @@ import ./order { Order }
 import ./packing_list { PackingList }
 import ./scheme { Scheme }
 import ./state_promises {
-  has_sound_rows, has_true_counts, has_unique_cartons, keeps_finished_counts, ships_only_fit_cartons,
+  has_sound_rows, has_true_counts, has_unique_cartons, keeps_finished_counts,
+  ships_only_fit_cartons,
 }
 
 pub data Buyer { name: Label, scheme: Scheme }
