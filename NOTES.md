@@ -12,6 +12,7 @@ There are none.
 6. No two cartons of an order have the same number, and a list's cartons never change once it's made.
 7. Only merchandisers decide what a buyer ordered and how it's packed.
 8. No list is shipped with a carton that, by its order's terms at that moment, is over the weight limit or mixes what the buyer keeps apart.
+9. A packed list ships exactly when its `unfit_cartons` is empty.
 
 ## Other rules
 - Everyone who is signed in sees every buyer and order. Nobody signs up by themselves.

@@ -95,8 +95,9 @@ If `min_pieces` is left out, it's the same as `max_pieces`. A carton is filled a
 | `next_assortments` | The pieces that are `missing` from another assortment, nearest first |
 | `short` | The pieces still to pack before each combination is within the short tolerance |
 | `overweight_rules` | Rules that the weight limit keeps from packing some part of the order |
+| `unfit_cartons` | Each row that's unfit by the order's terms today, in order: its `first`, `last`, one carton's `gross_grams` today, and the `reasons`, which are `overweight`, `kept_apart` or both. It's empty for a shipped or canceled list, and a preview doesn't have it |
 
-A saved list shows the order as it stood when that list was packed. For what's left over or short today, see the order or its preview.
+Apart from `unfit_cartons`, a saved list shows the order as it stood when that list was packed. For what's left over or short today, see the order or its preview.
 
 Correcting a weight, or moving the order to a new scheme, can leave a packed carton over the weight limit or mixing what's now kept apart. Shipping its list then gets 409 `unfit_cartons`, and changes nothing. Cancel the list and pack again, or ship it once the order's terms make it fit.
 
@@ -121,6 +122,10 @@ Proved of what a list or a preview shows, as of when it's made (src/packing_list
 - The rows use each of the list's carton numbers once.
 - `beyond_surplus` and `short` are exact, and no combination that's short is left out.
 
+Proved of shipping, and of a saved list whenever it's shown (src/list_routes.stet and src/fitness_promises.stet):
+- A packed list ships exactly when its `unfit_cartons` is empty, and a refusal changes nothing.
+- `unfit_cartons` has each unfit row and no other, with its numbers, its weight today and its reasons. It's empty for a shipped or canceled list.
+
 Where the proofs stop:
 - They cover calls that return. One that panics gets an error, and saves nothing.
 - They take the store's tables on trust. Those about all the saved data show that an empty server meets them and that each change keeps them. Data that an earlier build saved isn't checked against them.
@@ -132,7 +137,8 @@ Checked on every change, which isn't saved otherwise, but not proved:
 Only tested:
 - That the rules go in order of preference and each goes on until it can't make another carton, and that an assortment's pieces agree in the dimensions that may mix but that its ratio doesn't name.
 - `overweight_rules` and `next_assortments`, including that finishing the pieces that one asks for makes that assortment.
-- That a valid order, amendment, shipment or cancellation is accepted, and that a bad scheme is refused, such as one with two rules of one name or the same share twice.
+- That `unfit_cartons` has its rows and their reasons in order, and each just once.
+- That a valid order, amendment or cancellation is accepted, and that a bad scheme is refused, such as one with two rules of one name or the same share twice.
 - That each line of an order has an allowed value for each of the buyer's dimensions. The proof about mixing compares the values that the lines have.
 - Who may use each route, people acting at the same time, and crashes, a bad disk and retries.
 - The largest orders, on the built server.

@@ -2,7 +2,7 @@
 import json { Json }
 import ./amounts { are_distinct }
 import ./carton { Item }
-import ./fitness_promises { gross_today, is_fit }
+import ./fitness_promises { is_fit, shows_unfit }
 import ./line { Line, PieceGrams }
 import ./order { Order }
 import ./packing_list { PackingList }
@@ -17,6 +17,7 @@ pub data UnfitRow is Json { first: Int, last: Int, gross_grams: Int, reasons: Li
 // The ratios and rules play no part, since a change to those doesn't make a carton unfit.
 pub fn unfit_cartons(list: PackingList, today: Order) -> List<UnfitRow> {
   claim if are_distinct(today.lines) { result.is_empty() == is_fit(list, today) }
+  claim if are_distinct(today.lines) { shows_unfit(result, list, today) }
 
   (scheme, packed_from) = (today.scheme, list.order.lines)
   weights = today.piece_weights(packed_from)

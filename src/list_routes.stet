@@ -6,7 +6,7 @@ import server/http { Created, Reply, Request, Response }
 import server/verbs { Verbs }
 import ./access { Merchandiser, Supervisor }
 import ./fitness { UnfitRow, unfit_cartons }
-import ./fitness_promises { is_fit }
+import ./fitness_promises { is_fit, shows_unfit }
 import ./packing_list { PackingList, Sheet, next_sheet }
 import ./paging { Listing, Paging }
 import ./state { Shipment, State, Status, database }
@@ -25,14 +25,28 @@ fn preview(_: Supervisor, request: Request, id: Str) -> Sheet {
   database.read(request, state => next_sheet(error.found(state.orders.get(id))))
 }
 
-data ListReply is Json { number: Int, status: Status, packed_at: Moment, sheet: format.Flat<Sheet> }
+data ListReply is Json {
+  number: Int,
+  status: Status,
+  packed_at: Moment,
+  sheet: format.Flat<Sheet>,
+  unfit_cartons: List<UnfitRow>,
+}
 
-fn ListReply.of(number: Int, shipment: Shipment) -> ListReply {
+fn ListReply.of(state: State, id: Str, number: Int, shipment: Shipment) -> ListReply {
+  claim if shipment.status is not :packed { result.unfit_cartons.is_empty() }
+  claim if shipment.status is :packed and has_sound_rows(state) {
+    state.orders.row(id) is some(today)
+      and result.unfit_cartons.is_empty() == is_fit(shipment.list, today)
+      and shows_unfit(result.unfit_cartons, shipment.list, today)
+  }
+
   ListReply {
     number,
     status: shipment.status,
     packed_at: shipment.packed_at,
     sheet: format.Flat(shipment.list.sheet()),
+    unfit_cartons: unfit_today(state, id, shipment),
   }
 }
 
@@ -52,7 +66,7 @@ fn add_list(edit state: State, id: Str, now: Moment) -> ListReply {
   }
 
   number = state.shipments.count_under(id) + 1
-  reply = ListReply.of(number, shipment)
+  reply = ListReply.of(state, id, number, shipment)
   state.orders.put(id, order)
   state.shipments.insert((id, number), shipment)
   proof one_list_changes((old state).shipments, state.shipments, (id, number))
@@ -62,13 +76,14 @@ fn add_list(edit state: State, id: Str, now: Moment) -> ListReply {
 fn show(_: Supervisor, request: Request, id: Str, number: Int) -> ListReply {
   database.read(
     request,
-    state => ListReply.of(number, error.found(state.shipments.get((id, number)))),
+    state => ListReply.of(state, id, number, error.found(state.shipments.get((id, number)))),
   )
 }
 
 fn ship(caller: Supervisor, request: Request, id: Str, number: Int) -> Response {
   database.write(request, caller, (state, _) => {
-    http.json_of(200, ListReply.of(number, ship_list(edit state, id, number)))
+    shipment = ship_list(edit state, id, number)
+    http.json_of(200, ListReply.of(state, id, number, shipment))
   })
 }
 
@@ -107,7 +122,7 @@ fn cancel(by: Merchandiser, request: Request, id: Str, number: Int) -> Response 
     var order = state.orders.get(id) else panic("orders are never removed")
     order.unpack(shipment.list.order.lines, shipment.list.runs)
     state.orders.put(id, order)
-    http.json_of(200, ListReply.of(number, shipment))
+    http.json_of(200, ListReply.of(state, id, number, shipment))
   })
 }
 

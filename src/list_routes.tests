@@ -3,7 +3,8 @@ import tasks
 import server/scenarios
 import ./draws { Step, draw_lines, draw_scheme, draw_step }
 import ./model { Model }
-import ./samples { hundred, mixed_tens, navy_lines, nordic, plain_scheme, solid_tens }
+import ./order { OrderedLine }
+import ./samples { hundred, mixed_tens, navy_lines, nordic, plain_scheme, size_ratio, solid_tens }
 import ./scenes { Factory, column, enter, with_factory, with_order }
 import ./scheme { Scheme }
 
@@ -119,8 +120,8 @@ test "if a list is shipped and canceled at the same time, only one happens" {
   })
 }
 
-// Shipping the first list is refused, and changes nothing.
-fn expect_held_back(factory: Factory) {
+// The first list shows these unfit cartons. Shipping it is refused, and changes nothing.
+fn expect_held_back(factory: Factory, unfit: Str) {
   Factory { rafi, order, .. } = factory
   before = (rafi.get(order).body, rafi.get("{order}/lists/1").body)
   refused = rafi.post("{order}/lists/1/ship", "")
@@ -128,7 +129,10 @@ fn expect_held_back(factory: Factory) {
 
   shown = rafi.get("{order}/lists/1")
   expect shown.text_at("status") == "packed" and (rafi.get(order).body, shown.body) == before
+  expect shown.json_at("unfit_cartons") == unfit
 }
+
+fn shows_none_unfit(list: scenarios.Reply) -> Bool { list.json_at("unfit_cartons") == "[]" }
 
 test "a list doesn't ship while a corrected weight puts its cartons over the limit" {
   small = hundred("Navy", "S")
@@ -139,20 +143,24 @@ test "a list doesn't ship while a corrected weight puts its cartons over the lim
     packed = rafi.post("{order}/lists", "")
     expect packed.int_at("cartons.1.first") == 2 and packed.int_at("cartons.1.last") == 3
     for row in 0..2 { expect packed.int_at("cartons.{row}.gross_grams") == 4800 }
+    expect shows_none_unfit(packed)
 
     expect factory.amend([small, hundred("Navy", "M", grams: 900)]).status() == 200
-    expect_held_back(factory)
+    expect_held_back(factory, `[{"first":2,"last":3,"gross_grams":9800,"reasons":["overweight"]}]`)
     expect rafi.get("{order}/lists/1").json_at("cartons") == packed.json_at("cartons")
 
     expect factory.amend([small, hundred("Navy", "M", grams: 521)]).status() == 200
-    expect_held_back(factory)
+    expect_held_back(factory, `[{"first":2,"last":3,"gross_grams":6010,"reasons":["overweight"]}]`)
 
     // This makes exactly the limit.
     expect factory.amend([small, hundred("Navy", "M", grams: 520)]).status() == 200
+    expect shows_none_unfit(rafi.get("{order}/lists/1"))
     shipped = rafi.post("{order}/lists/1/ship", "")
     expect shipped.status() == 200 and shipped.json_at("cartons") == packed.json_at("cartons")
+    expect shows_none_unfit(shipped)
 
     expect factory.amend([small, hundred("Navy", "M", grams: 900)]).status() == 200
+    expect shows_none_unfit(rafi.get("{order}/lists/1"))
     again = rafi.post("{order}/lists/1/ship", "")
     expect again.status() == 409 and again.text_at("error") == "already_shipped"
   })
@@ -170,16 +178,51 @@ test "a carton of two colors doesn't ship once its order's scheme keeps them apa
 
     strict = plain_scheme([mixed_tens])
     factory.change_scheme(Scheme { ..strict, max_gross_grams: 4900, empty_carton_grams: 1000 })
+    expect shows_none_unfit(rafi.get("{order}/lists/1"))
     expect factory.amend([red, navy], use_current_scheme: true).status() == 200
-    expect_held_back(factory)
+    expect_held_back(
+      factory,
+      `[{"first":1,"last":1,"gross_grams":5000,"reasons":["overweight","kept_apart"]}]`,
+    )
 
     // Within the weight limit, the colors are still enough to stop it.
     factory.change_scheme(strict)
     expect factory.amend([red, navy], use_current_scheme: true).status() == 200
-    expect_held_back(factory)
+    expect_held_back(factory, `[{"first":1,"last":1,"gross_grams":4800,"reasons":["kept_apart"]}]`)
 
     canceled = mita.post("{order}/lists/1/cancel", "")
-    expect canceled.status() == 200
+    expect canceled.status() == 200 and shows_none_unfit(canceled)
+  })
+}
+
+test "a changed ratio doesn't make a carton unfit" {
+  lines: List<OrderedLine> = [hundred("Navy", "S"), hundred("Navy", "M")]
+  with_order(plain_scheme([size_ratio("A", [(4, "S"), (6, "M")])]), lines, factory => {
+    Factory { rafi, order, .. } = factory
+    factory.finish(4, "Navy", "S")
+    factory.finish(6, "Navy", "M")
+    expect rafi.post("{order}/lists", "").status() == 201
+
+    factory.change_scheme(plain_scheme([size_ratio("A", [(5, "S"), (5, "M")])]))
+    expect factory.amend(lines, use_current_scheme: true).status() == 200
+    expect shows_none_unfit(rafi.get("{order}/lists/1"))
+    expect rafi.post("{order}/lists/1/ship", "").status() == 200
+  })
+}
+
+test "if a weight is corrected as its list ships, the list has either gone or is held back" {
+  with_order(plain_scheme([solid_tens]), [hundred("Navy", "S")], factory => {
+    Factory { rafi, order, .. } = factory
+    factory.finish(10, "Navy", "S")
+    _ = rafi.post("{order}/lists", "")
+    statuses = simulate(only: [], () => tasks.map_index(2, at => match at {
+      0 => factory.amend([hundred("Navy", "S", grams: 900)]).status()
+      else => rafi.post("{order}/lists/1/ship", "").status()
+    }))
+
+    shown = rafi.get("{order}/lists/1")
+    outcome = (statuses[1], shown.text_at("status"), shown.int_at("unfit_cartons.size"))
+    expect statuses[0] == 200 and outcome is (200, "shipped", 0) | (409, "packed", 1)
   })
 }
 
@@ -228,6 +271,10 @@ test "the routes accept and refuse as the model does, and show its counts" (roun
       take_step(factory, edit model, draw_step(model, turn))
       shown = factory.rafi.get(factory.order)
       expect column(shown, "finished") == model.finished and column(shown, "packed") == model.packed
+      for at in 0..model.lists.size {
+        expect factory.rafi.get("{factory.order}/lists/{at + 1}").json_at("unfit_cartons")
+          == json.encode(model.unfit_cartons(at))
+      }
     }
 
     // The lists that are still packed have been through the most amendments.

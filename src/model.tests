@@ -1,5 +1,6 @@
 // A slow model of an order, which packs one piece at a time and calls none of the program's code.
 import ./combination { Combination, Label }
+import ./fitness { Reason, UnfitRow }
 import ./order { Count, OrderedLine }
 import ./packing_list { CartonRow, Leftover, Needed, Quantity, Sheet, Totals }
 import ./scheme { Dimension, Fill, Rule, Scheme, Share }
@@ -155,17 +156,30 @@ pub fn Model.amend(edit self, scheme: Scheme, lines: List<OrderedLine>) -> Bool 
 
 pub fn Model.ship(edit self, list: Int) -> Bool {
   if list >= @lists.size or @lists[list].is_settled { return false }
-  for row in @lists[list].rows {
-    pieces = @pieces_of(row.contents)
-    if @gross_grams_of(pieces) > @scheme.max_gross_grams or @mixes(pieces) { return false }
-  }
+  if not @unfit_cartons(list).is_empty() { return false }
 
   @lists[list].is_settled = true
   true
 }
 
-fn Model.gross_grams_of(self, pieces: [Int]) -> Int {
-  @scheme.empty_carton_grams + @grams_of(pieces)
+pub fn Model.unfit_cartons(self, list: Int) -> List<UnfitRow> {
+  if @lists[list].is_settled { return [] }
+
+  var unfit = List<UnfitRow>()
+  for row in @lists[list].rows {
+    pieces = @pieces_of(row.contents)
+    gross_grams = @scheme.empty_carton_grams + @grams_of(pieces)
+    reasons: List<Reason> = match (gross_grams > @scheme.max_gross_grams, @mixes(pieces)) {
+      (true, true) => [:overweight, :kept_apart]
+      (true, false) => [:overweight]
+      (false, true) => [:kept_apart]
+      (false, false) => continue
+    }
+
+    unfit.push(UnfitRow { first: row.first, last: row.last, gross_grams, reasons })
+  }
+
+  unfit
 }
 
 // Whether the pieces have several values in a dimension that's kept apart.

@@ -1,4 +1,5 @@
 import ./draws { draw_lines, draw_scheme, draw_step }
+import ./fitness { unfit_cartons }
 import ./model { Model }
 
 type Rounds = Int where 2 <= it <= 4
@@ -33,5 +34,10 @@ test "an order matches the model, however it's counted, amended, packed and canc
 
     expect order.lines.map(line => Int(line.finished)) == model.finished
     expect order.lines.map(line => Int(line.packed)) == model.packed
+    for at, list in lists {
+      if model.lists[at].is_settled { continue }
+
+      expect unfit_cartons(list, order) == model.unfit_cartons(at)
+    }
   }
 }

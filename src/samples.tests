@@ -77,3 +77,8 @@ pub fn plain_scheme(rules: [Str]) -> Scheme {
 pub fn hundred(color: Label, size: Label, grams: PieceGrams = 400) -> OrderedLine {
   OrderedLine { combination: garment(color, size), ordered: 100, piece_grams: grams }
 }
+
+pub fn size_ratio(name: Str, shares: [(Int, Str)]) -> Text {
+  ratio = shares.map(((pieces, size)) => "\{\"of\": \{\"size\": \"{size}\"}, \"pieces\": {pieces}}")
+  "\{\"type\": \"assortment\", \"name\": \"{name}\", \"ratio\": [{ratio.join(", ")}]}"
+}
