@@ -95,6 +95,7 @@ If `min_pieces` is left out, it's the same as `max_pieces`. A carton is filled a
 | `next_assortments` | The pieces that are `missing` from another assortment, nearest first |
 | `short` | The pieces still to pack before each combination is within the short tolerance |
 | `overweight_rules` | Rules that the weight limit keeps from packing some part of the order |
+| `unmatched_rules` | Assortments that apply to no part of the order, because no color, destination or the like has a line for every share. It's only a warning, but may point to a mistyped ratio |
 | `unfit_cartons` | Each row that's unfit by the order's terms today, in order: its `first`, `last`, one carton's `gross_grams` today, and the `reasons`, which are `overweight`, `kept_apart` or both. It's empty for a shipped or canceled list, and a preview doesn't have it |
 
 Apart from `unfit_cartons`, a saved list shows the order as it stood when that list was packed. For what's left over or short today, see the order or its preview.
@@ -136,7 +137,7 @@ Checked on every change, which isn't saved otherwise, but not proved:
 
 Only tested:
 - That the rules go in order of preference and each goes on until it can't make another carton, and that an assortment's pieces agree in the dimensions that may mix but that its ratio doesn't name.
-- `overweight_rules` and `next_assortments`, including that finishing the pieces that one asks for makes that assortment.
+- `overweight_rules`, `unmatched_rules` and `next_assortments`, including that finishing the pieces that one asks for makes that assortment.
 - That `unfit_cartons` has its rows and their reasons in order, and each just once.
 - That a valid order, amendment or cancellation is accepted, and that a bad scheme is refused, such as one with two rules of one name or the same share twice.
 - That each line of an order has an allowed value for each of the buyer's dimensions. The proof about mixing compares the values that the lines have.

@@ -128,3 +128,10 @@ fn leaves_out_heaviest(scheme: Scheme, fill: Fill, weights: [PieceGrams]) -> Boo
 fn are_enough_but_too_heavy(scheme: Scheme, fill: Fill, piles: [Pile]) -> Bool {
   most_that_fit(scheme, piles) < fill.fewest() <= piles.sum(pile => pile.pieces)
 }
+
+// The assortments that apply to no part of the order. That's often a mistyped value in a ratio.
+pub fn unmatched_rules(scheme: Scheme, lines: [Line]) -> List<Label> {
+  scheme.rules
+    .filter(rule => rule is :assortment(each) and assortments(scheme, lines, each.ratio).is_empty())
+    .map(rule => rule.label())
+}

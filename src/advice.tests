@@ -78,3 +78,13 @@ test "a mixed rule is named if the light pieces are gone, and the rest are too h
   // Seven are too few for a carton, whatever they weigh.
   expect overweight_rules(scheme, [small, stock("Navy", "L", 7, grams: 700)]).is_empty()
 }
+
+test "an assortment is matched if one color has all of its sizes, whatever the counts and weights" {
+  var scheme = with_rules([one_to_two])
+  scheme.dimensions[0].may_mix = each(false, true)
+  (small, medium) = (stock("Navy", "S", 9), stock("Red", "M", 9))
+  expect unmatched_rules(scheme, [small, medium]) == ["A"]
+
+  unpackable = Line { ..stock("Red", "S", 0, grams: 9000), ordered: 0 }
+  expect unmatched_rules(scheme, [small, medium, unpackable]).is_empty()
+}

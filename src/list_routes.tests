@@ -226,6 +226,29 @@ test "if a weight is corrected as its list ships, the list has either gone or is
   })
 }
 
+test "ratios that apply to no part of the order are named, by the terms that a list was packed under" {
+  scheme = plain_scheme([
+    size_ratio("A", [(4, "S"), (6, "m")]),
+    size_ratio("B", [(5, "S"), (5, "M")]),
+    size_ratio("C", [(5, "M"), (5, "L")]),
+    solid_tens,
+  ])
+  lines: List<OrderedLine> = [hundred("Navy", "S"), hundred("Navy", "M"), hundred("Red", "L")]
+  with_order(scheme, lines, factory => {
+    Factory { rafi, order, .. } = factory
+    expect rafi.get("{order}/preview").json_at("unmatched_rules") == `["A","C"]`
+
+    factory.finish(10, "Navy", "S")
+    packed = rafi.post("{order}/lists", "")
+    expect packed.int_at("totals.cartons") == 1 and packed.text_at("cartons.0.rule") == "solid"
+    expect packed.json_at("unmatched_rules") == `["A","C"]`
+
+    expect factory.amend(lines + [hundred("Navy", "L")]).status() == 200
+    expect rafi.get("{order}/preview").json_at("unmatched_rules") == `["A"]`
+    expect rafi.post("{order}/lists/1/ship", "").json_at("unmatched_rules") == `["A","C"]`
+  })
+}
+
 fn expect_verdict(reply: scenarios.Reply, is_accepted: Bool) {
   expect reply.status() == if is_accepted { 200 } else { 409 }
 }

@@ -69,15 +69,20 @@ fn Model.loose(self, fill: Fill, from: [Int], take pieces: List<Int> = []) -> Li
 fn Model.assorted(self, ratio: [Share], like: Combination) -> List<Int>? {
   var pieces = List<Int>()
   for share in ratio {
-    var wanted = copy like
-    for name, value in share.of { wanted[name] = value }
-    at = try @find(wanted)
+    at = try @find_share(share, like)
     for _ in 0..share.pieces {
       if not @add_piece(edit pieces, at) { return none }
     }
   }
 
   pieces
+}
+
+// The line that has the share's values, and is otherwise the same as `like`.
+fn Model.find_share(self, share: Share, like: Combination) -> Size? {
+  var wanted = copy like
+  for name, value in share.of { wanted[name] = value }
+  @find(wanted)
 }
 
 // One carton of the most preferred rule that can make any.
@@ -211,6 +216,7 @@ pub fn Model.pack_and_compare(edit self, sheet: Sheet) {
   expect sheet.leftovers == @leftovers()
   expect sheet.short == @short()
   expect sheet.overweight_rules == @overweight_rules()
+  expect sheet.unmatched_rules == @unmatched_rules()
   for needed in sheet.next_assortments { @check_needed(needed) }
 
   // No order is promised among one rule's assortments that are equally near.
@@ -366,4 +372,16 @@ fn Model.can_pack(self, rule: Rule, at: Int) -> Bool {
       @add_piece(edit pieces, at) and @loose(fill, @lightest_first(), pieces) is not none
     }
   }
+}
+
+fn Model.unmatched_rules(self) -> List<Label> {
+  var names = List<Label>()
+  for rule in @scheme.rules {
+    :assortment(each) = rule else continue
+    applies =
+      @lines.any(line => each.ratio.all(share => @find_share(share, line.combination) is not none))
+    if not applies { names.push(each.name) }
+  }
+
+  names
 }

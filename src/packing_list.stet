@@ -96,6 +96,7 @@ pub data Sheet is Json {
   next_assortments: List<Needed>,
   short: List<Quantity>,
   overweight_rules: List<Label>,
+  unmatched_rules: List<Label>,
 }
 
 // The sheet of the list that would be packed next. This packs a copy of the order.
@@ -154,6 +155,7 @@ pub fn PackingList.sheet(self) -> Sheet {
     next_assortments,
     short: shortfalls(scheme, lines),
     overweight_rules: advice.overweight_rules(scheme, lines),
+    unmatched_rules: advice.unmatched_rules(scheme, lines),
   }
 }
 
