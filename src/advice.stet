@@ -4,15 +4,38 @@ import ./carton { Item, assortments, is_too_heavy, sharing_groups }
 import ./combination { Label }
 import ./line { Line, PieceGrams }
 import ./piles { Pile, fullest_load, most_that_fit, packable_piles }
-import ./scheme { CartonPieces, Fill, Scheme }
+import ./scheme { CartonPieces, Fill, Rule, Scheme }
 
 // An assortment carton, and the pieces of it that aren't among the leftovers.
 pub data NextAssortment { rule: Size, contents: List<Item>, missing: List<Item> }
 
+pub data Advice {
+  next_assortments: List<NextAssortment>,
+  overweight_rules: List<Label>,
+  unmatched_rules: List<Label>,
+}
+
+// For each of the scheme's rules, the cartons that hold its ratio, if it has one.
+type Matches = List<List<List<Item>>>
+
+pub fn advise(scheme: Scheme, lines: [Line]) -> Advice {
+  // This is most of the work for a large order, so it's done just once.
+  matches: Matches = scheme.rules.map(rule => match rule {
+    :assortment(assortment) => assortments(scheme, lines, assortment.ratio)
+    :single_size(_) | :mixed(_) => []
+  })
+
+  Advice {
+    next_assortments: next_assortments(scheme, lines, matches),
+    overweight_rules: overweight_rules(scheme, lines, matches),
+    unmatched_rules: unmatched_rules(scheme, matches),
+  }
+}
+
 // The assortments that are nearest to complete come first, and the scheme's preference settles a
 // tie. No two share a line, so no leftover piece and no room under the surplus is counted twice.
-pub fn next_assortments(scheme: Scheme, lines: [Line]) -> List<NextAssortment> {
-  var candidates = possible_assortments(scheme, lines)
+fn next_assortments(scheme: Scheme, lines: [Line], matches: Matches) -> List<NextAssortment> {
+  var candidates = possible_assortments(scheme, lines, matches)
   candidates.sort_by_int(each => each.missing.sum(item => item.pieces))
 
   rivals = Rivals(scheme, lines, candidates)
@@ -29,11 +52,10 @@ pub fn next_assortments(scheme: Scheme, lines: [Line]) -> List<NextAssortment> {
 }
 
 // Leaves out those that no further pieces would help: too heavy, or past the allowed surplus.
-fn possible_assortments(scheme: Scheme, lines: [Line]) -> List<NextAssortment> {
+fn possible_assortments(scheme: Scheme, lines: [Line], matches: Matches) -> List<NextAssortment> {
   var found = List<NextAssortment>()
-  for rule, kind in scheme.rules {
-    :assortment(assortment) = kind else continue
-    for contents in assortments(scheme, lines, assortment.ratio) {
+  for rule, cartons in matches {
+    for contents in cartons {
       if is_too_heavy(scheme, lines, contents) { continue }
       if contents.any(item => item.pieces > lines[item.line].room(scheme)) { continue }
 
@@ -103,19 +125,15 @@ fn covers(offered: [Item], wanted: [Item]) -> Bool {
 
 // The rules that the weight limit keeps from packing some part of the order. That's often a mistake
 // in a weight, which would otherwise go unexplained.
-pub fn overweight_rules(scheme: Scheme, lines: [Line]) -> List<Label> {
-  overweight = scheme.rules.filter(rule => match rule {
-    :assortment(assortment) => {
-      assortments(scheme, lines, assortment.ratio).any(each => is_too_heavy(scheme, lines, each))
-    }
+fn overweight_rules(scheme: Scheme, lines: [Line], matches: Matches) -> List<Label> {
+  names_where(scheme, (at, rule) => match rule {
+    :assortment(_) => matches[at].any(each => is_too_heavy(scheme, lines, each))
     :single_size(fill) => lines.any(line => leaves_out_heaviest(scheme, fill, [line.piece_grams]))
     :mixed(fill) => sharing_groups(scheme, lines, scheme.dimension_names()).any(group => {
-      leaves_out_heaviest(scheme, fill, group.map(at => lines[at].piece_grams))
+      leaves_out_heaviest(scheme, fill, group.map(line => lines[line].piece_grams))
         or are_enough_but_too_heavy(scheme, fill, packable_piles(scheme, lines, group))
     })
   })
-
-  overweight.map(rule => rule.label())
 }
 
 // Whether one of the heaviest pieces is too much, even in the emptiest carton of the lightest.
@@ -130,8 +148,15 @@ fn are_enough_but_too_heavy(scheme: Scheme, fill: Fill, piles: [Pile]) -> Bool {
 }
 
 // The assortments that apply to no part of the order. That's often a mistyped value in a ratio.
-pub fn unmatched_rules(scheme: Scheme, lines: [Line]) -> List<Label> {
-  scheme.rules
-    .filter(rule => rule is :assortment(each) and assortments(scheme, lines, each.ratio).is_empty())
-    .map(rule => rule.label())
+fn unmatched_rules(scheme: Scheme, matches: Matches) -> List<Label> {
+  names_where(scheme, (at, rule) => rule is :assortment(_) and matches[at].is_empty())
+}
+
+fn names_where(scheme: Scheme, is_named: fn(Size, Rule) -> Bool) -> List<Label> {
+  var names = List<Label>()
+  for at, rule in scheme.rules {
+    if is_named(at, rule) { names.push(rule.label()) }
+  }
+
+  names
 }

@@ -1,7 +1,7 @@
 // A packing list, as it's stored and as people read it.
 import json { Json }
 import server/store
-import ./advice
+import ./advice { advise }
 import ./amounts {
   are_distinct, finished_of, in_carton, in_runs, only_combinations_matter, packed_of,
 }
@@ -142,7 +142,8 @@ pub fn PackingList.sheet(self) -> Sheet {
   (scheme, lines) = (@order.scheme, @order.lines)
   cartons = @carton_rows()
   totals = totals_of(cartons)
-  next_assortments = advice.next_assortments(scheme, lines).map(next => Needed {
+  advice = advise(scheme, lines)
+  next_assortments = advice.next_assortments.map(next => Needed {
     rule: scheme.rules[next.rule].label(),
     missing: quantities(lines, next.missing),
   })
@@ -154,8 +155,8 @@ pub fn PackingList.sheet(self) -> Sheet {
     leftovers: leftovers(scheme, lines),
     next_assortments,
     short: shortfalls(scheme, lines),
-    overweight_rules: advice.overweight_rules(scheme, lines),
-    unmatched_rules: advice.unmatched_rules(scheme, lines),
+    overweight_rules: advice.overweight_rules,
+    unmatched_rules: advice.unmatched_rules,
   }
 }
 
