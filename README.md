@@ -9,6 +9,8 @@ An HTTP service where merchandisers define each buyer's order dimensions and car
 
 One server is for one factory. It listens on `HOST` and `PORT` (127.0.0.1:8080), and keeps its data in the folder `DATA` (data/). The two `ADMIN_` settings make the first account. If it's reached by a domain name, list that in `HOSTS`.
 
+The account that `ADMIN_NAME` makes outranks the other admins, so it can shut out one who has left. Nobody can change it through /people, not even an account from another `ADMIN_NAME`, so keep its password safe. Accounts that an earlier build saved stay as they are, and its first account is an ordinary admin. To give such a factory an account that outranks them, start the server with a new `ADMIN_NAME`, which no account has yet.
+
 Memory limits how many lists a server can hold. Every list stays in memory for good, with a copy of its order, even once it's shipped or canceled. One takes about 0.2 MB for an order of 500 lines, and 2 MB for 5,000. Once three quarters of the server's memory is used, new lists get 507, and so can counts for any order. With 1 GB, that's after about 330 lists of 5,000 lines.
 
 ## An example
@@ -56,7 +58,7 @@ A merchandiser may do all that a supervisor may, and an admin all that either ma
 | `POST /logout` | supervisor | Ends the session |
 | `PUT /me/password` | supervisor | `old_password`, `new_password` |
 | `GET /people`, `POST /people` | admin | `name`, `password`, `role` |
-| `PATCH /people/:id` | admin | Any of `role`, `disabled`, `password` |
+| `PATCH /people/:id` | admin | Any of `role`, `disabled`, `password`. Only an account from `ADMIN_NAME` may change an admin |
 | `GET /buyers`, `GET /buyers/:id` | supervisor | Lists buyers, or shows one's scheme |
 | `POST /buyers`, `PUT /buyers/:id` | merchandiser | `name`, `scheme` |
 | `GET /buyers/:id/orders`, `GET /orders/:id` | supervisor | Shows what's ordered, finished and packed |
@@ -141,7 +143,7 @@ Only tested:
 - That `unfit_cartons` has its rows and their reasons in order, and each just once.
 - That a valid order, amendment or cancellation is accepted, and that a bad scheme is refused, such as one with two rules of one name or the same share twice.
 - That each line of an order has an allowed value for each of the buyer's dimensions. The proof about mixing compares the values that the lines have.
-- Who may use each route, people acting at the same time, and crashes, a bad disk and retries.
+- Who may use each route or change an account, people acting at the same time, and crashes, a bad disk and retries.
 - The largest orders, on the built server.
 
 Generated orders are also counted, corrected, amended, packed, shipped and canceled beside a slow model (src/model.tests), both directly and through the routes. They have to agree on what's refused, and on each field in the table of a packing list above.

@@ -9,8 +9,14 @@ pub table Role | rank: Int {
   admin        | 2
 }
 
+// The rank of an account that ADMIN_NAME makes, which lets it change the other admins. It isn't a
+// Role, so that no request can ask for it.
+pub const chief_admin_rank = Role.admin.rank + 1
+
 pub fn Role.of_rank(rank: Int) -> Role {
-  Role.all.first_where(role => role.rank == rank) else panic("every member's rank is a Role's")
+  if rank == chief_admin_rank { return :admin }
+
+  Role.all.first_where(role => role.rank == rank) else panic("every other rank is a Role's")
 }
 
 // A handler's first parameter is one of these, and names the lowest role that may call it.

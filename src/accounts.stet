@@ -88,7 +88,7 @@ fn change_person(admin: Admin, request: Request, id: Str, change: PersonChange) 
       none => {}
     }
 
-    // This comes last, since one admin can't change another.
+    // This comes last, since the new role may be the caller's own, and nobody can change an equal.
     if change.role is some(role) {
       members.set_role(edit tx, id, role.rank, permission, database)
     }

@@ -1,4 +1,4 @@
-import server/scenarios { anonymous }
+import server/scenarios { TestClient, anonymous, start }
 import ./scenes { hire, post_person, signed_in, try_login, with_server }
 
 with scenarios
@@ -29,6 +29,70 @@ test "the admin changes a role, shuts someone out and lets them back in" {
     expect boss.patch(path, `{"disabled":false,"password":"a fresh start"}`).status() == 200
     expect try_login("mita", "a fresh start").text_at("role") == "supervisor"
     expect boss.patch("/people/nobody", `{}`).status() == 404
+  })
+}
+
+fn add_admin(name: Str) -> Text {
+  "/people/{post_person(signed_in("boss"), name, "admin").text_at("id")}"
+}
+
+fn path_of(name: Str) -> Text { "/people/{try_login(name, "{name} password").text_at("id")}" }
+
+fn expect_outranked(by: TestClient, path: Str) {
+  for change in [
+    `{"disabled":true}`,
+    `{"disabled":false}`,
+    `{"role":"supervisor"}`,
+    `{"role":"admin"}`,
+    `{"password":"taken over now"}`,
+  ] {
+    refused = by.patch(path, change)
+    expect refused.status() == 403 and refused.text_at("error") == "outranked"
+  }
+}
+
+test "only the account from ADMIN_NAME changes admins, and nobody changes it" {
+  with_server(() => {
+    (first, second) = (add_admin("anis"), add_admin("bina"))
+    (boss, anis, bina) = (signed_in("boss"), signed_in("anis"), signed_in("bina"))
+    for path in [first, second, path_of("boss")] { expect_outranked(anis, path) }
+    expect_outranked(boss, path_of("boss"))
+
+    expect boss.patch(first, `{"disabled":true}`).status() == 200
+    expect anis.get("/buyers").status() == 401
+
+    demoted = boss.patch(second, `{"role":"supervisor"}`)
+    expect demoted.status() == 200 and demoted.text_at("role") == "supervisor"
+    expect bina.get("/people").status() == 403
+
+    expect boss.patch(first, `{"disabled":false,"password":"a fresh start"}`).status() == 200
+    expect try_login("anis", "anis password").status() == 401
+    expect try_login("anis", "a fresh start").text_at("role") == "admin"
+  })
+}
+
+test "the account from ADMIN_NAME shows as an admin, and can't give its rank to another" {
+  with_server(() => {
+    (boss, other) = (signed_in("boss"), add_admin("anis"))
+    expect try_login("boss", "boss password").text_at("role") == "admin"
+    expect boss.get("/people").text_at("people.0.role") == "admin"
+
+    mita = hire("mita", "merchandiser")
+    expect boss.patch(path_of("mita"), `{"role":"admin"}`).status() == 200
+    expect_outranked(mita, other)
+  })
+}
+
+test "a new ADMIN_NAME outranks the saved admins, and a name that's in use gains nothing" {
+  with_server(() => {
+    (first, second) = (add_admin("anis"), add_admin("bina"))
+    start(["ADMIN_NAME=anis", "ADMIN_PASSWORD=anis password"])
+    expect_outranked(signed_in("anis"), second)
+
+    start(["ADMIN_NAME=heir", "ADMIN_PASSWORD=heir password"])
+    expect signed_in("heir").patch(first, `{"disabled":true}`).status() == 200
+    expect_outranked(signed_in("heir"), path_of("boss"))
+    expect_outranked(signed_in("boss"), path_of("heir"))
   })
 }
 

@@ -8,7 +8,7 @@ import server/config
 import server/http
 import server/members
 import server/saved_state
-import ./access { Role }
+import ./access { Role, chief_admin_rank }
 import ./accounts
 import ./buyer_routes
 import ./list_routes
@@ -49,7 +49,7 @@ pub fn main() {
   // Check the settings first, since opening the data may upgrade it, and that can't be undone.
   http_config.validate(host)
   with saved_state.Store = database.open() {
-    members.add_admin_from_env("ADMIN_NAME", "ADMIN_PASSWORD", database, Role.admin.rank)
+    members.add_admin_from_env("ADMIN_NAME", "ADMIN_PASSWORD", database, chief_admin_rank)
 
     // Up to four cores serve requests. They share what's provided above, and each has its own
     // copy of anything that's created inside this call.
