@@ -1,5 +1,6 @@
 // Runs the largest orders through the built server: 5,000 lines in 8 dimensions, nearly 2 MB, under
-// 50 assortments of 50 shares. Their lists have to outlast a kill.
+// 50 assortments of 50 shares. Their lists have to outlast a kill. One is then reweighed and
+// shipped.
 import exec
 import json { Json }
 import settings
@@ -28,7 +29,8 @@ data Count { combination: Combination, pieces: Int }
 data Counts is Json { counts: List<Count> }
 data Saved is Json { id: Text }
 data Totals { cartons: Int, pieces: Int }
-data Sheet is Json { totals: Totals }
+data UnfitRow { gross_grams: Int }
+data Sheet is Json { totals: Totals, unfit_cartons: List<UnfitRow> = [] }
 
 const line_count = 5_000
 
@@ -84,6 +86,12 @@ fn check_totals(api: web.Client, order: Str, expected: Totals) {
   }
 }
 
+fn set_weights(api: web.Client, order: Str, counts: [Count], piece_grams: Int) {
+  lines = counts.map(count => Line { combination: count.combination, piece_grams })
+  request = web.Request { method: "PUT", body: :json(json.encode(Order { lines })) }
+  _ = api.request("/orders/{order}", request)
+}
+
 fn main() {
   url = settings.url("URL") else panic("URL isn't set")
   var api = web.Client { site: web.site(url) }, server = start()
@@ -116,5 +124,14 @@ fn main() {
 
   // 50 colors suit every rule, and the last has just the sizes for the first rule.
   check_totals(api, longest, Totals { cartons: 2_501, pieces: 2_501 * 50 })
+
+  set_weights(api, longest, scarce, 1_000_000)
+  unfit = fetch_sheet(api, "GET", "/orders/{longest}/lists/1").unfit_cartons
+  if unfit != List.filled(2_501, UnfitRow { gross_grams: 50_001_000 }) {
+    panic("the unfit cartons are wrong")
+  }
+
+  set_weights(api, longest, scarce, 100)
+  _ = fetch_sheet(api, "POST", "/orders/{longest}/lists/1/ship")
   if exec.stop(server, :term, 10s) is not :exited(0) { panic("the server didn't stop cleanly") }
 }
