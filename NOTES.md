@@ -13,6 +13,9 @@ There are none.
 7. Only merchandisers decide what a buyer ordered and how it's packed.
 8. No list is shipped with a carton that, by its order's terms at that moment, is over the weight limit or mixes what the buyer keeps apart.
 9. A packed list ships exactly when its `unfit_cartons` is empty.
+10. An interim list has only cartons that were in the plan, and never takes a piece that an earlier row of the plan still needs.
+11. If an unamended order is finished exactly as ordered, and packed only by interim lists until none is possible, those not canceled hold the same cartons as one ordinary list at the end would, however the counts arrived.
+12. A list for one part holds no piece of another.
 
 ## Other rules
 - Everyone who is signed in sees every buyer and order. Nobody signs up by themselves.
@@ -31,9 +34,13 @@ There are none.
 - A carton is full only at `max_pieces`, and not at the weight limit. If just 5 of 10 coats fit, a rule with no `min_pieces` packs none, and is named in `overweight_rules`.
 - A mixed carton takes the lightest pieces first, and among equals goes by the order's lines. That can leave heavy ones that can't make its minimum within the weight limit.
 - An assortment doesn't apply to a color or destination for which one of its shares has no line in the order. If it applies to no part of the order, it's named in `unmatched_rules`, whatever the counts and weights. That's only a warning, and a saved list gives it by the terms that it was packed under.
-- The pieces for another assortment are counted from the real leftovers, after the later rules have packed theirs. So a scheme whose last rule packs everything always asks for a whole ratio.
-- Of assortments that would use the same combination, only the one that needs the fewest pieces is suggested. None is suggested that would be too heavy or pass the surplus, or whose missing pieces an earlier rule would take. Each suggestion is for when the list has been packed, and just those pieces are added.
+- On an ordinary list, the pieces for another assortment are counted from the real leftovers, after the later rules have packed theirs. So a scheme whose last rule packs everything always asks for a whole ratio.
+- Of assortments that would use the same combination, an ordinary list suggests only the one that needs the fewest pieces. None is suggested that would be too heavy or pass the surplus, or whose missing pieces an earlier rule would take. Each suggestion is for when the list has been packed, and just those pieces are added.
 - A mixed rule is in `overweight_rules` if one piece of some line is too heavy for it, even with the lightest pieces that may join it making up the carton's minimum. It's also there if enough pieces are left over for that minimum, within the surplus, and even the lightest of them are too heavy together.
+- The plan is for what's ordered and not yet packed, so it never reaches into the surplus. It isn't saved, and holds no piece back from an ordinary list or from a count that takes pieces back.
+- An interim list leaves out a suggestion if any earlier row of the plan, of whatever kind of rule, is still short of one of the missing combinations.
+- An interim list, or one for a part, gives `leftovers`, `short` and `overweight_rules` by what's really left in the whole order once it's packed, and not by what a whole ordinary list would leave.
+- The preview and a new list refuse an option that's blank or given twice, and take only `true` or `false` for `interim`. They accept a body only if it holds nothing: it's blank, `{}`, `[]` or `null`.
 - A request's counts are applied in order, and are saved all together or not at all. Only leftover pieces can be taken back.
 - An amendment can't drop a line that has finished pieces, or allow less than is packed. So an order with finished pieces can't move to a scheme with other dimensions.
 - Buyers' names, and one buyer's order references, are unique whatever their case.
