@@ -42,6 +42,9 @@ pub fn Line.fewest_allowed(self, scheme: Scheme) -> Size {
 
 pub fn Line.leftover(self) -> Size { @finished - @packed }
 
+// How many of the ordered pieces aren't packed yet, whether or not they're finished.
+pub fn Line.to_pack(self) -> Pieces { max(@ordered - @packed, 0) }
+
 // How many more pieces the buyer would take.
 pub fn Line.room(self, scheme: Scheme) -> Size { @most_allowed(scheme) - @packed }
 

@@ -4,6 +4,7 @@ import server/scenarios
 import ./draws { Step, draw_lines, draw_scheme, draw_step }
 import ./model { Model }
 import ./order { OrderedLine }
+import ./plan_routes { PlanReply }
 import ./samples { hundred, mixed_tens, navy_lines, nordic, plain_scheme, size_ratio, solid_tens }
 import ./scenes { Factory, column, enter, with_factory, with_order }
 import ./scheme { Scheme }
@@ -265,6 +266,7 @@ fn take_step(factory: Factory, edit model: Model, step: Step) {
       expect_verdict(factory.amend(lines, use_current_scheme: true), model.amend(scheme, lines))
     }
     :pack => {
+      model.compare_plan(json.decode<PlanReply>(rafi.get("{order}/plan").body))
       preview = json.decode<Sheet>(rafi.get("{order}/preview").body)
       model.pack_and_compare(preview)
       packed = rafi.post("{order}/lists", "")

@@ -13,6 +13,7 @@ import ./accounts
 import ./buyer_routes
 import ./list_routes
 import ./order_routes
+import ./plan_routes
 import ./state { database }
 
 // Room for an order of thousands of combinations. The slowest that the limits allow takes about
@@ -24,6 +25,7 @@ fn add_routes(edit router: http.Router<Text>) {
   router.with(large_orders, group => {
     buyer_routes.add_routes(edit group)
     order_routes.add_routes(edit group)
+    plan_routes.add_routes(edit group)
     list_routes.add_routes(edit group)
   })
 

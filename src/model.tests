@@ -3,6 +3,7 @@ import ./combination { Combination, Label }
 import ./fitness { Reason, UnfitRow }
 import ./order { Count, OrderedLine }
 import ./packing_list { CartonRow, Leftover, Needed, Quantity, Sheet, Totals }
+import ./plan_routes { PlanReply }
 import ./scheme { Dimension, Fill, Rule, Scheme, Share }
 
 // More pieces or grams than any generated order comes near.
@@ -111,6 +112,47 @@ fn Model.pack(edit self) -> List<Carton> {
   }
 
   cartons
+}
+
+// A row of the plan.
+data Planned { carton: Carton, cartons: Int, ready: Int = 0 }
+
+// The order with just the pieces that are still to pack as its leftovers.
+fn Model.as_ordered(take self) -> Model {
+  for at, line in @lines { @finished[at] = max(line.ordered, @packed[at]) }
+  self
+}
+
+fn Model.plan(self) -> List<Planned> {
+  var complete = @as_ordered(), used = copy @packed, rows = List<Planned>()
+  for carton, alike in complete.pack().group_by(each => each) {
+    var row = Planned { carton, cartons: alike.size }
+    for _ in alike {
+      var dealt = List<Int>()
+      for at in carton.1 {
+        used[at] += 1
+        if used[at] <= @finished[at] { dealt.push(at) }
+      }
+
+      if dealt == carton.1 { row.ready += 1 }
+    }
+
+    rows.push(row)
+  }
+
+  rows
+}
+
+pub fn Model.compare_plan(self, plan: PlanReply) {
+  shown = plan.rows.map(row => (row.rule, @pieces_of(row.contents), row.cartons, row.ready))
+  expected = @plan().map(row => (row.carton.0, row.carton.1, row.cartons, row.ready))
+  expect shown.sorted() == expected.sorted()
+  expect shown.map(row => row.0) == expected.map(row => row.0)
+
+  var complete = @as_ordered()
+  _ = complete.pack()
+  expect plan.unplanned == complete.leftovers()
+    .map(left => Quantity { combination: left.combination, pieces: left.pieces })
 }
 
 fn Model.pieces_of(self, contents: [Quantity]) -> List<Int> {

@@ -233,7 +233,7 @@ spec fn PackingList.are_numbered(self, rows: [CartonRow]) -> Bool {
   }
 }
 
-fn quantities(lines: [Line], items: [Item]) -> List<Quantity> {
+pub fn quantities(lines: [Line], items: [Item]) -> List<Quantity> {
   claim if are_distinct(lines) { weight_of(lines, result) == grams_in(lines, items) }
 
   items.map(item => Quantity { combination: lines[item.line].combination, pieces: item.pieces })

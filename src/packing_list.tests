@@ -1,6 +1,7 @@
 import ./draws { draw_lines, draw_scheme, draw_step }
 import ./fitness { unfit_cartons }
 import ./model { Model }
+import ./plan_routes { PlanReply }
 
 type Rounds = Int where 2 <= it <= 4
 
@@ -24,6 +25,7 @@ test "an order matches the model, however it's counted, amended, packed and canc
         expect order.amended("PO", scheme, lines) fails _
       }
       :pack => {
+        model.compare_plan(PlanReply.of(order))
         list = PackingList.pack(edit order)
         model.pack_and_compare(list.sheet())
         if not list.runs.is_empty() { lists.push(list) }

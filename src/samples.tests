@@ -82,3 +82,19 @@ pub fn size_ratio(name: Str, shares: [(Int, Str)]) -> Text {
   ratio = shares.map(((pieces, size)) => "\{\"of\": \{\"size\": \"{size}\"}, \"pieces\": {pieces}}")
   "\{\"type\": \"assortment\", \"name\": \"{name}\", \"ratio\": [{ratio.join(", ")}]}"
 }
+
+pub const four_to_six: Text = size_ratio("A", [(4, "S"), (6, "M")])
+
+// Its last rule packs anything, so an ordinary list leaves nothing for tomorrow's assortments.
+pub fn daily_scheme() -> Scheme {
+  any_mix = `{"type": "mixed", "name": "mix", "max_pieces": 10, "min_pieces": 1}`
+  plain_scheme([four_to_six, solid_tens, any_mix])
+}
+
+pub fn ordered(pieces: Pieces, color: Label, size: Label, grams: PieceGrams = 400) -> OrderedLine {
+  OrderedLine { combination: garment(color, size), ordered: pieces, piece_grams: grams }
+}
+
+pub fn daily_lines(color: Label) -> List<OrderedLine> {
+  [ordered(20, color, "S"), ordered(53, color, "M")]
+}

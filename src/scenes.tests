@@ -4,6 +4,8 @@ import server/scenarios { Reply, TestClient, anonymous, as_user }
 import ./combination { Label }
 import ./main
 import ./order { Count, OrderedLine }
+import ./packing_list { Quantity }
+import ./plan_routes { PlanReply }
 import ./samples { buyer_json, garment, navy_counts, navy_lines, nordic }
 import ./scheme { Scheme }
 
@@ -70,4 +72,15 @@ pub fn enter(by: TestClient, order: Str, small: Int, medium: Int, large: Int) ->
 // One field of each of an order's lines.
 pub fn column(order: Reply, field: Str) -> List<Int> {
   List.filled_by(order.int_at("lines.size"), at => order.int_at("lines.{at}.{field}"))
+}
+
+// As in "4 Navy S, 6 Navy M".
+pub fn describe(quantities: [Quantity]) -> Text {
+  quantities.map(each => "{each.pieces} {each.combination.values().join(" ")}").join(", ")
+}
+
+// Describes each row with how many of its cartons are ready, as in "1 of 2 solid: 10 Navy M".
+pub fn Factory.plan(self) -> List<Text> {
+  rows = json.decode<PlanReply>(@rafi.get("{@order}/plan").body).rows
+  rows.map(row => "{row.ready} of {row.cartons} {row.rule}: {describe(row.contents)}")
 }
