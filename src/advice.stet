@@ -1,10 +1,11 @@
-// What stands between the leftovers and more cartons. The lines here have just been packed, so no
-// rule can make a carton of what's left.
+// What stands between the leftovers and more cartons, just after a list has been packed.
 import ./carton { Item, assortments, is_too_heavy, sharing_groups }
 import ./combination { Label }
 import ./line { Line, PieceGrams }
 import ./piles { Pile, fullest_load, most_that_fit, packable_piles }
+import ./plan { make_plan }
 import ./scheme { CartonPieces, Fill, Rule, Scheme }
+import ./scope { Scope }
 
 // An assortment carton, and the pieces of it that aren't among the leftovers.
 pub data NextAssortment { rule: Size, contents: List<Item>, missing: List<Item> }
@@ -18,7 +19,7 @@ pub data Advice {
 // For each of the scheme's rules, the cartons that hold its ratio, if it has one.
 type Matches = List<List<List<Item>>>
 
-pub fn advise(scheme: Scheme, lines: [Line]) -> Advice {
+pub fn advise(scheme: Scheme, lines: [Line], scope: Scope = Scope {}) -> Advice {
   // This is most of the work for a large order, so it's done just once.
   matches: Matches = scheme.rules.map(rule => match rule {
     :assortment(assortment) => assortments(scheme, lines, assortment.ratio)
@@ -26,17 +27,38 @@ pub fn advise(scheme: Scheme, lines: [Line]) -> Advice {
   })
 
   Advice {
-    next_assortments: next_assortments(scheme, lines, matches),
+    next_assortments: if scope.is_interim {
+      planned_assortments(scheme, lines)
+    } else {
+      next_assortments(scheme, lines, matches)
+    },
     overweight_rules: overweight_rules(scheme, lines, matches),
     unmatched_rules: unmatched_rules(scheme, matches),
   }
 }
 
+// Packing the plan's ready cartons leaves the rest of it as it was, with the same pieces held. So
+// the plan from before the list needn't be saved.
+fn planned_assortments(scheme: Scheme, lines: [Line]) -> List<NextAssortment> {
+  var found = List<NextAssortment>()
+  for row in make_plan(scheme, lines) {
+    if scheme.rules[row.run.rule] is :assortment(_) and row.missing() is some(missing) {
+      found.push(NextAssortment { rule: row.run.rule, contents: row.run.contents, missing })
+    }
+  }
+
+  found.sort_by_int(each => each.pieces_missing())
+  found
+}
+
+fn NextAssortment.pieces_missing(self) -> Int { @missing.sum(item => item.pieces) }
+
 // The assortments that are nearest to complete come first, and the scheme's preference settles a
 // tie. No two share a line, so no leftover piece and no room under the surplus is counted twice.
+// This is for after an ordinary list, when no rule can make a carton of what's left.
 fn next_assortments(scheme: Scheme, lines: [Line], matches: Matches) -> List<NextAssortment> {
   var candidates = possible_assortments(scheme, lines, matches)
-  candidates.sort_by_int(each => each.missing.sum(item => item.pieces))
+  candidates.sort_by_int(each => each.pieces_missing())
 
   rivals = Rivals(scheme, lines, candidates)
   var chosen = List<NextAssortment>(), is_used = List.filled(lines.size, false)

@@ -5,6 +5,7 @@ import ./combination { Combination, Label }
 import ./model { Model }
 import ./order { Count, OrderedLine }
 import ./scheme { Assortment, Dimension, Fill, Hundredths, Rule, Scheme, Share }
+import ./scope { Scope }
 
 const colors: List<Label> = ["Navy", "Red"]
 const sizes: List<Label> = ["S", "M", "L"]
@@ -112,24 +113,27 @@ fn draw_amendment(model: Model) -> List<OrderedLine> {
   lines
 }
 
+fn draw_scope() -> Scope { Scope { is_interim: Sim.below(2) == 1 } }
+
 // `ship` and `cancel` hold a position in the order's lists, which may be one past the last.
 pub type Step =
   | count(List<Count>)
   | amend(Scheme, List<OrderedLine>)
-  | pack
+  | pack(Scope)
   | ship(Int)
   | cancel(Int)
 
 // Each round of four turns enters counts, makes any two changes, and packs.
 pub fn draw_step(model: Model, turn: Int) -> Step {
   if turn % 4 == 0 { return :count(draw_counts(model.lines)) }
-  if turn % 4 == 3 { return :pack }
+  if turn % 4 == 3 { return :pack(draw_scope()) }
 
-  match Sim.below(6) {
+  match Sim.below(8) {
     0 => :count(draw_corrections(model.lines))
     1 => :amend(model.scheme, draw_amendment(model))
     2 => :amend(draw_scheme(), draw_amendment(model))
     3 => :ship(Sim.below(model.lists.size + 1))
+    4 | 5 => :pack(draw_scope())
     else => :cancel(Sim.below(model.lists.size + 1))
   }
 }

@@ -9,6 +9,7 @@ import ./fitness { UnfitRow, unfit_cartons }
 import ./fitness_promises { is_fit, shows_unfit }
 import ./packing_list { PackingList, Sheet, next_sheet }
 import ./paging { Listing, Paging }
+import ./scope { Scope }
 import ./state { Shipment, State, Status, database }
 import ./state_promises { has_sound_rows, has_true_counts, one_list_changes }
 
@@ -22,7 +23,7 @@ pub fn add_routes(edit router: http.Router<Text>) {
 }
 
 fn preview(_: Supervisor, request: Request, id: Str) -> Sheet {
-  database.read(request, state => next_sheet(error.found(state.orders.get(id))))
+  database.read(request, state => next_sheet(error.found(state.orders.get(id)), Scope {}))
 }
 
 data ListReply is Json {
@@ -60,7 +61,7 @@ fn add_list(edit state: State, id: Str, now: Moment) -> ListReply {
   claim if has_true_counts(old state) { has_true_counts(state) }
 
   var order = error.found(state.orders.get(id))
-  shipment = Shipment { list: PackingList.pack(edit order), packed_at: now }
+  shipment = Shipment { list: PackingList.pack(edit order, Scope {}), packed_at: now }
   if shipment.list.runs.is_empty() {
     fail error.conflict("No carton can be filled. The preview shows why.", code: "nothing_to_pack")
   }

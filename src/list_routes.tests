@@ -265,10 +265,10 @@ fn take_step(factory: Factory, edit model: Model, step: Step) {
       factory.change_scheme(scheme)
       expect_verdict(factory.amend(lines, use_current_scheme: true), model.amend(scheme, lines))
     }
-    :pack => {
+    :pack(_) => {
       model.compare_plan(json.decode<PlanReply>(rafi.get("{order}/plan").body))
       preview = json.decode<Sheet>(rafi.get("{order}/preview").body)
-      model.pack_and_compare(preview)
+      model.pack_and_compare(preview, Scope {})
       packed = rafi.post("{order}/lists", "")
       if preview.cartons.is_empty() {
         expect packed.text_at("error") == "nothing_to_pack"

@@ -5,6 +5,7 @@ import ./order { Count, OrderedLine }
 import ./packing_list { CartonRow, Leftover, Needed, Quantity, Sheet, Totals }
 import ./plan_routes { PlanReply }
 import ./scheme { Dimension, Fill, Rule, Scheme, Share }
+import ./scope { Scope }
 
 // More pieces or grams than any generated order comes near.
 const plenty = 1_000_000
@@ -114,8 +115,14 @@ fn Model.pack(edit self) -> List<Carton> {
   cartons
 }
 
-// A row of the plan.
-data Planned { carton: Carton, cartons: Int, ready: Int = 0 }
+// A row of the plan. `missing` has the pieces that its first unfilled carton wasn't dealt.
+data Planned {
+  carton: Carton,
+  cartons: Int,
+  ready: Int = 0,
+  dealt: Int = 0,
+  missing: List<Int> = [],
+}
 
 // The order with just the pieces that are still to pack as its leftovers.
 fn Model.as_ordered(take self) -> Model {
@@ -128,19 +135,42 @@ fn Model.plan(self) -> List<Planned> {
   for carton, alike in complete.pack().group_by(each => each) {
     var row = Planned { carton, cartons: alike.size }
     for _ in alike {
-      var dealt = List<Int>()
+      var missing = List<Int>()
       for at in carton.1 {
         used[at] += 1
-        if used[at] <= @finished[at] { dealt.push(at) }
+        if used[at] <= @finished[at] { row.dealt += 1 } else { missing.push(at) }
       }
 
-      if dealt == carton.1 { row.ready += 1 }
+      if missing.is_empty() { row.ready += 1 }
+      if row.missing.is_empty() { row.missing = missing }
     }
 
     rows.push(row)
   }
 
   rows
+}
+
+fn Model.pack_ready(edit self) -> List<Carton> {
+  cartons = @plan().flat_map(row => List.filled(row.ready, row.carton))
+  for at in cartons.flat_map(carton => carton.1) { @packed[at] += 1 }
+  cartons
+}
+
+// Each assortment row's rule and missing pieces, if finishing those gives no earlier row any more.
+fn Model.planned_assortments(self) -> List<Carton> {
+  var wanted = List<Carton>()
+  plan = @plan()
+  for at, row in plan {
+    is_assortment = @scheme.rules.any(rule => rule is :assortment(one) and one.name == row.carton.0)
+    if not is_assortment or row.ready == row.cartons { continue }
+
+    if @topped_up(row.missing).plan()[..at] == plan[..at] {
+      wanted.push((row.carton.0, row.missing))
+    }
+  }
+
+  wanted.sorted_by(each => each.1.size)
 }
 
 pub fn Model.compare_plan(self, plan: PlanReply) {
@@ -247,23 +277,36 @@ pub fn Model.cancel(edit self, list: Int) -> Bool {
   true
 }
 
-// Packs all that it can, and expects the sheet to say the same.
-pub fn Model.pack_and_compare(edit self, sheet: Sheet) {
+// Packs a list, and returns its cartons and the assortments that it suggests.
+fn Model.pack_list(edit self, scope: Scope) -> (List<Carton>, List<Carton>) {
+  if scope.is_interim {
+    suggested = @planned_assortments()
+    return (@pack_ready(), suggested)
+  }
+
   cartons = @pack()
+  (cartons, @next_assortments())
+}
+
+// Packs a list, and expects the sheet to say the same.
+pub fn Model.pack_and_compare(edit self, sheet: Sheet, scope: Scope) {
+  (cartons, expected) = @pack_list(scope)
   @check_rows(sheet.cartons, cartons)
   @last_carton += cartons.size
   if not cartons.is_empty() { @lists.push(PackedList { rows: sheet.cartons }) }
 
+  expect sheet.interim == scope.is_interim
   expect sheet.totals == @totals(cartons)
   expect sheet.leftovers == @leftovers()
   expect sheet.short == @short()
   expect sheet.overweight_rules == @overweight_rules()
   expect sheet.unmatched_rules == @unmatched_rules()
-  for needed in sheet.next_assortments { @check_needed(needed) }
+  if not scope.is_interim {
+    for needed in sheet.next_assortments { @check_needed(needed) }
+  }
 
   // No order is promised among one rule's assortments that are equally near.
   shown = sheet.next_assortments.map(each => (each.rule, @pieces_of(each.missing)))
-  expected = @next_assortments()
   expect shown.sorted() == expected.sorted()
   expect shown.map(each => (each.0, each.1.size)) == expected.map(each => (each.0, each.1.size))
 }

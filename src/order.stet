@@ -9,9 +9,11 @@ import ./carton { Run, pieces_by_line }
 import ./combination { Combination, CombinationKey, Label, identity, key_of }
 import ./line { Line, PieceGrams, Pieces, is_within_surplus, max_pieces }
 import ./packing { fill_cartons }
+import ./plan { ready_cartons }
 import ./promises { all_acceptable, pieces_packed }
 import ./refusal { conflict, invalid }
 import ./scheme { Scheme }
+import ./scope { Scope }
 import ./sheet_promises { grams_of }
 
 pub data OrderedLine is Json { combination: Combination, ordered: Pieces, piece_grams: PieceGrams }
@@ -206,8 +208,8 @@ pub fn Order.add_counts(edit self, counts: [Count]) {
   }
 }
 
-// Packs all that the scheme allows, and gives those cartons the order's next numbers.
-pub fn Order.pack(edit self) -> List<Run> {
+// Packs all that the scheme and the scope allow, and gives those cartons the order's next numbers.
+pub fn Order.pack(edit self, scope: Scope) -> List<Run> {
   claim all_acceptable(old @scheme, old @lines, result)
   claim identical(@scheme, old @scheme)
   claim @last_carton == old @last_carton + result.sum(run => run.cartons)
@@ -224,7 +226,12 @@ pub fn Order.pack(edit self) -> List<Run> {
       and packed_of(@lines, key) == packed_of(old @lines, key) + in_runs(old @lines, result, key)
   }
 
-  runs = fill_cartons(@scheme, @lines)
+  runs = if scope.is_interim {
+    ready_cartons(@scheme, @lines)
+  } else {
+    fill_cartons(@scheme, @lines)
+  }
+
   totals = pieces_by_line(runs, @lines.size)
   for at, pieces in totals {
     invariant @keeps_terms_of(old self)

@@ -11,6 +11,7 @@ import ./line { Line }
 import ./order { Order }
 import ./promises { all_acceptable, grams_in, is_acceptable }
 import ./scheme { Scheme }
+import ./scope { Scope }
 import ./sheet_promises {
   adds_up, counts_leave_weights_alone, in_contents, in_leftovers, in_rows, is_good_row,
   shows_excess, shows_shortfalls, weight_of,
@@ -21,6 +22,7 @@ pub type PackingList {
   pub readonly order: Order,
   pub readonly first_carton: Size,
   pub readonly runs: List<Run>,
+  pub readonly scope: Scope = Scope {},
 }
 
 pub PackingList is store.Row
@@ -44,7 +46,7 @@ pub spec fn PackingList.has_carton(self, number: Int) -> Bool {
   @first_carton <= number < @first_carton + @runs.sum(run => run.cartons)
 }
 
-pub fn PackingList.pack(edit order: Order) -> PackingList {
+pub fn PackingList.pack(edit order: Order, take scope: Scope) -> PackingList {
   // The list takes the order's next carton numbers, and the order moves past all of them.
   claim result.first_carton == (old order).last_carton + 1
   claim order.last_carton + 1 == result.first_carton + result.runs.sum(run => run.cartons)
@@ -59,14 +61,14 @@ pub fn PackingList.pack(edit order: Order) -> PackingList {
   claim if are_distinct((old order).lines) { result.is_sound() }
 
   first_carton = order.last_carton + 1
-  runs = order.pack()
+  runs = order.pack(scope)
   prove every key: CombinationKey {
     in_runs((old order).lines, runs, key) == in_runs(order.lines, runs, key)
   } by {
     only_combinations_matter((old order).lines, order.lines, runs, key)
   }
 
-  PackingList { order, first_carton, runs }
+  PackingList { order, first_carton, runs, scope }
 }
 
 pub data Quantity { combination: Combination, pieces: Int }
@@ -90,6 +92,7 @@ pub data Needed { rule: Text, missing: List<Quantity> }
 
 pub data Sheet is Json {
   reference: Text,
+  interim: Bool,
   cartons: List<CartonRow>,
   totals: Totals,
   leftovers: List<Leftover>,
@@ -100,7 +103,7 @@ pub data Sheet is Json {
 }
 
 // The sheet of the list that would be packed next. This packs a copy of the order.
-pub fn next_sheet(take order: Order) -> Sheet {
+pub fn next_sheet(take order: Order, scope: Scope) -> Sheet {
   // Each finished piece was packed before, or is in one of these cartons, or is shown as left over.
   claim every key: CombinationKey {
     packed_of((old order).lines, key)
@@ -113,7 +116,7 @@ pub fn next_sheet(take order: Order) -> Sheet {
     every row in result.cartons { is_good_row((old order).scheme, (old order).lines, row) }
   }
 
-  sheet = PackingList.pack(edit order).sheet()
+  sheet = PackingList.pack(edit order, scope).sheet()
   prove every row in sheet.cartons {
     weight_of((old order).lines, row.contents) == weight_of(order.lines, row.contents)
   } by {
@@ -142,7 +145,7 @@ pub fn PackingList.sheet(self) -> Sheet {
   (scheme, lines) = (@order.scheme, @order.lines)
   cartons = @carton_rows()
   totals = totals_of(cartons)
-  advice = advise(scheme, lines)
+  advice = advise(scheme, lines, @scope)
   next_assortments = advice.next_assortments.map(next => Needed {
     rule: scheme.rules[next.rule].label(),
     missing: quantities(lines, next.missing),
@@ -150,6 +153,7 @@ pub fn PackingList.sheet(self) -> Sheet {
 
   Sheet {
     reference: @order.reference,
+    interim: @scope.is_interim,
     cartons,
     totals,
     leftovers: leftovers(scheme, lines),

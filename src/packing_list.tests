@@ -24,10 +24,10 @@ test "an order matches the model, however it's counted, amended, packed and canc
       } else {
         expect order.amended("PO", scheme, lines) fails _
       }
-      :pack => {
+      :pack(scope) => {
         model.compare_plan(PlanReply.of(order))
-        list = PackingList.pack(edit order)
-        model.pack_and_compare(list.sheet())
+        list = PackingList.pack(edit order, scope)
+        model.pack_and_compare(list.sheet(), scope)
         if not list.runs.is_empty() { lists.push(list) }
       }
       :ship(at) => _ = model.ship(at)

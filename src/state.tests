@@ -2,6 +2,7 @@
 // would notice if a rule were weakened or removed.
 import ./order { OrderedLine }
 import ./samples { garment, navy_counts, navy_lines, nordic }
+import ./scope { Scope }
 
 // The first rule that refuses this role's edit, starting from an order "o" that has one packed
 // list, and enough leftovers for another. Tests name the rule, so that one can't cover for another.
@@ -20,7 +21,7 @@ fn refusal(role: Role, make_edit: fn(edit State, edit Order), status: Status = :
 }
 
 fn pack(edit order: Order) -> Shipment {
-  Shipment { list: PackingList.pack(edit order), packed_at: Moment.epoch() }
+  Shipment { list: PackingList.pack(edit order, Scope {}), packed_at: Moment.epoch() }
 }
 
 fn set_status(edit state: State, status: Status) {
