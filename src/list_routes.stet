@@ -7,6 +7,7 @@ import server/verbs { Verbs }
 import ./access { Merchandiser, Supervisor }
 import ./fitness { UnfitRow, unfit_cartons }
 import ./fitness_promises { is_fit, shows_unfit }
+import ./list_options { ListOptions, read_scope }
 import ./packing_list { PackingList, Sheet, next_sheet }
 import ./paging { Listing, Paging }
 import ./scope { Scope }
@@ -22,8 +23,9 @@ pub fn add_routes(edit router: http.Router<Text>) {
   router.write("POST /orders/:id/lists/:number/cancel", cancel)
 }
 
-fn preview(_: Supervisor, request: Request, id: Str) -> Sheet {
-  database.read(request, state => next_sheet(error.found(state.orders.get(id)), Scope {}))
+fn preview(_: Supervisor, request: Request, id: Str, options: ListOptions) -> Sheet {
+  scope = read_scope(request, options)
+  database.read(request, state => next_sheet(error.found(state.orders.get(id)), scope))
 }
 
 data ListReply is Json {
@@ -51,17 +53,18 @@ fn ListReply.of(state: State, id: Str, number: Int, shipment: Shipment) -> ListR
   }
 }
 
-fn create(caller: Supervisor, request: Request, id: Str) -> Response {
+fn create(caller: Supervisor, request: Request, id: Str, options: ListOptions) -> Response {
+  scope = read_scope(request, options)
   database.write(request, caller, (state, tx) => {
-    Created(add_list(edit state, id, tx.now)).respond()
+    Created(add_list(edit state, id, scope, tx.now)).respond()
   })
 }
 
-fn add_list(edit state: State, id: Str, now: Moment) -> ListReply {
+fn add_list(edit state: State, id: Str, scope: Scope, now: Moment) -> ListReply {
   claim if has_true_counts(old state) { has_true_counts(state) }
 
   var order = error.found(state.orders.get(id))
-  shipment = Shipment { list: PackingList.pack(edit order, Scope {}), packed_at: now }
+  shipment = Shipment { list: PackingList.pack(edit order, scope), packed_at: now }
   if shipment.list.runs.is_empty() {
     fail error.conflict("No carton can be filled. The preview shows why.", code: "nothing_to_pack")
   }
@@ -146,6 +149,7 @@ data ListSummary is Json {
   number: Int,
   status: Status,
   packed_at: Moment,
+  interim: Bool,
   first_carton: Int,
   last_carton: Int,
 }
@@ -158,6 +162,7 @@ fn list(_: Supervisor, request: Request, id: Str, wanted: Paging) -> Listing<Lis
       number,
       status: shipment.status,
       packed_at: shipment.packed_at,
+      interim: shipment.list.scope.is_interim,
       first_carton: shipment.list.first_carton,
       last_carton: shipment.list.order.last_carton,
     }))

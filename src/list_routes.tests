@@ -254,6 +254,10 @@ fn expect_verdict(reply: scenarios.Reply, is_accepted: Bool) {
   expect reply.status() == if is_accepted { 200 } else { 409 }
 }
 
+fn query_of(scope: Scope) -> Text {
+  if scope.is_interim { "?interim=true" } else { "" }
+}
+
 fn take_step(factory: Factory, edit model: Model, step: Step) {
   Factory { mita, rafi, order, .. } = factory
   match step {
@@ -265,11 +269,11 @@ fn take_step(factory: Factory, edit model: Model, step: Step) {
       factory.change_scheme(scheme)
       expect_verdict(factory.amend(lines, use_current_scheme: true), model.amend(scheme, lines))
     }
-    :pack(_) => {
+    :pack(scope) => {
       model.compare_plan(json.decode<PlanReply>(rafi.get("{order}/plan").body))
-      preview = json.decode<Sheet>(rafi.get("{order}/preview").body)
-      model.pack_and_compare(preview, Scope {})
-      packed = rafi.post("{order}/lists", "")
+      preview = json.decode<Sheet>(factory.preview(query_of(scope)).body)
+      model.pack_and_compare(preview, scope)
+      packed = factory.pack(query_of(scope))
       if preview.cartons.is_empty() {
         expect packed.text_at("error") == "nothing_to_pack"
       } else {

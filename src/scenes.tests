@@ -4,7 +4,7 @@ import server/scenarios { Reply, TestClient, anonymous, as_user }
 import ./combination { Label }
 import ./main
 import ./order { Count, OrderedLine }
-import ./packing_list { Quantity }
+import ./packing_list { Quantity, Sheet }
 import ./plan_routes { PlanReply }
 import ./samples { buyer_json, garment, navy_counts, navy_lines, nordic }
 import ./scheme { Scheme }
@@ -83,4 +83,23 @@ pub fn describe(quantities: [Quantity]) -> Text {
 pub fn Factory.plan(self) -> List<Text> {
   rows = json.decode<PlanReply>(@rafi.get("{@order}/plan").body).rows
   rows.map(row => "{row.ready} of {row.cartons} {row.rule}: {describe(row.contents)}")
+}
+
+pub fn Factory.preview(self, query: Str = "") -> Reply { @rafi.get("{@order}/preview{query}") }
+pub fn Factory.pack(self, query: Str = "") -> Reply { @rafi.post("{@order}/lists{query}", "") }
+
+// Describes each row of a list or a preview, as in "1-2 solid: 10 Navy M".
+pub fn cartons_of(list: Reply) -> List<Text> {
+  rows = json.decode<Sheet>(list.body).cartons
+  rows.map(row => "{row.first}-{row.last} {row.rule}: {describe(row.contents)}")
+}
+
+pub fn suggested_by(list: Reply) -> List<Text> {
+  needed = json.decode<Sheet>(list.body).next_assortments
+  needed.map(each => "{each.rule}: {describe(each.missing)}")
+}
+
+pub fn leftovers_of(list: Reply) -> Text {
+  leftovers = json.decode<Sheet>(list.body).leftovers
+  describe(leftovers.map(each => Quantity { combination: each.combination, pieces: each.pieces }))
 }

@@ -1,0 +1,53 @@
+import server/scenarios
+import ./samples { daily_lines, daily_scheme }
+import ./scenes { Factory, with_order }
+
+with scenarios
+
+fn with_finished_order(scene: fn(Factory)) {
+  with_order(daily_scheme(), daily_lines("Navy"), factory => {
+    factory.finish(20, "Navy", "S")
+    factory.finish(53, "Navy", "M")
+    scene(factory)
+  })
+}
+
+fn expect_refused(factory: Factory, query: Str, body: Str = "") {
+  Factory { rafi, order, .. } = factory
+  expect rafi.call("GET", "{order}/preview{query}", body).status() == 400
+  expect rafi.post("{order}/lists{query}", body).status() == 400
+  expect rafi.get("{order}/lists").int_at("items.size") == 0
+}
+
+test "an unknown option or a bad value is refused, and packs nothing" {
+  with_finished_order(factory => {
+    for value in ["yes", "1", "0", "on", "off", "True", "", "true&interim=false", "true&limit"] {
+      expect_refused(factory, "?interim={value}")
+    }
+
+    for query in [
+      "?intrim=true", "?Interim=true", "?interim", "?=true", "??interim=true", "?interim[]=true",
+    ] {
+      expect_refused(factory, query)
+    }
+  })
+}
+
+test "a body that holds anything is refused, and packs nothing" {
+  with_finished_order(factory => {
+    for body in [`{"interim": true}`, `{"": null}`, `[{"interim": true}]`, "true", "interim=true"] {
+      expect_refused(factory, "", body)
+      expect_refused(factory, "?interim=true", body)
+    }
+
+    expect factory.rafi.post("{factory.order}/lists", "interim=true", :form).status() == 400
+  })
+}
+
+test "a body that holds nothing is accepted, and so is interim=false" {
+  with_finished_order(factory => {
+    packed =
+      factory.rafi.post("{factory.order}/lists?interim=false", each("", " \{ }\n", "[]", "null"))
+    expect packed.status() == 201 and packed.json_at("interim") == "false"
+  })
+}
