@@ -28,9 +28,9 @@ pub fn advise(scheme: Scheme, lines: [Line], scope: Scope = Scope {}) -> Advice 
 
   Advice {
     next_assortments: if scope.is_interim {
-      planned_assortments(scheme, lines)
+      planned_assortments(scheme, lines, scope)
     } else {
-      next_assortments(scheme, lines, matches)
+      next_assortments(scheme, lines, scope, matches)
     },
     overweight_rules: overweight_rules(scheme, lines, matches),
     unmatched_rules: unmatched_rules(scheme, matches),
@@ -39,9 +39,11 @@ pub fn advise(scheme: Scheme, lines: [Line], scope: Scope = Scope {}) -> Advice 
 
 // Packing the plan's ready cartons leaves the rest of it as it was, with the same pieces held. So
 // the plan from before the list needn't be saved.
-fn planned_assortments(scheme: Scheme, lines: [Line]) -> List<NextAssortment> {
+fn planned_assortments(scheme: Scheme, lines: [Line], scope: Scope) -> List<NextAssortment> {
   var found = List<NextAssortment>()
   for row in make_plan(scheme, lines) {
+    if not scope.covers(lines, row.run.contents) { continue }
+
     if scheme.rules[row.run.rule] is :assortment(_) and row.missing() is some(missing) {
       found.push(NextAssortment { rule: row.run.rule, contents: row.run.contents, missing })
     }
@@ -55,9 +57,14 @@ fn NextAssortment.pieces_missing(self) -> Int { @missing.sum(item => item.pieces
 
 // The assortments that are nearest to complete come first, and the scheme's preference settles a
 // tie. No two share a line, so no leftover piece and no room under the surplus is counted twice.
-// This is for after an ordinary list, when no rule can make a carton of what's left.
-fn next_assortments(scheme: Scheme, lines: [Line], matches: Matches) -> List<NextAssortment> {
-  var candidates = possible_assortments(scheme, lines, matches)
+// This is for after an ordinary list, when no rule can make a carton of what's left in its scope.
+fn next_assortments(
+  scheme: Scheme,
+  lines: [Line],
+  scope: Scope,
+  matches: Matches,
+) -> List<NextAssortment> {
+  var candidates = possible_assortments(scheme, lines, scope, matches)
   candidates.sort_by_int(each => each.pieces_missing())
 
   rivals = Rivals(scheme, lines, candidates)
@@ -74,10 +81,16 @@ fn next_assortments(scheme: Scheme, lines: [Line], matches: Matches) -> List<Nex
 }
 
 // Leaves out those that no further pieces would help: too heavy, or past the allowed surplus.
-fn possible_assortments(scheme: Scheme, lines: [Line], matches: Matches) -> List<NextAssortment> {
+fn possible_assortments(
+  scheme: Scheme,
+  lines: [Line],
+  scope: Scope,
+  matches: Matches,
+) -> List<NextAssortment> {
   var found = List<NextAssortment>()
   for rule, cartons in matches {
     for contents in cartons {
+      if not scope.covers(lines, contents) { continue }
       if is_too_heavy(scheme, lines, contents) { continue }
       if contents.any(item => item.pieces > lines[item.line].room(scheme)) { continue }
 

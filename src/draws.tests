@@ -5,7 +5,7 @@ import ./combination { Combination, Label }
 import ./model { Model }
 import ./order { Count, OrderedLine }
 import ./scheme { Assortment, Dimension, Fill, Hundredths, Rule, Scheme, Share }
-import ./scope { Scope }
+import ./scope { Part, Scope }
 
 const colors: List<Label> = ["Navy", "Red"]
 const sizes: List<Label> = ["S", "M", "L"]
@@ -113,7 +113,16 @@ fn draw_amendment(model: Model) -> List<OrderedLine> {
   lines
 }
 
-fn draw_scope() -> Scope { Scope { is_interim: Sim.below(2) == 1 } }
+// Its part may be one that the order doesn't have, or doesn't keep apart.
+fn draw_scope() -> Scope {
+  part: Part? = match Sim.below(6) {
+    4 => Part { dimension: "color", value: colors[Sim.below(2)] }
+    5 => Part { dimension: "port", value: ports[Sim.below(2)] }
+    else => none
+  }
+
+  Scope { is_interim: Sim.below(2) == 1, part }
+}
 
 // `ship` and `cancel` hold a position in the order's lists, which may be one past the last.
 pub type Step =

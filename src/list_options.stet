@@ -3,16 +3,17 @@
 import error
 import url
 import server/http { Request }
+import ./combination { Label }
 import ./refusal { invalid }
-import ./scope { Scope }
+import ./scope { Part, Scope }
 
 // A Bool in a query would also accept words such as "yes".
 pub type Flag = Text where it == "true" or it == "false", "must be true or false"
 
-pub data ListOptions { interim: Flag = "false" }
+pub data ListOptions { interim: Flag = "false", dimension: Label? = none, value: Label? = none }
 pub ListOptions is http.Query { null_is_none = false }
 
-const option_names: List<Text> = ["interim"]
+const option_names: List<Text> = ["interim", "dimension", "value"]
 
 pub fn read_scope(request: Request, options: ListOptions) -> Scope {
   // The library skips the names that ListOptions doesn't have.
@@ -25,7 +26,14 @@ pub fn read_scope(request: Request, options: ListOptions) -> Scope {
     fail error.bad_request("This route takes its options in the query, and nothing in the body.")
   }
 
-  Scope { is_interim: options.interim == "true" }
+  part: Part? = match (options.dimension, options.value) {
+    (none, none) => none
+    (some(dimension), some(value)) => Part { dimension, value }
+    (some(_), none) => fail invalid("value", "is needed with a dimension")
+    (none, some(_)) => fail invalid("dimension", "is needed with a value")
+  }
+
+  Scope { is_interim: options.interim == "true", part }
 }
 
 fn holds_nothing(body: [u8]) -> Bool {

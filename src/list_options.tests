@@ -51,3 +51,29 @@ test "a body that holds nothing is accepted, and so is interim=false" {
     expect packed.status() == 201 and packed.json_at("interim") == "false"
   })
 }
+
+test "a part is refused unless its dimension is kept apart, and some line has its value" {
+  with_finished_order(factory => {
+    for query in [
+      "dimension=size&value=S",
+      "dimension=color&value=navy",
+      "dimension=color&value=S",
+      "dimension=port&value=Navy",
+      "dimension=color",
+      "value=Navy",
+      "dimension=color&value=",
+      "dimension=&value=",
+      "dimension=color&value=Navy&value=Red",
+    ] {
+      expect_refused(factory, "?{query}")
+      expect_refused(factory, "?interim=true&{query}")
+    }
+  })
+}
+
+test "a part's value may have spaces, signs and Bengali letters" {
+  with_order(daily_scheme(), daily_lines("নীল & Red"), factory => {
+    shown = factory.preview("?dimension=color&value=%E0%A6%A8%E0%A7%80%E0%A6%B2+%26%20Red")
+    expect shown.text_at("part.color") == "নীল & Red"
+  })
+}

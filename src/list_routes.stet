@@ -5,6 +5,7 @@ import json { Json }
 import server/http { Created, Reply, Request, Response }
 import server/verbs { Verbs }
 import ./access { Merchandiser, Supervisor }
+import ./combination { Combination }
 import ./fitness { UnfitRow, unfit_cartons }
 import ./fitness_promises { is_fit, shows_unfit }
 import ./list_options { ListOptions, read_scope }
@@ -25,7 +26,11 @@ pub fn add_routes(edit router: http.Router<Text>) {
 
 fn preview(_: Supervisor, request: Request, id: Str, options: ListOptions) -> Sheet {
   scope = read_scope(request, options)
-  database.read(request, state => next_sheet(error.found(state.orders.get(id)), scope))
+  database.read(request, state => {
+    order = error.found(state.orders.get(id))
+    scope.validate(order.scheme, order.lines)
+    next_sheet(order, scope)
+  })
 }
 
 data ListReply is Json {
@@ -64,6 +69,7 @@ fn add_list(edit state: State, id: Str, scope: Scope, now: Moment) -> ListReply 
   claim if has_true_counts(old state) { has_true_counts(state) }
 
   var order = error.found(state.orders.get(id))
+  scope.validate(order.scheme, order.lines)
   shipment = Shipment { list: PackingList.pack(edit order, scope), packed_at: now }
   if shipment.list.runs.is_empty() {
     fail error.conflict("No carton can be filled. The preview shows why.", code: "nothing_to_pack")
@@ -145,14 +151,17 @@ fn settle(edit state: State, id: Str, number: Int, status: Status) -> Shipment {
   shipment
 }
 
-data ListSummary is Json {
+data ListSummary {
   number: Int,
   status: Status,
   packed_at: Moment,
   interim: Bool,
+  part: Combination?,
   first_carton: Int,
   last_carton: Int,
 }
+
+ListSummary is Json { writes_null = true }
 
 fn list(_: Supervisor, request: Request, id: Str, wanted: Paging) -> Listing<ListSummary> {
   database.read(request, state => {
@@ -163,6 +172,7 @@ fn list(_: Supervisor, request: Request, id: Str, wanted: Paging) -> Listing<Lis
       status: shipment.status,
       packed_at: shipment.packed_at,
       interim: shipment.list.scope.is_interim,
+      part: shipment.list.scope.shown_part(),
       first_carton: shipment.list.first_carton,
       last_carton: shipment.list.order.last_carton,
     }))

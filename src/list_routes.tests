@@ -255,7 +255,13 @@ fn expect_verdict(reply: scenarios.Reply, is_accepted: Bool) {
 }
 
 fn query_of(scope: Scope) -> Text {
-  if scope.is_interim { "?interim=true" } else { "" }
+  var options = List<Text>()
+  if scope.is_interim { options.push("interim=true") }
+  if scope.part is some(part) {
+    options.push("dimension={part.dimension}&value={part.value}")
+  }
+
+  if options.is_empty() { "" } else { "?" + options.join("&") }
 }
 
 fn take_step(factory: Factory, edit model: Model, step: Step) {
@@ -268,6 +274,10 @@ fn take_step(factory: Factory, edit model: Model, step: Step) {
     :amend(scheme, lines) => {
       factory.change_scheme(scheme)
       expect_verdict(factory.amend(lines, use_current_scheme: true), model.amend(scheme, lines))
+    }
+    :pack(scope) if not model.accepts(scope) => {
+      query = query_of(scope)
+      expect factory.preview(query).status() == 400 and factory.pack(query).status() == 400
     }
     :pack(scope) => {
       model.compare_plan(json.decode<PlanReply>(rafi.get("{order}/plan").body))

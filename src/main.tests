@@ -47,9 +47,9 @@ fn set_up(name: Str) -> Customer {
 
   terms = order_json("PO {name}", navy_lines())
   order = "/orders/{merchandiser.post("{buyer}/orders", terms).text_at("id")}"
-  for _ in 0..3 {
+  for query in ["", "?interim=true", "?dimension=color&value=Navy"] {
     expect enter(supervisor, order, 31, 43, 27).status() == 200
-    expect supervisor.post("{order}/lists", "").status() == 201
+    expect supervisor.post("{order}/lists{query}", "").status() == 201
   }
 
   expect supervisor.post("{order}/lists/2/ship", "").status() == 200

@@ -151,12 +151,6 @@ fn Model.plan(self) -> List<Planned> {
   rows
 }
 
-fn Model.pack_ready(edit self) -> List<Carton> {
-  cartons = @plan().flat_map(row => List.filled(row.ready, row.carton))
-  for at in cartons.flat_map(carton => carton.1) { @packed[at] += 1 }
-  cartons
-}
-
 // Each assortment row's rule and missing pieces, if finishing those gives no earlier row any more.
 fn Model.planned_assortments(self) -> List<Carton> {
   var wanted = List<Carton>()
@@ -277,36 +271,53 @@ pub fn Model.cancel(edit self, list: Int) -> Bool {
   true
 }
 
-// Packs a list, and returns its cartons and the assortments that it suggests.
-fn Model.pack_list(edit self, scope: Scope) -> (List<Carton>, List<Carton>) {
-  if scope.is_interim {
-    suggested = @planned_assortments()
-    return (@pack_ready(), suggested)
+// The cartons of a list for the whole order, and the assortments that it would suggest.
+fn Model.whole_list(take self, is_interim: Bool) -> (List<Carton>, List<Carton>) {
+  if is_interim {
+    return (@plan().flat_map(row => List.filled(row.ready, row.carton)), @planned_assortments())
   }
 
   cartons = @pack()
   (cartons, @next_assortments())
 }
 
+fn Model.is_in(self, scope: Scope, at: Int) -> Bool {
+  part = scope.part else return true
+  @lines[at].combination.get(part.dimension) == part.value
+}
+
+pub fn Model.accepts(self, scope: Scope) -> Bool {
+  part = scope.part else return true
+  dimension = @scheme.dimensions.first_where(each => each.name == part.dimension) else return false
+  not dimension.may_mix and @lightest_first().any(at => @is_in(scope, at))
+}
+
 // Packs a list, and expects the sheet to say the same.
 pub fn Model.pack_and_compare(edit self, sheet: Sheet, scope: Scope) {
-  (cartons, expected) = @pack_list(scope)
+  (all_cartons, suggested) = @whole_list(scope.is_interim)
+  cartons = all_cartons.filter(carton => carton.1.any(at => @is_in(scope, at)))
+  for at in cartons.flat_map(carton => carton.1) { @packed[at] += 1 }
   @check_rows(sheet.cartons, cartons)
   @last_carton += cartons.size
   if not cartons.is_empty() { @lists.push(PackedList { rows: sheet.cartons }) }
 
   expect sheet.interim == scope.is_interim
+  expect sheet.part == scope.part.map(part => Map.of_pairs([(part.dimension, part.value)]))
   expect sheet.totals == @totals(cartons)
   expect sheet.leftovers == @leftovers()
   expect sheet.short == @short()
   expect sheet.overweight_rules == @overweight_rules()
   expect sheet.unmatched_rules == @unmatched_rules()
   if not scope.is_interim {
-    for needed in sheet.next_assortments { @check_needed(needed) }
+    // A part's suggestions are the whole list's, which would have packed the other parts too.
+    var whole = copy self
+    _ = whole.pack()
+    for needed in sheet.next_assortments { whole.check_needed(needed) }
   }
 
   // No order is promised among one rule's assortments that are equally near.
   shown = sheet.next_assortments.map(each => (each.rule, @pieces_of(each.missing)))
+  expected = suggested.filter(each => each.1.any(at => @is_in(scope, at)))
   expect shown.sorted() == expected.sorted()
   expect shown.map(each => (each.0, each.1.size)) == expected.map(each => (each.0, each.1.size))
 }

@@ -226,12 +226,7 @@ pub fn Order.pack(edit self, scope: Scope) -> List<Run> {
       and packed_of(@lines, key) == packed_of(old @lines, key) + in_runs(old @lines, result, key)
   }
 
-  runs = if scope.is_interim {
-    ready_cartons(@scheme, @lines)
-  } else {
-    fill_cartons(@scheme, @lines)
-  }
-
+  runs = cartons_for(scope, @scheme, @lines)
   totals = pieces_by_line(runs, @lines.size)
   for at, pieces in totals {
     invariant @keeps_terms_of(old self)
@@ -251,6 +246,17 @@ pub fn Order.pack(edit self, scope: Scope) -> List<Run> {
   }
 
   @last_carton += runs.sum(run => run.cartons)
+  runs
+}
+
+fn cartons_for(scope: Scope, scheme: Scheme, lines: [Line]) -> List<Run> {
+  var runs = if scope.is_interim {
+    ready_cartons(scheme, lines)
+  } else {
+    fill_cartons(scheme, lines)
+  }
+
+  runs.retain(run => scope.covers(lines, run.contents))
   runs
 }
 

@@ -90,9 +90,10 @@ pub data Leftover { combination: Combination, pieces: Int, beyond_surplus: Int }
 
 pub data Needed { rule: Text, missing: List<Quantity> }
 
-pub data Sheet is Json {
+pub data Sheet {
   reference: Text,
   interim: Bool,
+  part: Combination?,
   cartons: List<CartonRow>,
   totals: Totals,
   leftovers: List<Leftover>,
@@ -101,6 +102,8 @@ pub data Sheet is Json {
   overweight_rules: List<Label>,
   unmatched_rules: List<Label>,
 }
+
+pub Sheet is Json { writes_null = true }
 
 // The sheet of the list that would be packed next. This packs a copy of the order.
 pub fn next_sheet(take order: Order, scope: Scope) -> Sheet {
@@ -154,6 +157,7 @@ pub fn PackingList.sheet(self) -> Sheet {
   Sheet {
     reference: @order.reference,
     interim: @scope.is_interim,
+    part: @scope.shown_part(),
     cartons,
     totals,
     leftovers: leftovers(scheme, lines),

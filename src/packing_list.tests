@@ -24,7 +24,11 @@ test "an order matches the model, however it's counted, amended, packed and canc
       } else {
         expect order.amended("PO", scheme, lines) fails _
       }
+      :pack(scope) if not model.accepts(scope) => {
+        expect scope.validate(order.scheme, order.lines) fails _
+      }
       :pack(scope) => {
+        scope.validate(order.scheme, order.lines)
         model.compare_plan(PlanReply.of(order))
         list = PackingList.pack(edit order, scope)
         model.pack_and_compare(list.sheet(), scope)

@@ -1,9 +1,12 @@
-// Interim lists, through the routes.
+// Interim lists, and lists for one part of an order.
+import sim
 import tasks
-import server/scenarios
+import server/scenarios { kill, start }
+import ./draws { draw_lines, draw_scheme }
+import ./order { Count, Order }
+import ./packing_list { Quantity, next_sheet }
 import ./samples { daily_lines, daily_scheme, four_to_six, ordered, plain_scheme, size_ratio }
-import ./scenes { cartons_of, column, leftovers_of, suggested_by, with_order }
-import ./scheme { Scheme }
+import ./scenes { Factory, cartons_of, column, leftovers_of, suggested_by, with_order }
 
 with scenarios
 
@@ -21,7 +24,7 @@ test "an interim list leaves the pieces that tomorrow's assortments need" {
     factory.finish(17, "Navy", "M")
     first = factory.pack(interim)
     expect cartons_of(first) == ["1-2 A: 4 Navy S, 6 Navy M", "3-3 solid: 10 Navy M"]
-    expect first.json_at("interim") == "true"
+    expect first.json_at("interim") == "true" and first.json_at("part") == "null"
     expect leftovers_of(first) == "1 Navy S, 20 Navy M" and suggested_by(first) == ["A: 3 Navy S"]
     expect factory.plan()
       == ["0 of 3 A: 4 Navy S, 6 Navy M", "0 of 1 solid: 10 Navy M", "0 of 1 mix: 3 Navy M"]
@@ -45,6 +48,8 @@ test "the surplus waits for an ordinary list, and the plan follows a cancellatio
     closing = factory.pack()
     expect cartons_of(closing) == ["9-9 mix: 2 Navy S, 5 Navy M"]
     expect closing.json_at("interim") == "false"
+    expect factory.preview().json_at("part") == "null"
+    expect factory.rafi.get("{factory.order}/lists").json_at("items.1.part") == "null"
 
     expect factory.mita.post("{factory.order}/lists/1/cancel", "").status() == 200
     expect factory.plan() == [
@@ -94,4 +99,90 @@ test "the plan follows an amendment, and a saved interim list doesn't" {
     refused = factory.rafi.post("{factory.order}/lists/1/ship", "")
     expect refused.status() == 409 and refused.text_at("error") == "unfit_cartons"
   })
+}
+
+const red = "?dimension=color&value=Red"
+
+fn with_two_colors(scene: fn(Factory)) {
+  with_order(daily_scheme(), daily_lines("Navy") + daily_lines("Red"), factory => {
+    factory.finish(8, "Navy", "S")
+    factory.finish(12, "Navy", "M")
+    factory.finish(4, "Red", "S")
+    factory.finish(19, "Red", "M")
+    scene(factory)
+  })
+}
+
+test "each color is packed by itself, and the lists remember which after a restart" {
+  with_two_colors(factory => {
+    first = factory.pack(red)
+    expect cartons_of(first)
+      == ["1-1 A: 4 Red S, 6 Red M", "2-2 solid: 10 Red M", "3-3 mix: 3 Red M"]
+    expect leftovers_of(first) == "8 Navy S, 12 Navy M" and first.int_at("short.size") == 4
+    expect suggested_by(first) == ["A: 4 Red S, 6 Red M"]
+
+    second = factory.pack("?interim=true&dimension=color&value=Navy")
+    expect cartons_of(second) == ["4-5 A: 4 Navy S, 6 Navy M"]
+
+    kill()
+    start([])
+    lists = factory.rafi.get("{factory.order}/lists")
+    expect lists.json_at("items.0.interim") == "false"
+      and lists.json_at("items.1.interim") == "true"
+    expect lists.json_at("items.0.part") == `{"color":"Red"}`
+    expect lists.json_at("items.1.part") == `{"color":"Navy"}`
+    expect factory.rafi.get("{factory.order}/lists/1").body == first.body
+    expect factory.rafi.get("{factory.order}/lists/2").body == second.body
+  })
+}
+
+test "people who pack in different ways at the same time don't pack the same pieces" {
+  with_two_colors(factory => {
+    queries = [red, red, "?interim=true&dimension=color&value=Navy"]
+    statuses =
+      simulate(only: [], () => tasks.map_index(3, at => factory.pack(queries[at]).status()))
+    expect statuses is [201, 409, 201] | [409, 201, 201]
+    expect column(factory.rafi.get(factory.order), "packed") == [8, 12, 4, 19]
+    expect factory.rafi.get("{factory.order}/lists").int_at("items.1.last_carton") == 5
+  })
+}
+
+test "a part goes by the order's own scheme, but a retry gets its first reply" {
+  with_two_colors(factory => {
+    var lenient = daily_scheme()
+    lenient.dimensions[0].may_mix = true
+    factory.change_scheme(lenient)
+    retrying = Factory { ..factory, rafi: factory.rafi.with_header("idempotency-key", "red") }
+    first = retrying.pack(red)
+    expect first.status() == 201
+
+    lines = daily_lines("Navy") + daily_lines("Red")
+    expect factory.amend(lines, use_current_scheme: true).status() == 200
+    expect factory.pack(red).status() == 400 and retrying.pack(red).body == first.body
+    expect factory.rafi.get("{factory.order}/lists/1").body == first.body
+  })
+}
+
+// The model leaves open the order of one rule's rows, so this compares with the program's own list.
+test "a part has the whole list's cartons and suggestions for it, in the same order" (
+  is_interim: Bool,
+) {
+  var scheme = draw_scheme()
+  scheme.dimensions[2].may_mix = false
+  var order = Order("buyer", "PO", scheme, draw_lines())
+  order.add_counts(order.lines.map(line => Count {
+    combination: line.combination,
+    pieces: Sim.below(40),
+  }))
+
+  whole = next_sheet(order, Scope { is_interim })
+  oslo = next_sheet(order, Scope { is_interim, part: Part { dimension: "port", value: "Oslo" } })
+  rows = whole.cartons.filter(row => goes_to_oslo(row.contents))
+  expect oslo.cartons.map(row => (row.rule, row.contents, row.last - row.first))
+    == rows.map(row => (row.rule, row.contents, row.last - row.first))
+  expect oslo.next_assortments == whole.next_assortments.filter(each => goes_to_oslo(each.missing))
+}
+
+fn goes_to_oslo(pieces: [Quantity]) -> Bool {
+  pieces.any(each => each.combination.get("port") == "Oslo")
 }
