@@ -17,7 +17,7 @@ import ./plan_routes
 import ./state { database }
 
 // Room for an order of thousands of combinations. The slowest that the limits allow takes about
-// three seconds to pack.
+// three seconds to pack, or six for an interim list.
 const large_orders = http.Options { max_body: 2_000_000, cpu: 15s }
 
 fn add_routes(edit router: http.Router<Text>) {

@@ -1,6 +1,6 @@
 // Runs the largest orders through the built server: 5,000 lines in 8 dimensions, nearly 2 MB, under
-// 50 assortments of 50 shares. Their lists have to outlast a kill. One is then reweighed and
-// shipped.
+// 50 assortments of 50 shares. Their lists have to outlast a kill. Both are then canceled and
+// packed again to their plans, and one is reweighed and shipped.
 import exec
 import json { Json }
 import settings
@@ -10,7 +10,7 @@ type Combination = Map<Text, Text>
 
 data Login is Json { name: Text = "boss", password: Text = "a long password" }
 data Session is Json { token: Text }
-data Dimension { name: Text, may_mix: Bool = true }
+data Dimension { name: Text, may_mix: Bool }
 data Share { of: Combination, pieces: Int }
 data Rule { kind: Text = "assortment", name: Text, ratio: List<Share> }
 Rule is Json { kind as "type" }
@@ -31,6 +31,8 @@ data Saved is Json { id: Text }
 data Totals { cartons: Int, pieces: Int }
 data UnfitRow { gross_grams: Int }
 data Sheet is Json { totals: Totals, unfit_cartons: List<UnfitRow> = [] }
+data PlanRow { ready: Int }
+data Plan is Json { rows: List<PlanRow> }
 
 const line_count = 5_000
 
@@ -64,7 +66,7 @@ fn fetch_sheet(api: web.Client, method: Str, path: Url) -> Sheet {
 // position in its ratio.
 fn pack(api: web.Client, name: Str, counts: List<Count>, share: fn(Int, Int) -> Share) -> Text {
   scheme = Scheme {
-    dimensions: List.filled_by(8, at => Dimension { name: "d{at}" }),
+    dimensions: List.filled_by(8, at => Dimension { name: "d{at}", may_mix: at > 0 }),
     rules: List.filled_by(50, rule => Rule {
       name: "{rule}",
       ratio: List.filled_by(50, at => share(rule, at)),
@@ -86,10 +88,25 @@ fn check_totals(api: web.Client, order: Str, expected: Totals) {
   }
 }
 
-fn set_weights(api: web.Client, order: Str, counts: [Count], piece_grams: Int) {
-  lines = counts.map(count => Line { combination: count.combination, piece_grams })
+// Amends the order to just the pieces that were counted, at this weight.
+fn amend(api: web.Client, order: Str, counts: [Count], piece_grams: Int) {
+  lines =
+    counts.map(count => Line { combination: count.combination, ordered: count.pieces, piece_grams })
   request = web.Request { method: "PUT", body: :json(json.encode(Order { lines })) }
   _ = api.request("/orders/{order}", request)
+}
+
+// Replaces the first list with an interim one, for a part that has every line.
+fn pack_to_plan(api: web.Client, order: Str, counts: [Count]) {
+  totals = fetch_sheet(api, "POST", "/orders/{order}/lists/1/cancel").totals
+  amend(api, order, counts, 100)
+  shown = api.request("/orders/{order}/plan", web.Request { max_body: 100_000_000 })
+  if json.decode<Plan>(shown.body).rows.sum(row => row.ready) != totals.cartons {
+    panic("a plan is wrong")
+  }
+
+  path: Url = "/orders/{order}/lists?interim=true&dimension=d0&value={0.zero_pad(33)}"
+  if fetch_sheet(api, "POST", path).totals != totals { panic("an interim list is wrong") }
 }
 
 fn main() {
@@ -125,13 +142,16 @@ fn main() {
   // 50 colors suit every rule, and the last has just the sizes for the first rule.
   check_totals(api, longest, Totals { cartons: 2_501, pieces: 2_501 * 50 })
 
-  set_weights(api, longest, scarce, 1_000_000)
-  unfit = fetch_sheet(api, "GET", "/orders/{longest}/lists/1").unfit_cartons
+  pack_to_plan(api, slowest, plenty)
+  pack_to_plan(api, longest, scarce)
+
+  amend(api, longest, scarce, 1_000_000)
+  unfit = fetch_sheet(api, "GET", "/orders/{longest}/lists/2").unfit_cartons
   if unfit != List.filled(2_501, UnfitRow { gross_grams: 50_001_000 }) {
     panic("the unfit cartons are wrong")
   }
 
-  set_weights(api, longest, scarce, 100)
-  _ = fetch_sheet(api, "POST", "/orders/{longest}/lists/1/ship")
+  amend(api, longest, scarce, 100)
+  _ = fetch_sheet(api, "POST", "/orders/{longest}/lists/2/ship")
   if exec.stop(server, :term, 10s) is not :exited(0) { panic("the server didn't stop cleanly") }
 }
