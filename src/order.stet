@@ -9,7 +9,8 @@ import ./carton { Run, pieces_by_line }
 import ./combination { Combination, CombinationKey, Label, identity, key_of }
 import ./line { Line, PieceGrams, Pieces, is_within_surplus, max_pieces }
 import ./packing { fill_cartons }
-import ./plan { ready_cartons }
+import ./plan { planned_runs, ready_cartons }
+import ./plan_promises { follows_plan, stays_in_part, stays_within_order }
 import ./promises { all_acceptable, pieces_packed }
 import ./refusal { conflict, invalid }
 import ./scheme { Scheme }
@@ -211,6 +212,12 @@ pub fn Order.add_counts(edit self, counts: [Count]) {
 // Packs all that the scheme and the scope allow, and gives those cartons the order's next numbers.
 pub fn Order.pack(edit self, scope: Scope) -> List<Run> {
   claim all_acceptable(old @scheme, old @lines, result)
+  claim stays_in_part(scope, old @lines, result)
+  claim if scope.is_interim {
+    follows_plan(old @lines, planned_runs(old @scheme, old @lines), result)
+      and stays_within_order(old @lines, result)
+  }
+
   claim identical(@scheme, old @scheme)
   claim @last_carton == old @last_carton + result.sum(run => run.cartons)
 
@@ -250,6 +257,12 @@ pub fn Order.pack(edit self, scope: Scope) -> List<Run> {
 }
 
 fn cartons_for(scope: Scope, scheme: Scheme, lines: [Line]) -> List<Run> {
+  claim all_acceptable(scheme, lines, result) and stays_in_part(scope, lines, result)
+  claim every at, line in lines { pieces_packed(result, at) <= line.packable(scheme) }
+  claim if scope.is_interim {
+    follows_plan(lines, planned_runs(scheme, lines), result) and stays_within_order(lines, result)
+  }
+
   var runs = if scope.is_interim {
     ready_cartons(scheme, lines)
   } else {

@@ -9,6 +9,8 @@ import ./carton { Item, Run, net_grams }
 import ./combination { Combination, CombinationKey, Label }
 import ./line { Line }
 import ./order { Order }
+import ./plan { planned_runs }
+import ./plan_promises { follows_plan, stays_in_part, stays_within_order }
 import ./promises { all_acceptable, grams_in, is_acceptable }
 import ./scheme { Scheme }
 import ./scope { Scope }
@@ -28,12 +30,15 @@ pub type PackingList {
 pub PackingList is store.Row
 pub PackingList is Equal
 
-// The buyer would accept each carton, by the terms that it was packed under. This isn't a claim on
-// the type, since that would be tested on every saved list each time that the server starts.
+// The buyer would accept each carton, by the terms that it was packed under, and a list for one
+// part has no piece of another. This isn't a claim on the type, since that would be tested on every
+// saved list each time that the server starts.
 pub spec fn PackingList.is_sound(self) -> Bool {
   opaque
 
-  are_distinct(@order.lines) and all_acceptable(@order.scheme, @order.lines, @runs)
+  are_distinct(@order.lines)
+    and all_acceptable(@order.scheme, @order.lines, @runs)
+    and stays_in_part(@scope, @order.lines, @runs)
 }
 
 pub spec fn PackingList.pieces_of(self, key: CombinationKey) -> Int {
@@ -59,6 +64,15 @@ pub fn PackingList.pack(edit order: Order, take scope: Scope) -> PackingList {
 
   claim identical(result.order, order) and order.keeps_terms_of(old order)
   claim if are_distinct((old order).lines) { result.is_sound() }
+
+  claim result.scope == old scope
+  claim if result.scope.is_interim {
+    follows_plan(
+      (old order).lines,
+      planned_runs((old order).scheme, (old order).lines),
+      result.runs,
+    ) and stays_within_order((old order).lines, result.runs)
+  }
 
   first_carton = order.last_carton + 1
   runs = order.pack(scope)
