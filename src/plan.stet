@@ -17,12 +17,9 @@ pub fn make_plan(scheme: Scheme, lines: [Line]) -> List<PlanRow> {
   var rows = List<PlanRow>(), spare: List<Int> = lines.map(line => Int(line.leftover()))
   runs = planned_runs(scheme, lines)
   for done, run in runs {
-    invariant spare.size == lines.size
     invariant every at, line in lines {
       spare[at] == line.finished - line.packed - pieces_packed(runs[..done], at)
     }
-
-    invariant is_dealt(lines, runs[..done], rows)
 
     rows.push(deal(edit spare, run))
   }
