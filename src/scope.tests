@@ -81,6 +81,16 @@ test "an assortment isn't suggested while an earlier row would be dealt its miss
   )
 }
 
+test "suggestions that lack as many pieces go in the plan's order" {
+  with_order(daily_scheme(), daily_lines("Red") + daily_lines("Navy"), factory => {
+    expect suggested_by(factory.preview(interim))
+      == ["A: 4 Red S, 6 Red M", "A: 4 Navy S, 6 Navy M"]
+    factory.finish(1, "Navy", "M")
+    expect suggested_by(factory.preview(interim))
+      == ["A: 4 Navy S, 5 Navy M", "A: 4 Red S, 6 Red M"]
+  })
+}
+
 test "the plan follows an amendment, and a saved interim list doesn't" {
   with_order(daily_scheme(), daily_lines("Navy"), factory => {
     factory.finish(9, "Navy", "S")
