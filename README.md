@@ -11,7 +11,7 @@ One server is for one factory. It listens on `HOST` and `PORT` (127.0.0.1:8080),
 
 The account that `ADMIN_NAME` makes outranks the other admins, so it can shut out one who has left. Nobody can change it through /people, not even an account from another `ADMIN_NAME`, so keep its password safe. Accounts that an earlier build saved stay as they are, and its first account is an ordinary admin. To give such a factory an account that outranks them, start the server with a new `ADMIN_NAME`, which no account has yet.
 
-Memory limits how many lists a server can hold. Every list stays in memory for good, with a copy of its order, even once it's shipped or canceled. One takes about 0.2 MB for an order of 500 lines, and 2 MB for 5,000. Once three quarters of the server's memory is used, new lists get 507, and so can counts for any order. With 1 GB, that's after about 330 lists of 5,000 lines.
+Memory limits how many lists a server can hold. Every list stays in memory for good, with a copy of its order, even once it's shipped or canceled. One takes about 0.2 MB for an order of 500 lines, and 2 MB for 5,000. Once three quarters of the server's memory is used, new lists get 507, and so can counts for any order. With 1 GB, that's after about 330 lists of 5,000 lines. An interim list, or one for a part, keeps a copy of the whole order too.
 
 ## An example
 
@@ -47,6 +47,36 @@ post /orders/$ORDER/lists ''
 
 Cartons 1 to 9 are assortment A, and carton 10 holds ten small. Four small and four medium are left over, and two more medium would complete another A.
 
+## Packing day by day
+
+An ordinary list runs every rule, so if it's made each evening, the lesser rules take pieces that tomorrow's would have made into assortments. An interim list packs to the order's plan instead. Place another order, and see its plan of 5 A and 2 solid cartons:
+
+```sh
+ORDER=$(post /buyers/$BUYER/orders '{"reference": "PO-2", "lines": [
+  {"combination": {"color": "Navy", "size": "S"}, "ordered": 20, "piece_grams": 400},
+  {"combination": {"color": "Navy", "size": "M"}, "ordered": 59, "piece_grams": 450}]}' | field id)
+
+curl -s 127.0.0.1:8080/orders/$ORDER/plan -H "Authorization: Bearer $TOKEN"
+```
+
+Pack an interim list each evening, and close the order with an ordinary one:
+
+```sh
+finish() { post /orders/$ORDER/counts '{"counts": [
+  {"combination": {"color": "Navy", "size": "S"}, "pieces": '$1'},
+  {"combination": {"color": "Navy", "size": "M"}, "pieces": '$2'}]}'; }
+
+finish 9 42
+post "/orders/$ORDER/lists?interim=true" ''
+
+finish 11 18
+post "/orders/$ORDER/lists?interim=true" ''
+
+post /orders/$ORDER/lists ''
+```
+
+The first list has 2 A and 1 solid, and leaves 20 medium for the cartons to come. The second has the other 3 A and 1 solid. That leaves the 9 medium that the plan had no carton for, and one that was sewn over, which the ordinary list packs as carton 8.
+
 ## Routes
 
 A merchandiser may do all that a supervisor may, and an admin all that either may.
@@ -65,8 +95,9 @@ A merchandiser may do all that a supervisor may, and an admin all that either ma
 | `POST /buyers/:id/orders` | merchandiser | `reference`, `lines` |
 | `PUT /orders/:id` | merchandiser | The same, and `use_current_scheme` to take up the buyer's changes |
 | `POST /orders/:id/counts` | supervisor | Adds `counts` to the finished pieces. A negative one takes back a miscount |
-| `GET /orders/:id/preview` | supervisor | Shows the next list, and saves nothing |
-| `POST /orders/:id/lists` | supervisor | Packs the leftovers into the next list |
+| `GET /orders/:id/plan` | supervisor | Shows the cartons for all that's still to pack |
+| `GET /orders/:id/preview` | supervisor | Shows the next list, and saves nothing. The query may have `interim`, `dimension` and `value` |
+| `POST /orders/:id/lists` | supervisor | Packs the leftovers into the next list, with the same options |
 | `GET /orders/:id/lists`, `GET /orders/:id/lists/:number` | supervisor | Shows the saved lists |
 | `POST /orders/:id/lists/:number/ship` | supervisor | Makes a list final, unless it has unfit cartons |
 | `POST /orders/:id/lists/:number/cancel` | merchandiser | Returns an unshipped list's pieces to the leftovers |
@@ -87,10 +118,31 @@ A dimension is kept apart unless it has `"may_mix": true`, and takes any value u
 
 If `min_pieces` is left out, it's the same as `max_pieces`. A carton is filled as far as the weight limit allows, and isn't made if that's below `min_pieces`.
 
-## Packing lists
+## The plan
+
+The plan is what the order's scheme would make of the pieces that are ordered and not yet packed, whatever is finished. It isn't saved, so it follows amendments and cancellations.
 
 | Field | What it has |
 |-|-|
+| `rows` | The rows that a list of those pieces would have, in order: the `rule`, one carton's `contents`, how many `cartons`, and how many of them are `ready` |
+| `unplanned` | The pieces that this would leave over |
+
+The real leftovers are dealt to the rows in order. Of each combination, a row gets what all its cartons need, or as many as remain. `ready` is how many whole cartons those fill. The row holds the rest, and no later row gets them.
+
+## Packing lists
+
+With no options, a list or a preview packs all that the scheme allows. These may be used alone or together:
+
+| Query | What it packs |
+|-|-|
+| `interim=true` | Just the plan's ready cartons. Pieces beyond the plan wait for an ordinary list. `next_assortments` has what each assortment row lacks for one more carton, unless an earlier row would be dealt any of those pieces |
+| `dimension=destination&value=DE` | Just the `cartons` and `next_assortments` that the whole list would have for lines with that value. The leftovers, shortages and warnings still cover the whole order. The order's scheme must keep the dimension apart, and some line must have the value |
+
+A slip would pack everything, so an unknown option, a bad value, or a body with any field gets 400, and saves nothing.
+
+| Field | What it has |
+|-|-|
+| `interim`, `part` | The options that it was packed with, which its summary has too. `part` is null, or like `{"destination": "DE"}` |
 | `cartons` | A row for each run of identical cartons, numbered `first` to `last`, with one carton's contents and weights |
 | `totals` | The list's cartons, pieces and weights |
 | `leftovers` | Finished pieces that are in no carton, and how many of them are `beyond_surplus` |
@@ -110,6 +162,7 @@ Proved of the saved data, for every route (src/state.stet and src/state_promises
 - No two lists of an order share a carton number, even if one was canceled.
 - An order's packed count of each combination is what's on its lists that aren't canceled. Together those never hold more than was finished, or than the order's surplus allows.
 - Every saved carton was within its weight limit, mixed nothing that the buyer keeps apart and followed its rule, by the order's terms when it was packed. An assortment carton holds exactly its ratio. Any other has from its rule's minimum to its maximum, and a single-size one has one combination.
+- A list for one part holds no piece of another.
 - No list is shipped with a carton that, by its order's terms at that moment, is over the weight limit or mixes what the buyer keeps apart.
 - A list changes only by being shipped or canceled, once.
 - Packing, shipping, canceling and amending leave every combination's finished count as it was.
@@ -125,6 +178,10 @@ Proved of what a list or a preview shows, as of when it's made (src/packing_list
 - The rows use each of the list's carton numbers once.
 - `beyond_surplus` and `short` are exact, and no combination that's short is left out.
 
+Proved of an interim list, as of when it's made (src/packing_list.stet and src/plan_promises.stet):
+- Each of its rows has the rule and contents of a row of the plan, and no more cartons than that row. It takes no piece that an earlier row of the plan still needs.
+- It packs no more of a line than is ordered and not yet packed.
+
 Proved of shipping, and of a saved list whenever it's shown (src/list_routes.stet and src/fitness_promises.stet):
 - A packed list ships exactly when its `unfit_cartons` is empty, and a refusal changes nothing.
 - `unfit_cartons` has each unfit row and no other, with its numbers, its weight today and its reasons. It's empty for a shipped or canceled list.
@@ -132,7 +189,7 @@ Proved of shipping, and of a saved list whenever it's shown (src/list_routes.ste
 Where the proofs stop:
 - They cover calls that return. One that panics gets an error, and saves nothing.
 - They take the store's tables on trust. Those about all the saved data show that an empty server meets them and that each change keeps them. Data that an earlier build saved isn't checked against them.
-- They end at the values that a handler takes and returns. That it passes on the counts and terms that were sent, picks the list that was asked for, and writes the right JSON is only tested.
+- They end at the values that a handler takes and returns. That it passes on the counts, terms and options that were sent, picks the list that was asked for, and writes the right JSON is only tested.
 
 Checked on every change, which isn't saved otherwise, but not proved:
 - Supervisors don't change buyers or an order's terms.
@@ -140,10 +197,13 @@ Checked on every change, which isn't saved otherwise, but not proved:
 Only tested:
 - That the rules go in order of preference and each goes on until it can't make another carton, and that an assortment's pieces agree in the dimensions that may mix but that its ratio doesn't name.
 - `overweight_rules`, `unmatched_rules` and `next_assortments`, including that finishing the pieces that one asks for makes that assortment.
+- That the plan has the rows of an ordinary list of the pieces still to pack, with the right `ready` and `unplanned`, and that an interim list has all of its ready cartons, in order.
+- That an order that's finished as ordered and packed only by interim lists ends with the cartons of one ordinary list, however the counts arrive and whichever lists are canceled.
+- That a list for one part has all of the whole list's cartons for it, and that bad options are refused.
 - That `unfit_cartons` has its rows and their reasons in order, and each just once.
 - That a valid order, amendment or cancellation is accepted, and that a bad scheme is refused, such as one with two rules of one name or the same share twice.
 - That each line of an order has an allowed value for each of the buyer's dimensions. The proof about mixing compares the values that the lines have.
 - Who may use each route or change an account, people acting at the same time, and crashes, a bad disk and retries.
 - The largest orders, on the built server.
 
-Generated orders are also counted, corrected, amended, packed, shipped and canceled beside a slow model (src/model.tests), both directly and through the routes. They have to agree on what's refused, and on each field in the table of a packing list above.
+Generated orders are also counted, corrected, amended, packed with and without the options, shipped and canceled beside a slow model (src/model.tests), both directly and through the routes. They have to agree on what's refused, and on each field in the tables of the plan and a packing list above.
