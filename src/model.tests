@@ -431,8 +431,8 @@ fn Model.check_needed(self, needed: Needed) {
   }
 }
 
-// The rules that only the weight limit keeps from packing some line, either from the pieces that
-// are left or from any number of them.
+// The rules that only the weight limit keeps from packing some line, however many pieces there are,
+// or from making any carton of some leftovers that may mix.
 fn Model.overweight_rules(self) -> List<Label> {
   lines = @lines.map(line => OrderedLine { ..line, ordered: plenty })
   well_stocked = Model { ..self, lines, finished: lines.map(_ => plenty) }
@@ -443,19 +443,25 @@ fn Model.overweight_rules(self) -> List<Label> {
       :single_size(fill) | :mixed(fill) => fill.name
     }
 
-    if @is_stopped_by_weight(rule) or well_stocked.is_stopped_by_weight(rule) { names.push(name) }
+    is_stopped = @lightest_first().any(at => {
+      well_stocked.is_stopped_by_weight(rule, at)
+        or (@is_stopped_by_weight(rule, at) and not @can_pack_beside(rule, at))
+    })
+
+    if is_stopped { names.push(name) }
   }
 
   names
 }
 
-fn Model.is_stopped_by_weight(self, rule: Rule) -> Bool {
+fn Model.is_stopped_by_weight(self, rule: Rule, at: Int) -> Bool {
   unlimited = Model { ..self, scheme: Scheme { ..@scheme, max_gross_grams: plenty } }
-  for at in 0..@lines.size {
-    if not @can_pack(rule, at) and unlimited.can_pack(rule, at) { return true }
-  }
+  not @can_pack(rule, at) and unlimited.can_pack(rule, at)
+}
 
-  false
+// Whether the rule can make a carton of any lines that may mix with this one.
+fn Model.can_pack_beside(self, rule: Rule, at: Int) -> Bool {
+  @lightest_first().any(other => not @mixes([at, other]) and @can_pack(rule, other))
 }
 
 // Whether the rule can make a carton that has a piece of this line.

@@ -1,7 +1,9 @@
 import ./draws { draw_lines, draw_scheme, draw_step }
 import ./fitness { unfit_cartons }
 import ./model { Model }
+import ./order { OrderedLine }
 import ./plan_routes { PlanReply }
+import ./samples { hundred, mixed_tens, navy_counts, ordered, plain_scheme }
 
 type Rounds = Int where 2 <= it <= 4
 
@@ -46,4 +48,22 @@ test "an order matches the model, however it's counted, amended, packed and canc
       expect unfit_cartons(list, order) == model.unfit_cartons(at)
     }
   }
+}
+
+// The large piece fits no carton until the lighter small ones are finished.
+test "a mixed rule isn't called overweight while the lightest leftovers would fill its carton" {
+  lines: List<OrderedLine> = [
+    ordered(5, "Navy", "S", grams: 100),
+    hundred("Navy", "M"),
+    hundred("Navy", "L", grams: 2500),
+  ]
+  var model = Model(plain_scheme([mixed_tens]), lines)
+  var order = Order("buyer", "PO", model.scheme, lines)
+  (medium, interim) = (each(9, 10), Scope { is_interim: true })
+  order.add_counts(navy_counts(0, medium, 1))
+  expect model.add_counts(navy_counts(0, medium, 1))
+
+  sheet = next_sheet(order, interim)
+  expect sheet.overweight_rules.has("mix") == (medium == 9)
+  model.pack_and_compare(sheet, interim)
 }
