@@ -1,7 +1,7 @@
 # Notes
 
 ## Open questions
-There are none.
+- Should a merchandiser be able to restore an interim list against today's plan? The ticket for restoring names no such refusal, but rules 10 and 11 outrank it, so for now they can't. An amendment can cause this too, even if the list was canceled only a moment ago.
 
 ## Rules that must always hold
 1. No piece is lost or made up: packed and leftover pieces equal the finished count, for every combination.
@@ -16,6 +16,9 @@ There are none.
 10. An interim list has only cartons that were in the plan, and never takes a piece that an earlier row of the plan still needs.
 11. If an unamended order is finished exactly as ordered, and packed only by interim lists until none is possible, those not canceled hold the same cartons as one ordinary list at the end would, however the counts arrived.
 12. A list for one part holds no piece of another.
+13. A restored list has exactly the cartons and carton numbers that it had before it was canceled.
+14. A shipped list stays shipped.
+15. A restore that's refused changes nothing.
 
 ## Other rules
 - Everyone who is signed in sees every buyer and order. Nobody signs up by themselves.
@@ -24,10 +27,13 @@ There are none.
 - An order keeps the scheme that it was placed under, until a merchandiser moves it to the current one.
 - The over and short tolerances are for each combination, and both are rounded in the buyer's favor.
 - A shortage doesn't stop a shipment, since an order may go out on several lists. Each list says which combinations were short when it was packed. If an earlier list is then canceled, only the order and its preview show the new shortage.
-- A list counts toward the surplus from when it's packed, until it's canceled.
+- A list counts toward the surplus from when it's packed, except while it's canceled.
 - A carton is unfit if it's over the weight limit or mixes what's kept apart, by the order's piece weights today and the scheme that the order is under. Exactly the limit is fit. A changed ratio, rule or number of pieces doesn't make a carton unfit.
 - An amendment is accepted even if it makes cartons unfit, and a list's rows keep the weights that they were packed with.
-- A canceled list stays on record, and its list and carton numbers aren't used again.
+- A canceled list stays on record, and its list and carton numbers go to no other list. It holds no piece back from a later list, a count or an amendment, so those can keep it from being restored.
+- A restore gets 409 `not_left_over` if any of the list's pieces is no longer left over, or its line is gone (rule 1). Otherwise it gets 409 `beyond_surplus` if the order no longer allows that many (rule 5).
+- After those, an interim list's restore gets 409 `needed_by_plan` if it would take a piece that an earlier row of today's plan still needs (rules 10 and 11). Cartons whose contents the plan has ready are always fine. Any others count as coming after its last row, and have to leave the rows all that they still need of those combinations, both finished and still to pack.
+- Restoring packs no new carton, so rules 2 to 4, and rule 10's "were in the plan", go by when the list was first packed. A list is restored even if it's unfit today.
 - If no carton can be filled, no list is made, and the reply is 409 `nothing_to_pack`.
 - A single-size carton holds one combination, even if the buyer lets colors mix.
 - A rule fills each carton as far as it can, and doesn't spread its pieces so that fewer are left. So 23 pieces in cartons of 4 to 10 leave 3.
