@@ -101,6 +101,7 @@ A merchandiser may do all that a supervisor may, and an admin all that either ma
 | `GET /orders/:id/lists`, `GET /orders/:id/lists/:number` | supervisor | Shows the saved lists |
 | `POST /orders/:id/lists/:number/ship` | supervisor | Makes a list final, unless it has unfit cartons |
 | `POST /orders/:id/lists/:number/cancel` | merchandiser | Returns an unshipped list's pieces to the leftovers |
+| `POST /orders/:id/lists/:number/restore` | merchandiser | Turns a canceled list back into a packed one, with the same cartons and numbers |
 
 Since counts add up, send an `Idempotency-Key` header with each write, so that a retry within a day isn't counted twice. If the write was saved, a retry gets the first reply, or 409 `already_done` if that was too large to keep.
 

@@ -22,6 +22,7 @@ pub fn add_routes(edit router: http.Router<Text>) {
   router.read("GET /orders/:id/lists/:number", show)
   router.write("POST /orders/:id/lists/:number/ship", ship)
   router.write("POST /orders/:id/lists/:number/cancel", cancel)
+  router.write("POST /orders/:id/lists/:number/restore", restore)
 }
 
 fn preview(_: Supervisor, request: Request, id: Str, options: ListOptions) -> Sheet {
@@ -117,7 +118,7 @@ fn ship_list(edit state: State, id: Str, number: Int) -> Shipment {
     )
   }
 
-  settle(edit state, id, number, :shipped)
+  change_status(edit state, id, number, from: :packed, to: :shipped)
 }
 
 fn unfit_today(state: State, id: Str, shipment: Shipment) -> List<UnfitRow> {
@@ -128,7 +129,7 @@ fn unfit_today(state: State, id: Str, shipment: Shipment) -> List<UnfitRow> {
 
 fn cancel(by: Merchandiser, request: Request, id: Str, number: Int) -> Response {
   database.write(request, by.caller, (state, _) => {
-    shipment = settle(edit state, id, number, :canceled)
+    shipment = change_status(edit state, id, number, from: :packed, to: :canceled)
     var order = state.orders.get(id) else panic("orders are never removed")
     order.unpack(shipment.list.order.lines, shipment.list.runs)
     state.orders.put(id, order)
@@ -136,16 +137,36 @@ fn cancel(by: Merchandiser, request: Request, id: Str, number: Int) -> Response 
   })
 }
 
-fn settle(edit state: State, id: Str, number: Int, status: Status) -> Shipment {
-  var shipment = error.found(state.shipments.get((id, number)))
-  if shipment.status is not :packed {
+fn restore(by: Merchandiser, request: Request, id: Str, number: Int) -> Response {
+  database.write(request, by.caller, (state, _) => {
+    shipment = restore_list(edit state, id, number)
+    http.json_of(200, ListReply.of(state, id, number, shipment))
+  })
+}
+
+fn restore_list(edit state: State, id: Str, number: Int) -> Shipment {
+  canceled = find_with_status(state, id, number, :canceled).list
+  var order = state.orders.get(id) else panic("orders are never removed")
+  order.repack(canceled.order.lines, canceled.runs)
+  state.orders.put(id, order)
+  change_status(edit state, id, number, from: :canceled, to: :packed)
+}
+
+fn find_with_status(state: State, id: Str, number: Int, status: Status) -> Shipment {
+  shipment = error.found(state.shipments.get((id, number)))
+  if shipment.status != status {
     fail error.conflict(
       "That list is already {shipment.status}.",
       code: "already_{shipment.status}",
     )
   }
 
-  shipment.status = status
+  shipment
+}
+
+fn change_status(edit state: State, id: Str, number: Int, from: Status, to: Status) -> Shipment {
+  var shipment = find_with_status(state, id, number, from)
+  shipment.status = to
   state.shipments.put((id, number), shipment)
   proof one_list_changes((old state).shipments, state.shipments, (id, number))
   shipment

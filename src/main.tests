@@ -53,7 +53,9 @@ fn set_up(name: Str) -> Customer {
   }
 
   expect supervisor.post("{order}/lists/2/ship", "").status() == 200
-  expect merchandiser.post("{order}/lists/3/cancel", "").status() == 200
+  for action in ["cancel", "restore", "cancel"] {
+    expect merchandiser.post("{order}/lists/3/{action}", "").status() == 200
+  }
 
   for is_moved in [false, true] {
     form = json.object().put("reference", "PO {name}").put("lines", navy_lines())
@@ -69,6 +71,7 @@ fn set_up(name: Str) -> Customer {
       (supervisor, "POST PUT /buyers/*"),
       (supervisor, "PUT /orders/:id"),
       (supervisor, "POST /orders/:id/lists/:number/cancel"),
+      (supervisor, "POST /orders/:id/lists/:number/restore"),
     ],
   }
 }

@@ -1,11 +1,12 @@
 // An order, with its own copy of the buyer's scheme. Only this module changes one.
+import error
 import json { Json }
 import server/store
 import ./amounts {
   amounts_are_on_line, are_distinct, finished_of, in_runs, in_runs_before, packed_of,
   runs_add_up_by_line,
 }
-import ./carton { Run, pieces_by_line }
+import ./carton { Item, Run, pieces_by_line }
 import ./combination { Combination, CombinationKey, Label, identity, key_of }
 import ./line { Line, PieceGrams, Pieces, is_within_surplus, max_pieces }
 import ./packing { fill_cartons }
@@ -234,6 +235,12 @@ pub fn Order.pack(edit self, scope: Scope) -> List<Run> {
   }
 
   runs = cartons_for(scope, @scheme, @lines)
+  @count_as_packed(runs)
+  @last_carton += runs.sum(run => run.cartons)
+  runs
+}
+
+fn Order.count_as_packed(edit self, runs: [Run]) {
   totals = pieces_by_line(runs, @lines.size)
   for at, pieces in totals {
     invariant @keeps_terms_of(old self)
@@ -251,9 +258,6 @@ pub fn Order.pack(edit self, scope: Scope) -> List<Run> {
   } by {
     runs_add_up_by_line(old @lines, runs, key)
   }
-
-  @last_carton += runs.sum(run => run.cartons)
-  runs
 }
 
 fn cartons_for(scope: Scope, scheme: Scheme, lines: [Line]) -> List<Run> {
@@ -305,6 +309,41 @@ pub fn Order.unpack(edit self, packed_from: [Line], runs: [Run]) {
   } by {
     runs_add_up_by_line(packed_from, runs, key)
   }
+}
+
+// Undoes `unpack`, unless the order has since changed too much to take those cartons back.
+pub fn Order.repack(edit self, packed_from: [Line], saved: [Run]) {
+  runs = relocated(saved, packed_from, @lines) else fail not_left_over()
+  totals = pieces_by_line(runs, @lines.size)
+  for at, line in @lines {
+    if totals[at] > line.leftover() { fail not_left_over() }
+  }
+
+  for at, line in @lines {
+    if totals[at] > line.room(@scheme) {
+      fail error.conflict("That list would pass the allowed surplus.", code: "beyond_surplus")
+    }
+  }
+
+  @count_as_packed(runs)
+}
+
+fn not_left_over() -> error.Error {
+  error.conflict("Some of that list's pieces are no longer left over.", code: "not_left_over")
+}
+
+// The same cartons, with their positions in `lines`. That's none if one of their lines was dropped.
+fn relocated(runs: [Run], packed_from: [Line], lines: [Line]) -> List<Run>? {
+  positions = positions_of(lines)
+  moves = packed_from.map(line => positions.get(key_of(line.combination)))
+  var moved = List<Run>()
+  for run in runs {
+    var contents = List<Item>()
+    for item in run.contents { contents.push(Item { ..item, line: try moves[item.line] }) }
+    moved.push(Run { ..run, contents })
+  }
+
+  moved
 }
 
 // Returns the order under new terms, with its counts kept.

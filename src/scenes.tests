@@ -88,6 +88,17 @@ pub fn Factory.plan(self) -> List<Text> {
 pub fn Factory.preview(self, query: Str = "") -> Reply { @rafi.get("{@order}/preview{query}") }
 pub fn Factory.pack(self, query: Str = "") -> Reply { @rafi.post("{@order}/lists{query}", "") }
 
+pub fn Factory.list(self, number: Int) -> Reply { @rafi.get("{@order}/lists/{number}") }
+pub fn Factory.ship(self, number: Int) -> Reply { @rafi.post("{@order}/lists/{number}/ship", "") }
+
+pub fn Factory.cancel(self, number: Int) {
+  expect @mita.post("{@order}/lists/{number}/cancel", "").status() == 200
+}
+
+pub fn Factory.restore(self, number: Int) -> Reply {
+  @mita.post("{@order}/lists/{number}/restore", "")
+}
+
 // Describes each row of a list or a preview, as in "1-2 solid: 10 Navy M".
 pub fn cartons_of(list: Reply) -> List<Text> {
   rows = json.decode<Sheet>(list.body).cartons

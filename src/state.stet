@@ -29,7 +29,7 @@ pub OrderIndexes is store.Indexes<Text, Order> {
   }
 }
 
-// A list counts toward the surplus unless it's canceled. Only a packed one can change its status.
+// A list counts toward the surplus unless it's canceled. A shipped one is final.
 pub type Status = packed | shipped | canceled
 
 pub data Shipment { list: PackingList, packed_at: Moment, status: Status = :packed }
@@ -64,8 +64,8 @@ pub State is saved_state.Stored {
     )
 
     kept_lists = tx.keeps_rule(
-      "a list changes only by being shipped or canceled, once",
-      shipments.all_changes(before.shipments, (_, was, now) => is_new_or_settled(was, now)),
+      "a list changes only by being shipped, canceled or restored",
+      shipments.all_changes(before.shipments, (_, was, now) => may_become(was, now)),
     )
     proved require kept_lists
 
@@ -104,10 +104,11 @@ fn keeps_terms(was: Order?, now: Order?) -> Bool {
   was is some(earlier) and now is some(later) and earlier.has_terms_of(later)
 }
 
-fn is_new_or_settled(was: Shipment?, now: Shipment?) -> Bool {
+fn may_become(was: Shipment?, now: Shipment?) -> Bool {
   earlier = was else return true
   later = now else return false
-  earlier.status is :packed and later == Shipment { ..earlier, status: later.status }
+  (earlier.status, later.status) is (:packed, _) | (:canceled, :packed)
+    and later == Shipment { ..earlier, status: later.status }
 }
 
 fn keeps_used_numbers(was: Order?, now: Order?) -> Bool {

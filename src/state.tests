@@ -53,13 +53,28 @@ test "only merchandisers change buyers and an order's terms" {
     == if may { none } else { "only merchandisers set an order's terms" }
 }
 
-test "a list changes only by being shipped or canceled, once" {
-  rule = "a list changes only by being shipped or canceled, once"
+test "a list changes only by being shipped, canceled or restored" {
+  rule = "a list changes only by being shipped, canceled or restored"
   expect refusal(:admin, (state, _) => set_status(edit state, :shipped)) is none
   expect rule == refusal(:admin, (state, _) => set_status(edit state, :packed), status: :shipped)
   expect rule == refusal(:admin, (state, _) => {
     expect state.shipments.update(("o", 1), shipment => { shipment.packed_at += 1h })
   })
+
+  expect rule == refusal(:admin, (state, _) => set_status(edit state, :canceled), status: :shipped)
+  expect rule == refusal(:admin, (state, _) => set_status(edit state, :shipped), status: :canceled)
+
+  // Packing again gives the same contents, but under another carton number.
+  is_renumbered = each(false, true)
+  broken = refusal(:admin, (state, order) => {
+    if is_renumbered { return state.shipments.put(("o", 1), pack(edit order)) }
+
+    list = first_shipment(state).list
+    set_status(edit state, :packed)
+    order.repack(list.order.lines, list.runs)
+  }, status: :canceled)
+
+  expect broken == if is_renumbered { rule } else { none }
 }
 
 test "an order's packed pieces are those on its lists" {
@@ -70,6 +85,7 @@ test "an order's packed pieces are those on its lists" {
     == refusal(:admin, (state, order) => state.shipments.insert(("other", 1), pack(edit order)))
   expect rule == refusal(:admin, (_, order) => { _ = pack(edit order) })
   expect rule == refusal(:admin, (state, _) => set_status(edit state, :canceled))
+  expect rule == refusal(:admin, (state, _) => set_status(edit state, :packed), status: :canceled)
 }
 
 test "an order never forgets the carton numbers that it has used" {

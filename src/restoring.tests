@@ -1,0 +1,190 @@
+// Restoring a list that was canceled by mistake.
+import server/scenarios { Reply, kill, start }
+import ./line { Pieces }
+import ./order { OrderedLine }
+import ./samples { four_to_six, ordered, plain_scheme, solid_tens }
+import ./scenes { Factory, cartons_of, column, leftovers_of, with_order }
+
+with scenarios
+
+const interim = "?interim=true"
+
+fn navy(small: Pieces = 20, medium: Pieces = 50) -> List<OrderedLine> {
+  [ordered(small, "Navy", "S"), ordered(medium, "Navy", "M")]
+}
+
+// The order's plan has 5 of A, and 2 solid cartons of M.
+fn with_navy_order(scene: fn(Factory)) {
+  with_order(plain_scheme([four_to_six, solid_tens]), navy(), scene)
+}
+
+fn pack_usual_list(factory: Factory) -> Reply {
+  factory.finish(9, "Navy", "S")
+  factory.finish(25, "Navy", "M")
+  packed = factory.pack()
+  expect cartons_of(packed) == ["1-2 A: 4 Navy S, 6 Navy M", "3-3 solid: 10 Navy M"]
+  packed
+}
+
+fn pack_interim_list(factory: Factory) -> Reply {
+  factory.finish(9, "Navy", "S")
+  factory.finish(42, "Navy", "M")
+  packed = factory.pack(interim)
+  expect cartons_of(packed) == ["1-2 A: 4 Navy S, 6 Navy M", "3-3 solid: 10 Navy M"]
+  packed
+}
+
+fn counts(factory: Factory, field: Str) -> List<Int> {
+  column(factory.rafi.get(factory.order), field)
+}
+
+fn expect_conflict(reply: Reply, code: Str) {
+  expect reply.status() == 409 and reply.text_at("error") == code
+  expect not reply.text_at("message").is_empty()
+}
+
+// Restoring the first list is refused, and changes nothing.
+fn expect_refused(factory: Factory, code: Str) {
+  paths = ["", "/lists", "/lists/1"]
+  before = paths.map(path => factory.rafi.get("{factory.order}{path}").body)
+  expect_conflict(factory.restore(1), code)
+  expect paths.map(path => factory.rafi.get("{factory.order}{path}").body) == before
+}
+
+test "a restored list is as it was made, counts as packed, and ships after a restart" {
+  with_navy_order(factory => {
+    packed = pack_usual_list(factory)
+    factory.cancel(1)
+    scenarios.wait(1h)
+    restored = factory.restore(1)
+    expect restored.status() == 200 and restored.body == packed.body
+    expect counts(factory, "packed") == [8, 22] and cartons_of(factory.preview()) == []
+    expect factory.plan() == ["0 of 3 A: 4 Navy S, 6 Navy M", "0 of 1 solid: 10 Navy M"]
+
+    kill()
+    start([])
+    expect factory.rafi.get("{factory.order}/lists").text_at("items.0.status") == "packed"
+    expect factory.ship(1).status() == 200
+  })
+}
+
+test "only a canceled list is restored, and not by a supervisor" {
+  with_navy_order(factory => {
+    _ = pack_usual_list(factory)
+    expect_refused(factory, "already_packed")
+    expect factory.restore(2).status() == 404
+    expect factory.mita.post("/orders/unknown/lists/1/restore", "").status() == 404
+
+    factory.cancel(1)
+    expect factory.rafi.post("{factory.order}/lists/1/restore", "").status() == 403
+    expect factory.restore(1).status() == 200 and factory.ship(1).status() == 200
+    expect_refused(factory, "already_shipped")
+  })
+}
+
+test "a list can be restored again, and still shows the order as it was first packed" {
+  with_navy_order(factory => {
+    _ = pack_usual_list(factory)
+    factory.cancel(1)
+    factory.finish(5, "Navy", "S")
+    expect leftovers_of(factory.restore(1)) == "1 Navy S, 3 Navy M"
+    expect counts(factory, "leftover") == [6, 3]
+
+    factory.cancel(1)
+    expect counts(factory, "leftover") == [14, 25]
+    expect factory.restore(1).status() == 200 and counts(factory, "leftover") == [6, 3]
+  })
+}
+
+test "restoring an older list changes no other, nor the next one's numbers" {
+  lines = navy() + [ordered(20, "Red", "S"), ordered(50, "Red", "M")]
+  with_order(plain_scheme([four_to_six, solid_tens]), lines, factory => {
+    for color in ["Navy", "Red"] {
+      factory.finish(4, color, "S")
+      factory.finish(6, color, "M")
+    }
+
+    expect factory.pack("?dimension=color&value=Navy").status() == 201
+    factory.cancel(1)
+    red = factory.pack("?dimension=color&value=Red")
+    expect cartons_of(red) == ["2-2 A: 4 Red S, 6 Red M"]
+
+    restored = factory.restore(1)
+    expect cartons_of(restored) == ["1-1 A: 4 Navy S, 6 Navy M"]
+    expect restored.json_at("part") == `{"color":"Navy"}` and factory.list(2).body == red.body
+
+    factory.finish(4, "Navy", "S")
+    factory.finish(6, "Navy", "M")
+    next = factory.pack()
+    expect next.int_at("number") == 3 and cartons_of(next) == ["3-3 A: 4 Navy S, 6 Navy M"]
+  })
+}
+
+test "a list is restored to lines that have moved, and is unfit by today's weights" {
+  with_navy_order(factory => {
+    _ = pack_usual_list(factory)
+    factory.cancel(1)
+    heavier = ordered(50, "Navy", "M", grams: 600)
+    expect factory.amend([heavier, ordered(20, "Navy", "S")]).status() == 200
+
+    restored = factory.restore(1)
+    expect restored.status() == 200 and counts(factory, "packed") == [22, 8]
+    for row in 0..2 { expect restored.int_at("cartons.{row}.gross_grams") == 4800 }
+    expect restored.json_at("unfit_cartons")
+      == `[{"first":3,"last":3,"gross_grams":6800,"reasons":["overweight"]}]`
+    expect_conflict(factory.ship(1), "unfit_cartons")
+  })
+}
+
+test "a restored interim list takes its cartons out of the plan again" {
+  with_navy_order(factory => {
+    _ = pack_interim_list(factory)
+    factory.cancel(1)
+    expect factory.restore(1).json_at("interim") == "true"
+    expect counts(factory, "leftover") == [1, 20]
+    expect_conflict(factory.pack(interim), "nothing_to_pack")
+  })
+}
+
+test "a list isn't restored while its pieces are on another list, or taken back" {
+  with_navy_order(factory => {
+    _ = pack_usual_list(factory)
+    factory.cancel(1)
+    expect factory.pack().status() == 201
+    expect_refused(factory, "not_left_over")
+
+    factory.cancel(2)
+    factory.finish(-4, "Navy", "M")
+    expect_refused(factory, "not_left_over")
+
+    factory.finish(1, "Navy", "M")
+    expect factory.restore(1).status() == 200 and counts(factory, "leftover") == [1, 0]
+  })
+}
+
+test "a dropped line stops a restore only if the list has pieces of it" {
+  with_navy_order(factory => {
+    expect factory.amend([ordered(5, "Red", "S")] + navy()).status() == 200
+    _ = pack_usual_list(factory)
+    factory.cancel(1)
+    factory.finish(-9, "Navy", "S")
+    expect factory.amend([ordered(50, "Navy", "M")]).status() == 200
+    expect_refused(factory, "not_left_over")
+
+    expect factory.amend(navy()).status() == 200
+    factory.finish(8, "Navy", "S")
+    expect factory.restore(1).status() == 200 and counts(factory, "packed") == [8, 22]
+  })
+}
+
+test "a list isn't restored beyond the surplus that its order allows today" {
+  with_navy_order(factory => {
+    _ = pack_usual_list(factory)
+    factory.cancel(1)
+    expect factory.amend(navy(medium: 21)).status() == 200
+    expect_refused(factory, "beyond_surplus")
+
+    expect factory.amend(navy(medium: 22)).status() == 200
+    expect factory.restore(1).status() == 200
+  })
+}
