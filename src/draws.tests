@@ -124,19 +124,28 @@ fn draw_scope() -> Scope {
   Scope { is_interim: Sim.below(2) == 1, part }
 }
 
-// `ship` and `cancel` hold a position in the order's lists, which may be one past the last.
+// The last three hold a position in the order's lists, which may be one past the last.
 pub type Step =
   | count(List<Count>)
   | amend(Scheme, List<OrderedLine>)
   | pack(Scope)
   | ship(Int)
   | cancel(Int)
+  | restore(Int)
 
-// Each round of four turns enters counts, makes any two changes, and packs.
+pub const turns_per_round = 5
+
+// Each round enters counts, makes any two changes, tries to restore a list, and packs.
 pub fn draw_step(model: Model, turn: Int) -> Step {
-  if turn % 4 == 0 { return :count(draw_counts(model.lines)) }
-  if turn % 4 == 3 { return :pack(draw_scope()) }
+  match turn % turns_per_round {
+    0 => :count(draw_counts(model.lines))
+    1 | 2 => draw_change(model)
+    3 => :restore(Sim.below(model.lists.size + 1))
+    else => :pack(draw_scope())
+  }
+}
 
+fn draw_change(model: Model) -> Step {
   match Sim.below(8) {
     0 => :count(draw_corrections(model.lines))
     1 => :amend(model.scheme, draw_amendment(model))

@@ -1,7 +1,7 @@
 import json
 import tasks
 import server/scenarios
-import ./draws { Step, draw_lines, draw_scheme, draw_step }
+import ./draws { Step, draw_lines, draw_scheme, draw_step, turns_per_round }
 import ./model { Model }
 import ./order { OrderedLine }
 import ./plan_routes { PlanReply }
@@ -291,11 +291,14 @@ fn take_step(factory: Factory, edit model: Model, step: Step) {
         expect packed.int_at("number") == model.lists.size
       }
     }
-    :ship(at) | :cancel(at) if at == model.lists.size => for action in ["ship", "cancel"] {
-      expect mita.post("{order}/lists/{at + 1}/{action}", "").status() == 404
+    :ship(at) | :cancel(at) | :restore(at) if at == model.lists.size => {
+      for action in ["ship", "cancel", "restore"] {
+        expect mita.post("{order}/lists/{at + 1}/{action}", "").status() == 404
+      }
     }
     :ship(at) => expect_verdict(rafi.post("{order}/lists/{at + 1}/ship", ""), model.ship(at))
     :cancel(at) => expect_verdict(mita.post("{order}/lists/{at + 1}/cancel", ""), model.cancel(at))
+    :restore(at) => expect_verdict(factory.restore(at + 1), model.restore(at))
   }
 }
 
@@ -306,13 +309,15 @@ test "the routes accept and refuse as the model does, and show its counts" (roun
   with_factory(factory => {
     var model = Model(nordic(), navy_lines())
     take_step(factory, edit model, :amend(draw_scheme(), draw_lines()))
-    for turn in 0..rounds * 4 {
+    for turn in 0..rounds * turns_per_round {
       take_step(factory, edit model, draw_step(model, turn))
       shown = factory.rafi.get(factory.order)
       expect column(shown, "finished") == model.finished and column(shown, "packed") == model.packed
       for at in 0..model.lists.size {
-        expect factory.rafi.get("{factory.order}/lists/{at + 1}").json_at("unfit_cartons")
-          == json.encode(model.unfit_cartons(at))
+        saved = factory.list(at + 1)
+        expect saved.json_at("unfit_cartons") == json.encode(model.unfit_cartons(at))
+        expect saved.text_at("status") == model.lists[at].status.name
+        expect json.decode<Sheet>(saved.body).cartons == model.lists[at].rows
       }
     }
 

@@ -6,6 +6,7 @@ import ./packing_list { CartonRow, Leftover, Needed, Quantity, Sheet, Totals }
 import ./plan_routes { PlanReply }
 import ./scheme { Dimension, Fill, Rule, Scheme, Share }
 import ./scope { Scope }
+import ./state { Status }
 
 // More pieces or grams than any generated order comes near.
 const plenty = 1_000_000
@@ -20,7 +21,7 @@ pub type Model {
 }
 
 // A list's rows have each piece's combination, since an amendment may move the lines.
-pub data PackedList { rows: List<CartonRow>, is_settled: Bool = false }
+pub data PackedList { rows: List<CartonRow>, status: Status = :packed }
 
 pub fn Model.new(scheme: Scheme, lines: List<OrderedLine>) -> Model {
   zeros = List.filled(lines.size, 0)
@@ -193,7 +194,7 @@ fn Model.find(self, combination: Combination) -> Size? {
   @lines.find_where(line => line.combination == combination)
 }
 
-// This and the next three return false, and change nothing, where the program should refuse.
+// This and the other changes return false, and change nothing, where the program should refuse.
 pub fn Model.add_counts(edit self, counts: [Count]) -> Bool {
   var finished = copy @finished
   for count in counts {
@@ -226,15 +227,15 @@ pub fn Model.amend(edit self, scheme: Scheme, lines: List<OrderedLine>) -> Bool 
 }
 
 pub fn Model.ship(edit self, list: Int) -> Bool {
-  if list >= @lists.size or @lists[list].is_settled { return false }
+  if list >= @lists.size or @lists[list].status is not :packed { return false }
   if not @unfit_cartons(list).is_empty() { return false }
 
-  @lists[list].is_settled = true
+  @lists[list].status = :shipped
   true
 }
 
 pub fn Model.unfit_cartons(self, list: Int) -> List<UnfitRow> {
-  if @lists[list].is_settled { return [] }
+  if @lists[list].status is not :packed { return [] }
 
   var unfit = List<UnfitRow>()
   for row in @lists[list].rows {
@@ -261,13 +262,32 @@ fn Model.mixes(self, pieces: [Int]) -> Bool {
 }
 
 pub fn Model.cancel(edit self, list: Int) -> Bool {
-  if list >= @lists.size or @lists[list].is_settled { return false }
+  if list >= @lists.size or @lists[list].status is not :packed { return false }
 
-  @lists[list].is_settled = true
+  @lists[list].status = :canceled
   for row in @lists[list].rows {
     for at in @pieces_of(row.contents) { @packed[at] -= row.last - row.first + 1 }
   }
 
+  true
+}
+
+pub fn Model.restore(edit self, list: Int) -> Bool {
+  if list >= @lists.size or @lists[list].status is not :canceled { return false }
+
+  var cartons = List<List<Int>>(), restored = copy self
+  for row in @lists[list].rows {
+    if row.contents.any(each => @find(each.combination) is none) { return false }
+    for _ in row.first..=row.last { cartons.push(@pieces_of(row.contents)) }
+  }
+
+  for at in cartons.flat_map(pieces => pieces) {
+    restored.packed[at] += 1
+    if restored.packed[at] > @finished[at] or @is_over(at, restored.packed[at]) { return false }
+  }
+
+  restored.lists[list].status = :packed
+  self = restored
   true
 }
 

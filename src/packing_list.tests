@@ -1,4 +1,4 @@
-import ./draws { draw_lines, draw_scheme, draw_step }
+import ./draws { draw_lines, draw_scheme, draw_step, turns_per_round }
 import ./fitness { unfit_cartons }
 import ./model { Model }
 import ./order { OrderedLine }
@@ -7,13 +7,13 @@ import ./samples { hundred, mixed_tens, navy_counts, ordered, plain_scheme }
 
 type Rounds = Int where 2 <= it <= 4
 
-test "an order matches the model, however it's counted, amended, packed and canceled" (
+test "an order matches the model, however it's counted, amended, packed, canceled and restored" (
   rounds: Rounds,
 ) {
   var model = Model(draw_scheme(), draw_lines())
   model.scheme.validate()
   var order = Order("buyer", "PO", model.scheme, model.lines), lists = List<PackingList>()
-  for turn in 0..rounds * 4 {
+  for turn in 0..rounds * turns_per_round {
     match draw_step(model, turn) {
       :count(counts) => if model.add_counts(counts) {
         order.add_counts(counts)
@@ -38,12 +38,18 @@ test "an order matches the model, however it's counted, amended, packed and canc
       }
       :ship(at) => _ = model.ship(at)
       :cancel(at) => if model.cancel(at) { order.unpack(lists[at].order.lines, lists[at].runs) }
+      :restore(at) if model.lists.get(at)?.status != :canceled => {}
+      :restore(at) => if model.restore(at) {
+        order.repack(lists[at].order.lines, lists[at].runs)
+      } else {
+        expect order.repack(lists[at].order.lines, lists[at].runs) fails _
+      }
     }
 
     expect order.lines.map(line => Int(line.finished)) == model.finished
     expect order.lines.map(line => Int(line.packed)) == model.packed
     for at, list in lists {
-      if model.lists[at].is_settled { continue }
+      if model.lists[at].status is not :packed { continue }
 
       expect unfit_cartons(list, order) == model.unfit_cartons(at)
     }
