@@ -147,7 +147,7 @@ fn restore(by: Merchandiser, request: Request, id: Str, number: Int) -> Response
 fn restore_list(edit state: State, id: Str, number: Int) -> Shipment {
   canceled = find_with_status(state, id, number, :canceled).list
   var order = state.orders.get(id) else panic("orders are never removed")
-  order.repack(canceled.order.lines, canceled.runs)
+  order.repack(canceled.order.lines, canceled.runs, canceled.scope)
   state.orders.put(id, order)
   change_status(edit state, id, number, from: :canceled, to: :packed)
 }

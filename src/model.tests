@@ -21,7 +21,7 @@ pub type Model {
 }
 
 // A list's rows have each piece's combination, since an amendment may move the lines.
-pub data PackedList { rows: List<CartonRow>, status: Status = :packed }
+pub data PackedList { rows: List<CartonRow>, scope: Scope, status: Status = :packed }
 
 pub fn Model.new(scheme: Scheme, lines: List<OrderedLine>) -> Model {
   zeros = List.filled(lines.size, 0)
@@ -286,9 +286,32 @@ pub fn Model.restore(edit self, list: Int) -> Bool {
     if restored.packed[at] > @finished[at] or @is_over(at, restored.packed[at]) { return false }
   }
 
+  if @lists[list].scope.is_interim and @robs_plan(cartons, restored.packed) { return false }
+
   restored.lists[list].status = :packed
   self = restored
   true
+}
+
+// Whether the plan's other cartons would lack a piece, of a line that's in one of these cartons
+// which the plan didn't have ready. `used` has the packed counts with these cartons.
+fn Model.robs_plan(self, take cartons: List<List<Int>>, take used: List<Int>) -> Bool {
+  var lacking = Set<Int>()
+  for row in @plan() {
+    for nth in 0..row.cartons {
+      if nth < row.ready and cartons.find(row.carton.1) is some(position) {
+        _ = cartons.remove(position)
+        continue
+      }
+
+      for at in row.carton.1 {
+        used[at] += 1
+        if used[at] > @finished[at] or used[at] > @lines[at].ordered { lacking.add(at) }
+      }
+    }
+  }
+
+  cartons.any(pieces => pieces.any(at => lacking.has(at)))
 }
 
 // The cartons of a list for the whole order, and the assortments that it would suggest.
@@ -319,7 +342,7 @@ pub fn Model.pack_and_compare(edit self, sheet: Sheet, scope: Scope) {
   for at in cartons.flat_map(carton => carton.1) { @packed[at] += 1 }
   @check_rows(sheet.cartons, cartons)
   @last_carton += cartons.size
-  if not cartons.is_empty() { @lists.push(PackedList { rows: sheet.cartons }) }
+  if not cartons.is_empty() { @lists.push(PackedList { rows: sheet.cartons, scope }) }
 
   expect sheet.interim == scope.is_interim
   expect sheet.part == scope.part.map(part => Map.of_pairs([(part.dimension, part.value)]))

@@ -10,7 +10,7 @@ import ./carton { Item, Run, pieces_by_line }
 import ./combination { Combination, CombinationKey, Label, identity, key_of }
 import ./line { Line, PieceGrams, Pieces, is_within_surplus, max_pieces }
 import ./packing { fill_cartons }
-import ./plan { planned_runs, ready_cartons }
+import ./plan { can_spare, planned_runs, ready_cartons }
 import ./plan_promises { follows_plan, stays_in_part, stays_within_order }
 import ./promises { all_acceptable, pieces_packed }
 import ./refusal { conflict, invalid }
@@ -312,7 +312,7 @@ pub fn Order.unpack(edit self, packed_from: [Line], runs: [Run]) {
 }
 
 // Undoes `unpack`, unless the order has since changed too much to take those cartons back.
-pub fn Order.repack(edit self, packed_from: [Line], saved: [Run]) {
+pub fn Order.repack(edit self, packed_from: [Line], saved: [Run], scope: Scope) {
   runs = relocated(saved, packed_from, @lines) else fail not_left_over()
   totals = pieces_by_line(runs, @lines.size)
   for at, line in @lines {
@@ -323,6 +323,13 @@ pub fn Order.repack(edit self, packed_from: [Line], saved: [Run]) {
     if totals[at] > line.room(@scheme) {
       fail error.conflict("That list would pass the allowed surplus.", code: "beyond_surplus")
     }
+  }
+
+  if scope.is_interim and not can_spare(@scheme, @lines, runs) {
+    fail error.conflict(
+      "The plan now needs some of that interim list's pieces for other cartons.",
+      code: "needed_by_plan",
+    )
   }
 
   @count_as_packed(runs)

@@ -40,9 +40,9 @@ test "an order matches the model, however it's counted, amended, packed, cancele
       :cancel(at) => if model.cancel(at) { order.unpack(lists[at].order.lines, lists[at].runs) }
       :restore(at) if model.lists.get(at)?.status != :canceled => {}
       :restore(at) => if model.restore(at) {
-        order.repack(lists[at].order.lines, lists[at].runs)
+        order.repack(lists[at].order.lines, lists[at].runs, lists[at].scope)
       } else {
-        expect order.repack(lists[at].order.lines, lists[at].runs) fails _
+        expect order.repack(lists[at].order.lines, lists[at].runs, lists[at].scope) fails _
       }
     }
 

@@ -1,6 +1,6 @@
 // The cartons that an order's scheme would make of all the pieces still to pack, and how many of
 // them the real leftovers can fill.
-import ./carton { Item, Run, pieces_by_line }
+import ./carton { CartonCount, Item, Run, pieces_by_line }
 import ./line { Line, Pieces }
 import ./packing { fill_cartons }
 import ./plan_promises { follows_plan, spares_earlier, stays_within_order }
@@ -106,6 +106,34 @@ pub fn ready_cartons(scheme: Scheme, lines: [Line]) -> List<Run> {
 
   runs
 }
+
+// Whether an interim list may take these cartons' pieces from the leftovers again. Those that the
+// plan doesn't have ready come after its last row, so they get only pieces that it can do without.
+pub fn can_spare(scheme: Scheme, lines: [Line], runs: [Run]) -> Bool {
+  plan = make_plan(scheme, lines)
+  planned = pieces_by_line(plan.map(row => row.run), lines.size)
+  taken = pieces_by_line(runs, lines.size)
+  extra = pieces_by_line(beyond_ready(plan, runs), lines.size)
+  for at, line in lines {
+    still_needed = planned[at] - (taken[at] - extra[at])
+    remaining = max(min(line.leftover(), line.to_pack()) - taken[at], 0)
+    if extra[at] > 0 and remaining < still_needed { return false }
+  }
+
+  true
+}
+
+// The runs, less the cartons that the plan has ready with the same contents.
+fn beyond_ready(plan: [PlanRow], runs: [Run]) -> List<Run> {
+  ready = Map.of(plan, row => (in_line_order(row.run.contents), row.ready))
+  runs.filter_map(run => {
+    cartons = try CartonCount.of(run.cartons - (ready.get(in_line_order(run.contents)) else 0))
+    Run { ..run, cartons }
+  })
+}
+
+// An amendment can change the order in which a rule lists the same contents.
+fn in_line_order(contents: [Item]) -> List<Item> { contents.sorted_by(item => item.line) }
 
 // Each line's pieces that are still to pack, but in none of the plan's cartons.
 pub fn unplanned_pieces(lines: [Line], plan: [PlanRow]) -> List<Size> {

@@ -22,6 +22,23 @@ fn tally(runs: [Run]) -> Map<(Size, List<Item>), Int> {
   cartons
 }
 
+// It may be tried while too many pieces are counted, which are then taken back.
+fn try_restore(edit order: Order, list: PackingList) -> Bool {
+  miscount = Sim.below(2) * 60
+  var is_restored = true
+  sew(edit order, _ => miscount)
+  order.repack(list.order.lines, list.runs, list.scope) catch _ { is_restored = false }
+
+  // If the list holds pieces that were never sewn, it has to be canceled to correct the count.
+  if order.lines.any(line => line.leftover() < miscount) {
+    order.unpack(list.order.lines, list.runs)
+    is_restored = false
+  }
+
+  sew(edit order, _ => -miscount)
+  is_restored
+}
+
 type Days = Int where 1 <= it <= 8
 
 test "interim lists end with the cartons of one ordinary list, however the counts arrive" (
@@ -34,12 +51,19 @@ test "interim lists end with the cartons of one ordinary list, however the count
   expect make_plan(order.scheme, order.lines).map(row => row.run) == expected
 
   interim = Scope { is_interim: true }
+  var canceled_lists = List<PackingList>()
   for _ in 0..days {
     sew(edit order, rest => if Sim.below(3) == 0 { 0 } else { Sim.below(rest + 1) })
     lists.push(PackingList.pack(edit order, interim))
     if Sim.below(3) == 0 {
       canceled = lists.remove(Sim.below(lists.size))
       order.unpack(canceled.order.lines, canceled.runs)
+      canceled_lists.push(canceled)
+    }
+
+    if not canceled_lists.is_empty() and Sim.below(2) == 0 {
+      at = Sim.below(canceled_lists.size)
+      if try_restore(edit order, canceled_lists[at]) { lists.push(canceled_lists.remove(at)) }
     }
   }
 

@@ -2,8 +2,9 @@
 import server/scenarios { Reply, kill, start }
 import ./line { Pieces }
 import ./order { OrderedLine }
-import ./samples { four_to_six, ordered, plain_scheme, solid_tens }
+import ./samples { four_to_six, ordered, plain_scheme, size_ratio, solid_tens }
 import ./scenes { Factory, cartons_of, column, leftovers_of, with_order }
+import ./scheme { Scheme }
 
 with scenarios
 
@@ -186,5 +187,62 @@ test "a list isn't restored beyond the surplus that its order allows today" {
 
     expect factory.amend(navy(medium: 22)).status() == 200
     expect factory.restore(1).status() == 200
+  })
+}
+
+// With 70 counted there are pieces for the assortments too, but the order has no room for them.
+test "an interim list isn't restored while a later one has its place in the plan" {
+  medium = each(50, 70)
+  with_navy_order(factory => {
+    factory.finish(medium, "Navy", "M")
+    expect cartons_of(factory.pack(interim)) == ["1-2 solid: 10 Navy M"]
+    factory.cancel(1)
+    expect cartons_of(factory.pack(interim)) == ["3-4 solid: 10 Navy M"]
+    expect_refused(factory, "needed_by_plan")
+
+    factory.cancel(2)
+    expect factory.restore(1).status() == 200
+  })
+}
+
+test "an interim list isn't restored with a piece that an earlier row of the plan needs" {
+  with_navy_order(factory => {
+    _ = pack_interim_list(factory)
+    factory.cancel(1)
+    factory.finish(-3, "Navy", "M")
+    expect_refused(factory, "needed_by_plan")
+
+    factory.finish(1, "Navy", "M")
+    expect factory.restore(1).status() == 200
+  })
+}
+
+test "an interim list is restored after an amendment, if the new plan can spare its pieces" {
+  with_navy_order(factory => {
+    _ = pack_interim_list(factory)
+    factory.cancel(1)
+
+    // The same assortment is written another way, and solid cartons of M leave the plan.
+    factory.change_scheme(plain_scheme([size_ratio("B", [(6, "M"), (4, "S")]), solid_tens]))
+    lines: List<OrderedLine> = [ordered(50, "Navy", "M", grams: 600), ordered(20, "Navy", "S")]
+    expect factory.amend(lines, use_current_scheme: true).status() == 200
+    expect factory.plan() == ["2 of 5 B: 6 Navy M, 4 Navy S"]
+    expect factory.restore(1).int_at("unfit_cartons.0.first") == 3
+  })
+}
+
+test "an interim list may be restored into the surplus, once the plan needs none of it" {
+  fits = each(true, false)
+  scheme = Scheme { ..plain_scheme([solid_tens]), over_percent: if fits { 40 } else { 39 } }
+  with_order(scheme, navy(), factory => {
+    factory.finish(20, "Navy", "M")
+    expect factory.pack(interim).status() == 201
+    factory.cancel(1)
+    factory.finish(50, "Navy", "M")
+    expect cartons_of(factory.pack(interim)) == ["3-7 solid: 10 Navy M"]
+    expect factory.ship(2).status() == 200
+    if not fits { return expect_refused(factory, "beyond_surplus") }
+
+    expect factory.restore(1).status() == 200 and counts(factory, "packed") == [0, 70]
   })
 }
