@@ -1,4 +1,5 @@
 // Restoring a list that was canceled by mistake.
+import tasks
 import server/scenarios { Reply, kill, start }
 import ./line { Pieces }
 import ./order { OrderedLine }
@@ -244,5 +245,36 @@ test "an interim list may be restored into the surplus, once the plan needs none
     if not fits { return expect_refused(factory, "beyond_surplus") }
 
     expect factory.restore(1).status() == 200 and counts(factory, "packed") == [0, 70]
+  })
+}
+
+test "of people who restore, pack and take back the same pieces at once, only one gets them" {
+  with_navy_order(factory => {
+    _ = pack_usual_list(factory)
+    factory.cancel(1)
+    miscount = `{"counts": [{"combination": {"color": "Navy", "size": "M"}, "pieces": -25}]}`
+    statuses = simulate(only: [], () => tasks.map_index(4, at => match at {
+      0 => factory.rafi.post("{factory.order}/counts", miscount).status()
+      1 => factory.pack().status()
+      else => factory.restore(1).status()
+    }))
+
+    expect statuses.sorted() is [200 | 201, 409, 409, 409]
+    expect counts(factory, "packed") == if statuses[0] == 200 { [0, 0] } else { [8, 22] }
+  })
+}
+
+test "whatever fails, a restore is saved whole or not at all, and a retry gets its list" {
+  set_time_limit(120s)
+  with_navy_order(factory => {
+    packed = pack_usual_list(factory)
+    factory.cancel(1)
+    retrying = Factory { ..factory, mita: factory.mita.with_header("idempotency-key", "restore") }
+    first = simulate(() => retrying.restore(1))
+    is_restored = factory.list(1).body == packed.body
+    expect is_restored or first.end is not :status(200)
+    expect counts(factory, "packed") == if is_restored { [8, 22] } else { [0, 0] }
+
+    expect retrying.restore(1).body == packed.body and counts(factory, "packed") == [8, 22]
   })
 }

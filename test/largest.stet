@@ -1,6 +1,7 @@
 // Runs the largest orders through the built server: 5,000 lines in 8 dimensions, nearly 2 MB, under
 // 50 assortments of 50 shares. Their lists have to outlast a kill. Both are then canceled and
-// packed again to their plans, and one is reweighed and shipped.
+// packed again to their plans. Those lists are canceled and restored, and one is reweighed and
+// shipped.
 import exec
 import json { Json }
 import settings
@@ -107,6 +108,11 @@ fn pack_to_plan(api: web.Client, order: Str, counts: [Count]) {
 
   path: Url = "/orders/{order}/lists?interim=true&dimension=d0&value={0.zero_pad(33)}"
   if fetch_sheet(api, "POST", path).totals != totals { panic("an interim list is wrong") }
+
+  _ = fetch_sheet(api, "POST", "/orders/{order}/lists/2/cancel")
+  if fetch_sheet(api, "POST", "/orders/{order}/lists/2/restore").totals != totals {
+    panic("a restored list is wrong")
+  }
 }
 
 fn main() {
