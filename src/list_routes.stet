@@ -145,6 +145,18 @@ fn restore(by: Merchandiser, request: Request, id: Str, number: Int) -> Response
 }
 
 fn restore_list(edit state: State, id: Str, number: Int) -> Shipment {
+  // A canceled list becomes packed, and nothing else about it or any other list changes.
+  claim if succeeds {
+    (old state).shipments.row((id, number)) is some(was)
+      and was.status is :canceled
+      and identical(result, Shipment { ..was, status: :packed })
+      and state.shipments.row((id, number)) is some(now)
+      and identical(now, result)
+      and state.shipments.differs_only_at((old state).shipments, (id, number))
+  }
+
+  claim if fails { identical(state, old state) }
+
   canceled = find_with_status(state, id, number, :canceled).list
   var order = state.orders.get(id) else panic("orders are never removed")
   order.repack(canceled.order.lines, canceled.runs, canceled.scope)

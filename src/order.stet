@@ -3,7 +3,7 @@ import error
 import json { Json }
 import server/store
 import ./amounts {
-  amounts_are_on_line, are_distinct, finished_of, in_runs, in_runs_before, packed_of,
+  amounts_are_on_line, are_distinct, finished_of, in_carton, in_runs, in_runs_before, packed_of,
   runs_add_up_by_line,
 }
 import ./carton { Item, Run, pieces_by_line }
@@ -11,7 +11,7 @@ import ./combination { Combination, CombinationKey, Label, identity, key_of }
 import ./line { Line, PieceGrams, Pieces, is_within_surplus, max_pieces }
 import ./packing { fill_cartons }
 import ./plan { can_spare, planned_runs, ready_cartons }
-import ./plan_promises { follows_plan, stays_in_part, stays_within_order }
+import ./plan_promises { follows_plan, stays_in_part, stays_within_order, waits_its_turn }
 import ./promises { all_acceptable, pieces_packed }
 import ./refusal { conflict, invalid }
 import ./scheme { Scheme }
@@ -241,6 +241,18 @@ pub fn Order.pack(edit self, scope: Scope) -> List<Run> {
 }
 
 fn Order.count_as_packed(edit self, runs: [Run]) {
+  proved require every at, line in @lines { pieces_packed(runs, at) <= line.packable(@scheme) }
+  claim @keeps_terms_of(old self) and @last_carton == old @last_carton
+  claim every at, line in old @lines {
+    identical(@lines[at], Line { ..line, packed: @lines[at].packed })
+      and @lines[at].packed == line.packed + pieces_packed(runs, at)
+  }
+
+  claim every key: CombinationKey {
+    finished_of(@lines, key) == finished_of(old @lines, key)
+      and packed_of(@lines, key) == packed_of(old @lines, key) + in_runs(old @lines, runs, key)
+  }
+
   totals = pieces_by_line(runs, @lines.size)
   for at, pieces in totals {
     invariant @keeps_terms_of(old self)
@@ -313,6 +325,20 @@ pub fn Order.unpack(edit self, packed_from: [Line], runs: [Run]) {
 
 // Undoes `unpack`, unless the order has since changed too much to take those cartons back.
 pub fn Order.repack(edit self, packed_from: [Line], saved: [Run], scope: Scope) {
+  claim if succeeds {
+    every key: CombinationKey {
+      finished_of(@lines, key) == finished_of(old @lines, key)
+        and packed_of(@lines, key) == packed_of(old @lines, key) + in_runs(packed_from, saved, key)
+    }
+  }
+
+  claim @keeps_terms_of(old self) and @last_carton == old @last_carton
+  claim if succeeds and scope.is_interim {
+    relocated(saved, packed_from, old @lines) is some(moved) and every run in moved {
+      waits_its_turn(old @lines, planned_runs(old @scheme, old @lines), run)
+    }
+  }
+
   runs = relocated(saved, packed_from, @lines) else fail not_left_over()
   totals = pieces_by_line(runs, @lines.size)
   for at, line in @lines {
@@ -341,16 +367,44 @@ fn not_left_over() -> error.Error {
 
 // The same cartons, with their positions in `lines`. That's none if one of their lines was dropped.
 fn relocated(runs: [Run], packed_from: [Line], lines: [Line]) -> List<Run>? {
+  claim if result is some(found) {
+    every key: CombinationKey {
+      in_runs(lines, found, key) == in_runs(packed_from, runs, key)
+    }
+  }
+
+  claim if result is some(found) {
+    found.size == runs.size
+      and every at, run in runs { is_moved(found[at], lines, run, packed_from) }
+  }
+
   positions = positions_of(lines)
   moves = packed_from.map(line => positions.get(key_of(line.combination)))
   var moved = List<Run>()
-  for run in runs {
+  for done, run in runs {
+    invariant every key: CombinationKey {
+      in_runs(lines, moved, key) == in_runs(packed_from, runs[..done], key)
+    }
+
     var contents = List<Item>()
-    for item in run.contents { contents.push(Item { ..item, line: try moves[item.line] }) }
+    for at, item in run.contents {
+      invariant every key: CombinationKey {
+        in_carton(lines, contents, key) == in_carton(packed_from, run.contents[..at], key)
+      }
+
+      contents.push(Item { ..item, line: try moves[item.line] })
+    }
+
     moved.push(Run { ..run, contents })
   }
 
   moved
+}
+
+spec fn is_moved(moved: Run, lines: [Line], run: Run, packed_from: [Line]) -> Bool {
+  moved.cartons == run.cartons and every key: CombinationKey {
+    in_carton(lines, moved.contents, key) == in_carton(packed_from, run.contents, key)
+  }
 }
 
 // Returns the order under new terms, with its counts kept.

@@ -29,6 +29,14 @@ pub spec fn follows_plan(lines: [Line], plan: [Run], runs: [Run]) -> Bool {
   }
 }
 
+// The run takes no piece that's needed by the rows before one with its contents, or by any row if
+// the plan has none like it.
+pub spec fn waits_its_turn(lines: [Line], plan: [Run], run: Run) -> Bool {
+  spares_earlier(lines, plan, run) or any at, row in plan {
+    is_permutation(row.contents, run.contents) and spares_earlier(lines, plan[..at], run)
+  }
+}
+
 // No line is packed beyond what was ordered.
 pub spec fn stays_within_order(lines: [Line], runs: [Run]) -> Bool {
   every at, line in lines {
