@@ -382,6 +382,7 @@ fn relocated(runs: [Run], packed_from: [Line], lines: [Line]) -> List<Run>? {
   moves = packed_from.map(line => positions.get(key_of(line.combination)))
   var moved = List<Run>()
   for done, run in runs {
+    // Without this, the proof takes a long search.
     invariant every key: CombinationKey {
       in_runs(lines, moved, key) == in_runs(packed_from, runs[..done], key)
     }

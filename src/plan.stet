@@ -122,6 +122,7 @@ pub fn can_spare(scheme: Scheme, lines: [Line], runs: [Run]) -> Bool {
   extra = pieces_by_line(unready, lines.size)
   prove plan.map(row => row.run) == planned_runs(scheme, lines)
   for at, line in lines {
+    // A line gives pieces to the extra cartons only if it has enough for the whole plan too.
     invariant every done in 0..at {
       extra[done] == 0 or planned[done] + extra[done] <= lines[done].finished - lines[done].packed
     }
@@ -193,17 +194,12 @@ proof fn extras_come_last(lines: [Line], planned: [Run], plan: [PlanRow], extra:
       and has_pieces_for(extra, run.cartons - row.ready, run.contents)
   ) is some(position) {
     spec row = plan[position]
-    prove every at in 0..lines.size {
-      pieces_in(row.run.contents, at) == pieces_in(run.contents, at)
-    }
 
     prove every at in 0..lines.size {
       pieces_packed(planned[..position], at) + row.pieces_ready(at) <= pieces_packed(planned, at)
     }
 
     prove spares_earlier(lines, planned[..position], run)
-  } else {
-    prove spares_earlier(lines, planned, run)
   }
 }
 
