@@ -157,6 +157,19 @@ Apart from `unfit_cartons`, a saved list shows the order as it stood when that l
 
 Correcting a weight, or moving the order to a new scheme, can leave a packed carton over the weight limit or mixing what's now kept apart. Shipping its list then gets 409 `unfit_cartons`, and changes nothing. Cancel the list and pack again, or ship it once the order's terms make it fit.
 
+## Restoring a canceled list
+
+A restored list is a packed list again, with its own number, cartons and carton numbers, and its pieces count as packed. It needn't be the newest, and may be canceled and restored any number of times. It's restored even if it now has `unfit_cartons`.
+
+A canceled list holds none of its pieces back, so restore it before packing again. These refusals are 409, and change nothing. The first that applies is sent.
+
+| Error | Why |
+|-|-|
+| `already_packed`, `already_shipped` | The list isn't canceled |
+| `not_left_over` | Some of its pieces have since gone on another list, or been taken back. Cancel that list, or correct the count |
+| `beyond_surplus` | With its other lists, the order would have more than it allows today |
+| `needed_by_plan` | It's an interim list with cartons that today's plan doesn't have ready, and the plan's rows need their pieces. That happens if a later list took its place in the plan, or after a count is taken back or the order is amended |
+
 ## What's proved, and what's tested
 
 Proved of the saved data, for every route (src/state.stet and src/state_promises.stet):
@@ -165,8 +178,8 @@ Proved of the saved data, for every route (src/state.stet and src/state_promises
 - Every saved carton was within its weight limit, mixed nothing that the buyer keeps apart and followed its rule, by the order's terms when it was packed. An assortment carton holds exactly its ratio. Any other has from its rule's minimum to its maximum, and a single-size one has one combination.
 - A list for one part holds no piece of another.
 - No list is shipped with a carton that, by its order's terms at that moment, is over the weight limit or mixes what the buyer keeps apart.
-- A list changes only by being shipped or canceled, once.
-- Packing, shipping, canceling and amending leave every combination's finished count as it was.
+- Only a list's status ever changes, so a restored list has the cartons and carton numbers that it had. A packed list may be shipped or canceled, a canceled one may only become packed, and a shipped one stays shipped.
+- Packing, shipping, canceling, restoring and amending leave every combination's finished count as it was.
 - No order has two lines for one combination, whatever order its dimensions are sent in.
 
 Proved of entering counts (src/order.stet):
@@ -187,10 +200,14 @@ Proved of shipping, and of a saved list whenever it's shown (src/list_routes.ste
 - A packed list ships exactly when its `unfit_cartons` is empty, and a refusal changes nothing.
 - `unfit_cartons` has each unfit row and no other, with its numbers, its weight today and its reasons. It's empty for a shipped or canceled list.
 
+Proved of restoring (src/list_routes.stet, src/order.stet and src/plan_promises.stet):
+- Only a canceled list is restored, and no other list changes. A refusal changes nothing.
+- No row of a restored interim list takes a finished piece that an earlier row of today's plan needs. If the plan has no row with its contents, every row counts as earlier.
+
 Where the proofs stop:
 - They cover calls that return. One that panics gets an error, and saves nothing.
 - They take the store's tables on trust. Those about all the saved data show that an empty server meets them and that each change keeps them. Data that an earlier build saved isn't checked against them.
-- They end at the values that a handler takes and returns. That it passes on the counts, terms and options that were sent, picks the list that was asked for, and writes the right JSON is only tested.
+- They end at the values that a handler takes and returns. That it passes on the counts, terms and options that were sent, picks the list that was asked for, restores an interim list as one, and writes the right JSON is only tested.
 
 Checked on every change, which isn't saved otherwise, but not proved:
 - Supervisors don't change buyers or an order's terms.
@@ -199,12 +216,13 @@ Only tested:
 - That the rules go in order of preference and each goes on until it can't make another carton, and that an assortment's pieces agree in the dimensions that may mix but that its ratio doesn't name.
 - `overweight_rules`, `unmatched_rules` and `next_assortments`, including that finishing the pieces that one asks for makes that assortment.
 - That the plan has the rows of an ordinary list of the pieces still to pack, with the right `ready` and `unplanned`, and that an interim list has all of its ready cartons, in order.
-- That an order that's finished as ordered and packed only by interim lists ends with the cartons of one ordinary list, however the counts arrive and whichever lists are canceled.
+- That an order that's finished as ordered and packed only by interim lists ends with the cartons of one ordinary list, however the counts arrive and whichever lists are canceled or restored.
+- That a restored interim list's rows together leave the plan its pieces, and its room in the order.
 - That a list for one part has all of the whole list's cartons for it, and that bad options are refused.
 - That `unfit_cartons` has its rows and their reasons in order, and each just once.
-- That a valid order, amendment or cancellation is accepted, and that a bad scheme is refused, such as one with two rules of one name or the same share twice.
+- That a valid order, amendment, cancellation or restore is accepted, and that a bad scheme is refused, such as one with two rules of one name or the same share twice.
 - That each line of an order has an allowed value for each of the buyer's dimensions. The proof about mixing compares the values that the lines have.
 - Who may use each route or change an account, people acting at the same time, and crashes, a bad disk and retries.
 - The largest orders, on the built server.
 
-Generated orders are also counted, corrected, amended, packed with and without the options, shipped and canceled beside a slow model (src/model.tests), both directly and through the routes. They have to agree on what's refused, and on each field in the tables of the plan and a packing list above.
+Generated orders are also counted, corrected, amended, packed with and without the options, shipped, canceled and restored beside a slow model (src/model.tests), both directly and through the routes. They have to agree on what's refused, and on each field in the tables of the plan and a packing list above.
