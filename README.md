@@ -193,8 +193,9 @@ Proved of what a list or a preview shows, as of when it's made (src/packing_list
 - `beyond_surplus` and `short` are exact, and no combination that's short is left out.
 
 Proved of an interim list, as of when it's made (src/packing_list.stet and src/plan_promises.stet):
-- Each of its rows has the rule and contents of a row of the plan, and no more cartons than that row. It takes no piece that an earlier row of the plan still needs.
-- It packs no more of a line than is ordered and not yet packed.
+- Each of its rows has the rule and contents of a row of the plan, and no more cartons than that row.
+- None of its rows takes a piece that an earlier row of the plan still needs.
+- The whole list packs no more of a line than is ordered and not yet packed.
 
 Proved of shipping, and of a saved list whenever it's shown (src/list_routes.stet and src/fitness_promises.stet):
 - A packed list ships exactly when its `unfit_cartons` is empty, and a refusal changes nothing.
@@ -202,12 +203,14 @@ Proved of shipping, and of a saved list whenever it's shown (src/list_routes.ste
 
 Proved of restoring (src/list_routes.stet, src/order.stet and src/plan_promises.stet):
 - Only a canceled list is restored, and no other list changes. A refusal changes nothing.
-- No row of a restored interim list takes a finished piece that an earlier row of today's plan needs. If the plan has no row with its contents, every row counts as earlier.
+- No row of a restored interim list takes a piece that an earlier row of today's plan still needs. A row's place is that of the plan's row with the same contents, or last if there's none.
 
 Where the proofs stop:
 - They cover calls that return. One that panics gets an error, and saves nothing.
+- They say what a list may hold and what a restore may do. They don't say that any carton is packed, or that any restore is accepted.
+- Those about the plan take it as the server works it out, and compare one row of a list with it at a time. That the plan is right, and that a list's rows together leave it what it needs, is only tested.
 - They take the store's tables on trust. Those about all the saved data show that an empty server meets them and that each change keeps them. Data that an earlier build saved isn't checked against them.
-- They end at the values that a handler takes and returns. That it passes on the counts, terms and options that were sent, picks the list that was asked for, restores an interim list as one, and writes the right JSON is only tested.
+- They leave out reading a request and writing its reply. It's only tested that each route uses the counts, terms and options that were sent, picks the list that was asked for, and writes the right JSON. The same goes for the restore route telling an interim list from an ordinary one.
 
 Checked on every change, which isn't saved otherwise, but not proved:
 - Supervisors don't change buyers or an order's terms.
@@ -217,10 +220,11 @@ Only tested:
 - `overweight_rules`, `unmatched_rules` and `next_assortments`, including that finishing the pieces that one asks for makes that assortment.
 - That the plan has the rows of an ordinary list of the pieces still to pack, with the right `ready` and `unplanned`, and that an interim list has all of its ready cartons, in order.
 - That an order that's finished as ordered and packed only by interim lists ends with the cartons of one ordinary list, however the counts arrive and whichever lists are canceled or restored.
-- That a restored interim list's rows together leave the plan its pieces, and its room in the order.
+- That a restored interim list doesn't use up ordered quantity that the plan's other cartons need.
+- Which restores are accepted, and which error the others get. REVIEWS.md has a case that's wrongly refused.
 - That a list for one part has all of the whole list's cartons for it, and that bad options are refused.
 - That `unfit_cartons` has its rows and their reasons in order, and each just once.
-- That a valid order, amendment, cancellation or restore is accepted, and that a bad scheme is refused, such as one with two rules of one name or the same share twice.
+- That a valid order, amendment or cancellation is accepted, and that a bad scheme is refused, such as one with two rules of one name or the same share twice.
 - That each line of an order has an allowed value for each of the buyer's dimensions. The proof about mixing compares the values that the lines have.
 - Who may use each route or change an account, people acting at the same time, and crashes, a bad disk and retries.
 - The largest orders, on the built server.
