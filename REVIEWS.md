@@ -1,5 +1,26 @@
 # Reviews
 
+## 2027-01-08, a second review, of db90583
+
+No new bug was found. The code is the same as in the review below, and that one's bug still happens.
+
+### For the owner to decide
+
+1. **Should an amendment be refused if the order has changed since it was read?** An amendment sends every line, so it can undo a colleague's correction with no warning. Take a limit of 6,000 g, an empty carton of 800 g, single-size cartons of 10, and an order for 20 S and 20 M at 400 g. Pack 10 S, and correct S to 900 g: shipping gets 409, as it should. Then raise M to 30, from a copy of the order that was read before the correction. That gets 200, S is back at 400 g, and the carton of 9,800 g ships. An order has no version or `ETag`, and `If-Match` is ignored.
+2. **Should NOTES.md's limits include the size of a list?** An order can be within all of them, and still be too large to pack whole. Take 100 colors of 50 sizes, with 160 of each ordered and finished at 100 g, a limit of 1,000 kg, and 8 dimensions whose values have 33 characters. Each of 50 assortments has 100 pieces of its own size, and one of every other. The order and its counts are accepted, but the plan and the preview get 507 `over_memory`, and packing gets 413. With 69 colors it packs, with a reply of 64 MB, and with 70 it doesn't. I don't count it as a bug, since no real buyer has such a scheme, nothing is saved, and one color can still be packed by itself.
+
+### What else was tried, on the built server, with nothing wrong
+
+- Data saved by the builds of eab8cf8 and 79441fa, which were then killed. Orders, lists, previews, sessions and a retry came back the same. Lists that those builds had canceled were restored and shipped, and a new `ADMIN_NAME` outranked the old admins. The old builds refuse to start once there's an interim list.
+- About 8,000 random orders of one to four dimensions, with ratios that name any of them, missing lines and lines of 0. Half were checked for a carton that could still be made, for `unmatched_rules`, and for parts that add up to the whole. Half were packed daily, with cancels and restores, and checked against rule 11. About 12,000 suggestions were finished, and each made its assortment.
+- A server of 1 GB, filled to its 507 by 391 lists of 5,000 lines. It still shipped, canceled and restored, and started again after a stop and a kill. With 500 lists and about 700 MB in use, it answered 60 previews and plans at once.
+- 60,000 counts on an order of 1,000 lines, each with its own `Idempotency-Key`. The server's memory levelled off at half of its 1 GB, and the total was right after a restart.
+- Shipping, canceling, restoring, lowering the order and taking a count back, all at once, 300 times.
+- The data folder removed, or swapped for a copy, while in use. Writes then get 503. In three of seven swaps, one count sent at that very moment got 200 and wasn't in the copy. In the two of those where I looked, it was in the old folder.
+- Odd tolerances and counts, repeated JSON keys, 24 odd queries, options in form, multipart and chunked bodies, names that look alike, and cursors from another listing.
+- Changing a password, logging out before a kill, and odd account names.
+- 5,000 lines under 50 mixed rules, 5,000 listed destinations, and totals of 500 billion cartons.
+
 ## 2027-01-08, of 0b74728
 
 One bug was found. In the cases below, color is kept apart and size may mix, the limit is 6,000 g, the empty carton is 800 g, and each piece is Navy and weighs 400 g. The rules are assortment A (4 S, 6 M) and then "solid" (single-size, of 10).
