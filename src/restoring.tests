@@ -45,12 +45,17 @@ fn expect_conflict(reply: Reply, code: Str) {
   expect not reply.text_at("message").is_empty()
 }
 
-// Restoring the first list is refused, and changes nothing.
-fn expect_refused(factory: Factory, code: Str) {
-  paths = ["", "/lists", "/lists/1"]
+// Restoring the list is refused, and changes nothing.
+fn expect_refused(factory: Factory, code: Str, number: Int = 1) {
+  paths: List<Text> = ["", "/lists", "/lists/{number}"]
   before = paths.map(path => factory.rafi.get("{factory.order}{path}").body)
-  expect_conflict(factory.restore(1), code)
+  expect_conflict(factory.restore(number), code)
   expect paths.map(path => factory.rafi.get("{factory.order}{path}").body) == before
+}
+
+fn expect_packed_again(factory: Factory, number: Int, on: Int) {
+  expect_refused(factory, "packed_again", number)
+  expect factory.restore(number).text_at("message").contains("list {on}.")
 }
 
 test "a restored list is as it was made, counts as packed, and ships after a restart" {
@@ -188,6 +193,23 @@ test "a list isn't restored beyond the surplus that its order allows today" {
 
     expect factory.amend(navy(medium: 22)).status() == 200
     expect factory.restore(1).status() == 200
+  })
+}
+
+test "a list that was packed again isn't restored, however many more pieces are finished" {
+  with_navy_order(factory => {
+    _ = pack_usual_list(factory)
+    factory.cancel(1)
+    expect cartons_of(factory.pack()) == ["4-5 A: 4 Navy S, 6 Navy M", "6-6 solid: 10 Navy M"]
+    expect factory.ship(2).status() == 200
+    expect factory.restore(1).status() == 409
+
+    factory.finish(8, "Navy", "S")
+    factory.finish(22, "Navy", "M")
+    kill()
+    start([])
+    expect_packed_again(factory, 1, on: 2)
+    expect counts(factory, "leftover") == [9, 25]
   })
 }
 
