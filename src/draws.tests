@@ -155,3 +155,22 @@ fn draw_change(model: Model) -> Step {
     else => :cancel(Sim.below(model.lists.size + 1))
   }
 }
+
+// A step of a history in which most lists are canceled, and often restored. Just a few lines are
+// counted at a time, so some lists have no combination in common.
+pub fn draw_list_step(model: Model) -> Step {
+  if model.lists.is_empty() { return draw_packing(model) }
+
+  at = Sim.below(model.lists.size)
+  match Sim.below(12) {
+    0..=4 => draw_packing(model)
+    5 => draw_change(model)
+    else => if model.lists[at].status is :canceled { :restore(at) } else { :cancel(at) }
+  }
+}
+
+fn draw_packing(model: Model) -> Step {
+  if Sim.below(2) == 0 { return :pack(draw_scope()) }
+
+  :count(draw_counts(model.lines).filter(_ => Sim.below(3) == 0))
+}

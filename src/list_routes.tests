@@ -1,7 +1,7 @@
 import json
 import tasks
 import server/scenarios
-import ./draws { Step, draw_lines, draw_scheme, draw_step, turns_per_round }
+import ./draws { Step, draw_lines, draw_list_step, draw_scheme, draw_step, turns_per_round }
 import ./model { Model }
 import ./order { OrderedLine }
 import ./plan_routes { PlanReply }
@@ -298,7 +298,15 @@ fn take_step(factory: Factory, edit model: Model, step: Step) {
     }
     :ship(at) => expect_verdict(rafi.post("{order}/lists/{at + 1}/ship", ""), model.ship(at))
     :cancel(at) => expect_verdict(mita.post("{order}/lists/{at + 1}/cancel", ""), model.cancel(at))
-    :restore(at) => expect_verdict(factory.restore(at + 1), model.restore(at))
+    :restore(at) => {
+      reply = factory.restore(at + 1)
+      refusal = model.restore(at)
+      expect_verdict(reply, refusal is none)
+      if refusal is some(code) { expect reply.text_at("error") == code }
+      if model.packed_again_on(at) is some(other) {
+        expect reply.text_at("message").contains("list {other + 1}.")
+      }
+    }
   }
 }
 
@@ -323,5 +331,21 @@ test "the routes accept and refuse as the model does, and show its counts" (roun
 
     // The lists that are still packed have been through the most amendments.
     for at in 0..model.lists.size { take_step(factory, edit model, :ship(at)) }
+  })
+}
+
+type Steps = Int where 30 <= it <= 50
+
+test "lists that are often canceled and packed again are restored as the model says" (
+  steps: Steps,
+) {
+  set_time_limit(120s)
+  with_factory(factory => {
+    var model = Model(nordic(), navy_lines())
+    take_step(factory, edit model, :amend(draw_scheme(), draw_lines()))
+    for _ in 0..steps {
+      take_step(factory, edit model, draw_list_step(model))
+      expect column(factory.rafi.get(factory.order), "packed") == model.packed
+    }
   })
 }

@@ -18,6 +18,7 @@ pub type Model {
   pub readonly packed: List<Int>,
   last_carton: Int = 0,
   pub readonly lists: List<PackedList> = [],
+  clashes: List<(Int, Int)> = [],  // positions in `lists`, both ways round
 }
 
 // A list's rows have each piece's combination, since an amendment may move the lines.
@@ -272,25 +273,49 @@ pub fn Model.cancel(edit self, list: Int) -> Bool {
   true
 }
 
-pub fn Model.restore(edit self, list: Int) -> Bool {
-  if list >= @lists.size or @lists[list].status is not :canceled { return false }
+// Returns the error's code if the program should refuse.
+pub fn Model.restore(edit self, list: Int) -> Text? {
+  if @lists[list].status is not :canceled { return "already_{@lists[list].status}" }
+  if @packed_again_on(list) is not none { return "packed_again" }
 
   var cartons = List<List<Int>>(), restored = copy self
   for row in @lists[list].rows {
-    if row.contents.any(each => @find(each.combination) is none) { return false }
+    if row.contents.any(each => @find(each.combination) is none) { return "not_left_over" }
     for _ in row.first..=row.last { cartons.push(@pieces_of(row.contents)) }
   }
 
-  for at in cartons.flat_map(pieces => pieces) {
-    restored.packed[at] += 1
-    if restored.packed[at] > @finished[at] or @is_over(at, restored.packed[at]) { return false }
+  pieces = cartons.flat_map(carton => carton)
+  for at in pieces { restored.packed[at] += 1 }
+  if pieces.any(at => restored.packed[at] > @finished[at]) { return "not_left_over" }
+  if pieces.any(at => @is_over(at, restored.packed[at])) { return "beyond_surplus" }
+  if @lists[list].scope.is_interim and @robs_plan(cartons, restored.packed) {
+    return "needed_by_plan"
   }
-
-  if @lists[list].scope.is_interim and @robs_plan(cartons, restored.packed) { return false }
 
   restored.lists[list].status = :packed
   self = restored
-  true
+  none
+}
+
+// The first list that this one clashes with, of those that are packed or shipped.
+pub fn Model.packed_again_on(self, list: Int) -> Int? {
+  others = @clashes.filter(pair => pair.0 == list).map(pair => pair.1)
+  others.filter(other => @lists[other].status is not :canceled).min()
+}
+
+fn Model.add_list(edit self, made: PackedList) {
+  for at, earlier in @lists {
+    is_shared = earlier.combinations().any(each => made.combinations().has(each))
+    if earlier.status is :canceled and is_shared {
+      @clashes.extend([(at, @lists.size), (@lists.size, at)])
+    }
+  }
+
+  @lists.push(made)
+}
+
+fn PackedList.combinations(self) -> List<Combination> {
+  @rows.flat_map(row => row.contents.map(each => each.combination))
 }
 
 // Whether the plan's other cartons would lack a piece, of a line that's in one of these cartons
@@ -342,7 +367,7 @@ pub fn Model.pack_and_compare(edit self, sheet: Sheet, scope: Scope) {
   for at in cartons.flat_map(carton => carton.1) { @packed[at] += 1 }
   @check_rows(sheet.cartons, cartons)
   @last_carton += cartons.size
-  if not cartons.is_empty() { @lists.push(PackedList { rows: sheet.cartons, scope }) }
+  if not cartons.is_empty() { @add_list(PackedList { rows: sheet.cartons, scope }) }
 
   expect sheet.interim == scope.is_interim
   expect sheet.part == scope.part.map(part => Map.of_pairs([(part.dimension, part.value)]))
