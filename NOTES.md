@@ -19,6 +19,7 @@
 13. A restored list has exactly the cartons and carton numbers that it had before it was canceled.
 14. A shipped list stays shipped.
 15. A restore that's refused changes nothing.
+16. Of two lists that clash, at least one is always canceled. They clash for good if one was made while the other was canceled, and their cartons have a combination in common.
 
 ## Other rules
 - Everyone who is signed in sees every buyer and order. Nobody signs up by themselves.
@@ -31,7 +32,7 @@
 - A carton is unfit if it's over the weight limit or mixes what's kept apart, by the order's piece weights today and the scheme that the order is under. Exactly the limit is fit. A changed ratio, rule or number of pieces doesn't make a carton unfit.
 - An amendment is accepted even if it makes cartons unfit, and a list's rows keep the weights that they were packed with.
 - A canceled list stays on record, and its list and carton numbers go to no other list. It holds no piece back from a later list, a count or an amendment, so those can keep it from being restored.
-- A restore gets 409 `not_left_over` if any of the list's pieces is no longer left over, or its line is gone (rule 1). Otherwise it gets 409 `beyond_surplus` if the order no longer allows that many (rule 5).
+- A restore that doesn't clash gets 409 `not_left_over` if any of the list's pieces is no longer left over, or its line is gone (rule 1). Otherwise it gets 409 `beyond_surplus` if the order no longer allows that many (rule 5).
 - After those, an interim list's restore gets 409 `needed_by_plan` if it would take a piece that an earlier row of today's plan still needs (rules 10 and 11). Cartons whose contents the plan has ready are always fine. Any others count as coming after its last row, and have to leave the rows all that they still need of those combinations, both finished and still to pack.
 - Restoring packs no new carton, so rules 2 to 4, and rule 10's "were in the plan", go by when the list was first packed. A list is restored even if it's unfit today.
 - If no carton can be filled, no list is made, and the reply is 409 `nothing_to_pack`.

@@ -166,9 +166,12 @@ A canceled list holds none of its pieces back, so restore it before packing agai
 | Error | Why |
 |-|-|
 | `already_packed`, `already_shipped` | The list isn't canceled |
-| `not_left_over` | Some of its pieces have since gone on another list, or been taken back. Cancel that list, or correct the count |
+| `packed_again` | It clashes with a list that's packed or shipped. The message gives the lowest such list's number |
+| `not_left_over` | Some of its pieces have since been taken back. Correct the count |
 | `beyond_surplus` | With its other lists, the order would have more than it allows today |
 | `needed_by_plan` | It's an interim list with cartons that today's plan doesn't have ready, and the plan's rows need their pieces. That happens if a later list took its place in the plan, or after a count is taken back or the order is amended |
+
+Nobody can tell whether a canceled list's cartons were opened. So two lists of an order *clash* if one was made while the other was canceled, and their cartons have a combination in common. They then clash for good, and either can be restored only while the other is canceled. If an earlier build left a list canceled, every higher-numbered list counts as made while it was canceled.
 
 ## What's proved, and what's tested
 

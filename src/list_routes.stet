@@ -5,6 +5,7 @@ import json { Json }
 import server/http { Created, Reply, Request, Response }
 import server/verbs { Verbs }
 import ./access { Merchandiser, Supervisor }
+import ./clashes { first_clash }
 import ./combination { Combination }
 import ./fitness { UnfitRow, unfit_cartons }
 import ./fitness_promises { is_fit, shows_unfit }
@@ -129,12 +130,17 @@ fn unfit_today(state: State, id: Str, shipment: Shipment) -> List<UnfitRow> {
 
 fn cancel(by: Merchandiser, request: Request, id: Str, number: Int) -> Response {
   database.write(request, by.caller, (state, _) => {
-    shipment = change_status(edit state, id, number, from: :packed, to: :canceled)
-    var order = state.orders.get(id) else panic("orders are never removed")
-    order.unpack(shipment.list.order.lines, shipment.list.runs)
-    state.orders.put(id, order)
+    shipment = cancel_list(edit state, id, number)
     http.json_of(200, ListReply.of(state, id, number, shipment))
   })
+}
+
+fn cancel_list(edit state: State, id: Str, number: Int) -> Shipment {
+  shipment = change_status(edit state, id, number, from: :packed, to: :canceled)
+  var order = state.orders.get(id) else panic("orders are never removed")
+  order.unpack(shipment.list.order.lines, shipment.list.runs)
+  state.orders.put(id, order)
+  shipment
 }
 
 fn restore(by: Merchandiser, request: Request, id: Str, number: Int) -> Response {
@@ -145,11 +151,11 @@ fn restore(by: Merchandiser, request: Request, id: Str, number: Int) -> Response
 }
 
 fn restore_list(edit state: State, id: Str, number: Int) -> Shipment {
-  // A canceled list becomes packed, and nothing else about it or any other list changes.
+  // A canceled list becomes packed, with the cartons that it had, and no other list changes.
   claim if succeeds {
     (old state).shipments.row((id, number)) is some(was)
       and was.status is :canceled
-      and identical(result, Shipment { ..was, status: :packed })
+      and identical(result, Shipment { ..was, status: :packed, missed: result.missed })
       and state.shipments.row((id, number)) is some(now)
       and identical(now, result)
       and state.shipments.differs_only_at((old state).shipments, (id, number))
@@ -157,9 +163,16 @@ fn restore_list(edit state: State, id: Str, number: Int) -> Shipment {
 
   claim if fails { identical(state, old state) }
 
-  canceled = find_with_status(state, id, number, :canceled).list
+  canceled = find_with_status(state, id, number, :canceled)
+  if first_clash(state.shipments, id, number, canceled) is some(other) {
+    fail error.conflict(
+      "Its pieces may have been packed again, on list {other}.",
+      code: "packed_again",
+    )
+  }
+
   var order = state.orders.get(id) else panic("orders are never removed")
-  order.repack(canceled.order.lines, canceled.runs, canceled.scope)
+  order.repack(canceled.list.order.lines, canceled.list.runs, canceled.list.scope)
   state.orders.put(id, order)
   change_status(edit state, id, number, from: :canceled, to: :packed)
 }
@@ -178,7 +191,7 @@ fn find_with_status(state: State, id: Str, number: Int, status: Status) -> Shipm
 
 fn change_status(edit state: State, id: Str, number: Int, from: Status, to: Status) -> Shipment {
   var shipment = find_with_status(state, id, number, from)
-  shipment.status = to
+  shipment.set_status(to, newest: state.shipments.count_under(id))
   state.shipments.put((id, number), shipment)
   proof one_list_changes((old state).shipments, state.shipments, (id, number))
   shipment

@@ -156,12 +156,16 @@ test "a restored interim list takes its cartons out of the plan again" {
 test "a list isn't restored while its pieces are on another list, or taken back" {
   with_navy_order(factory => {
     _ = pack_usual_list(factory)
+    factory.finish(7, "Navy", "M")
+    expect cartons_of(factory.pack()) == ["4-4 solid: 10 Navy M"]
     factory.cancel(1)
-    expect factory.pack().status() == 201
+    factory.cancel(2)
+    factory.finish(-1, "Navy", "M")
+    expect factory.restore(2).status() == 200
     expect_refused(factory, "not_left_over")
 
     factory.cancel(2)
-    factory.finish(-4, "Navy", "M")
+    factory.finish(-10, "Navy", "M")
     expect_refused(factory, "not_left_over")
 
     factory.finish(1, "Navy", "M")
@@ -202,7 +206,7 @@ test "a list that was packed again isn't restored, however many more pieces are 
     factory.cancel(1)
     expect cartons_of(factory.pack()) == ["4-5 A: 4 Navy S, 6 Navy M", "6-6 solid: 10 Navy M"]
     expect factory.ship(2).status() == 200
-    expect factory.restore(1).status() == 409
+    expect_packed_again(factory, 1, on: 2)
 
     factory.finish(8, "Navy", "S")
     factory.finish(22, "Navy", "M")
@@ -214,16 +218,37 @@ test "a list that was packed again isn't restored, however many more pieces are 
 }
 
 // With 70 counted there are pieces for the assortments too, but the order has no room for them.
-test "an interim list isn't restored while a later one has its place in the plan" {
+test "of two lists that clash, either is restored while the other is canceled" {
   medium = each(50, 70)
   with_navy_order(factory => {
     factory.finish(medium, "Navy", "M")
     expect cartons_of(factory.pack(interim)) == ["1-2 solid: 10 Navy M"]
     factory.cancel(1)
     expect cartons_of(factory.pack(interim)) == ["3-4 solid: 10 Navy M"]
-    expect_refused(factory, "needed_by_plan")
+    expect_packed_again(factory, 1, on: 2)
 
     factory.cancel(2)
+    expect factory.restore(1).status() == 200
+    expect_packed_again(factory, 2, on: 1)
+
+    factory.cancel(1)
+    expect factory.restore(2).status() == 200
+    expect_packed_again(factory, 1, on: 2)
+  })
+}
+
+test "a refusal names the lowest list that clashes and isn't canceled" {
+  with_navy_order(factory => {
+    for number in 1..=4 {
+      factory.finish(10, "Navy", "M")
+      expect factory.pack().int_at("number") == number
+      if number == 2 { factory.cancel(1) }
+    }
+
+    expect_packed_again(factory, 1, on: 3)
+    factory.cancel(3)
+    expect_packed_again(factory, 1, on: 4)
+    factory.cancel(4)
     expect factory.restore(1).status() == 200
   })
 }
@@ -260,10 +285,12 @@ test "an interim list may be restored into the surplus, once the plan needs none
   with_order(scheme, navy(), factory => {
     factory.finish(20, "Navy", "M")
     expect factory.pack(interim).status() == 201
-    factory.cancel(1)
+    expect factory.amend(navy(medium: 70)).status() == 200
     factory.finish(50, "Navy", "M")
     expect cartons_of(factory.pack(interim)) == ["3-7 solid: 10 Navy M"]
     expect factory.ship(2).status() == 200
+    factory.cancel(1)
+    expect factory.amend(navy()).status() == 200
     if not fits { return expect_refused(factory, "beyond_surplus") }
 
     expect factory.restore(1).status() == 200 and counts(factory, "packed") == [0, 70]

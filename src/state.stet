@@ -32,12 +32,45 @@ pub OrderIndexes is store.Indexes<Text, Order> {
 // A list counts toward the surplus unless it's canceled. A shipped one is final.
 pub type Status = packed | shipped | canceled
 
-pub data Shipment { list: PackingList, packed_at: Moment, status: Status = :packed }
+// The list numbers above `after`, up to and including `through`.
+pub data Span { after: Int, through: Int }
+
+pub data Shipment {
+  list: PackingList,
+  packed_at: Moment,
+  status: Status = :packed,
+
+  // The order's newest list when this one was last canceled. It's 0 if an earlier build did that,
+  // so every later list counts as made since.
+  canceled_after: Int = 0,
+
+  // The lists that were made between each cancel and its restore.
+  missed: List<Span> = [],
+}
+
+// `newest` is the number of the order's newest list.
+pub fn Shipment.set_status(edit self, status: Status, newest: Int) {
+  if @status is :canceled and @canceled_after < newest {
+    @missed.push(Span { after: @canceled_after, through: newest })
+  }
+
+  if status is :canceled { @canceled_after = newest }
+  @status = status
+}
+
+// Whether this list was canceled when the one with that higher number was made.
+pub fn Shipment.was_canceled_for(self, later: Int) -> Bool {
+  (@status is :canceled and @canceled_after < later)
+    or @missed.any(span => span.after < later <= span.through)
+}
+
+// By order and list number.
+pub type Shipments = store.Table<(Text, Int), Shipment>
 
 pub type State {
   pub buyers: store.Table<Text, Buyer, store.InMemory, BuyerIndexes> = store.Table(),
   pub orders: store.Table<Text, Order, store.InMemory, OrderIndexes> = store.Table(),
-  pub shipments: store.Table<(Text, Int), Shipment> = store.Table(),  // by order and list number
+  pub shipments: Shipments = store.Table(),
 }
 
 pub State is store.Tables
@@ -108,7 +141,12 @@ fn may_become(was: Shipment?, now: Shipment?) -> Bool {
   earlier = was else return true
   later = now else return false
   (earlier.status, later.status) is (:packed, _) | (:canceled, :packed)
-    and later == Shipment { ..earlier, status: later.status }
+    and later == Shipment {
+      ..earlier,
+      status: later.status,
+      canceled_after: later.canceled_after,
+      missed: later.missed,
+    }
 }
 
 fn keeps_used_numbers(was: Order?, now: Order?) -> Bool {

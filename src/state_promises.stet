@@ -1,11 +1,10 @@
 // What's true of all the saved data, after any series of requests. A new server starts out with
 // each of these, and `State.rules` has every change prove that it keeps them. None of this runs.
-import server/store
 import ./amounts { amounts_are_on_line, are_distinct, finished_of, packed_of }
 import ./combination { CombinationKey, identity }
 import ./fitness_promises { is_fit }
 import ./line { is_within_surplus }
-import ./state { Shipment, State }
+import ./state { Shipment, Shipments, State }
 
 // No two lists of an order share a carton number, even if one was canceled.
 pub spec fn has_unique_cartons(state: State) -> Bool {
@@ -36,8 +35,6 @@ spec fn remembers_cartons(state: State) -> Bool {
     }
   }
 }
-
-pub type Shipments = store.Table<(Text, Int), Shipment>
 
 spec fn pieces_out(row: Shipment?, key: CombinationKey) -> Int {
   if row is some(shipment) and shipment.status is not :canceled {

@@ -1,0 +1,33 @@
+// Finds the list that a canceled one may have been packed again on. Nobody can tell whether cartons
+// were opened, so two lists clash if one was made while the other was canceled, and their cartons
+// have a combination in common.
+import ./carton { pieces_by_line }
+import ./combination { CombinationKey, key_of }
+import ./packing_list { PackingList }
+import ./state { Shipment, Shipments }
+
+// The lowest number of the packed or shipped lists that this one clashes with.
+pub fn first_clash(shipments: Shipments, id: Str, number: Int, own: Shipment) -> Int? {
+  held = combinations_in(own.list)
+  for other_number in 1..=shipments.count_under(id) {
+    clashes = shipments.read((id, other_number), other => {
+      other.status is not :canceled
+        and ((number < other_number and own.was_canceled_for(other_number))
+          or (other_number < number and other.was_canceled_for(number)))
+        and held.has_any(combinations_in(other.list))
+    }) else panic("an order's lists are numbered from 1, and never removed")
+
+    if clashes { return other_number }
+  }
+
+  none
+}
+
+fn combinations_in(list: PackingList) -> Set<CombinationKey> {
+  var keys = Set<CombinationKey>()
+  for at, pieces in pieces_by_line(list.runs, list.order.lines.size) {
+    if pieces > 0 { keys.add(key_of(list.order.lines[at].combination)) }
+  }
+
+  keys
+}
