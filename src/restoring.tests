@@ -3,7 +3,7 @@ import tasks
 import server/scenarios { Reply, kill, start }
 import ./line { Pieces }
 import ./order { OrderedLine }
-import ./samples { four_to_six, ordered, plain_scheme, size_ratio, solid_tens }
+import ./samples { daily_scheme, four_to_six, ordered, plain_scheme, size_ratio, solid_tens }
 import ./scenes { Factory, cartons_of, column, leftovers_of, with_order }
 import ./scheme { Scheme }
 
@@ -250,6 +250,46 @@ test "a refusal names the lowest list that clashes and isn't canceled" {
     expect_packed_again(factory, 1, on: 4)
     factory.cancel(4)
     expect factory.restore(1).status() == 200
+  })
+}
+
+test "an interim list is restored after its order was closed with some surplus" {
+  with_order(Scheme { ..daily_scheme(), over_percent: 10 }, navy(medium: 30), factory => {
+    factory.finish(22, "Navy", "S")
+    factory.finish(33, "Navy", "M")
+    expect cartons_of(factory.pack(interim)) == ["1-5 A: 4 Navy S, 6 Navy M"]
+    expect cartons_of(factory.pack()) == ["6-6 mix: 2 Navy S, 3 Navy M"]
+    expect factory.ship(2).status() == 200
+    factory.cancel(1)
+
+    restored = factory.restore(1)
+    expect restored.status() == 200 and cartons_of(restored) == ["1-5 A: 4 Navy S, 6 Navy M"]
+    expect counts(factory, "packed") == [22, 33] and counts(factory, "leftover") == [0, 0]
+  })
+}
+
+test "an interim list is restored beside an ordinary one that took pieces from the plan" {
+  with_navy_order(factory => {
+    _ = pack_interim_list(factory)
+    expect cartons_of(factory.pack()) == ["4-5 solid: 10 Navy M"]
+    factory.cancel(1)
+    expect factory.restore(1).status() == 200
+
+    factory.cancel(1)
+    factory.cancel(2)
+    expect factory.restore(1).status() == 200 and factory.restore(2).status() == 200
+    expect counts(factory, "packed") == [8, 42]
+  })
+}
+
+test "an interim list is restored even if today's plan could use its pieces for other cartons" {
+  with_navy_order(factory => {
+    _ = pack_interim_list(factory)
+    factory.cancel(1)
+    expect factory.amend(navy(24, 56)).status() == 200
+    factory.finish(-3, "Navy", "M")
+    expect factory.restore(1).status() == 200 and counts(factory, "leftover") == [1, 17]
+    expect factory.plan() == ["0 of 4 A: 4 Navy S, 6 Navy M", "0 of 1 solid: 10 Navy M"]
   })
 }
 
