@@ -3,7 +3,7 @@ import tasks
 import server/scenarios
 import ./draws { Step, draw_lines, draw_list_step, draw_scheme, draw_step, turns_per_round }
 import ./model { Model }
-import ./order { Order, OrderedLine }
+import ./order { Count, Order, OrderedLine }
 import ./plan_routes { PlanReply }
 import ./samples {
   hundred, mixed_tens, navy_counts, navy_lines, nordic, plain_scheme, size_ratio, solid_tens,
@@ -376,6 +376,42 @@ test "lists that are often canceled and packed again are restored as the model s
     for _ in 0..steps {
       take_step(factory, edit model, draw_list_step(model))
       expect column(factory.rafi.get(factory.order), "packed") == model.packed
+    }
+  })
+}
+
+// All that the routes show of the order.
+fn everything_shown(factory: Factory, list_count: Int) -> List<Text> {
+  var paths: List<Text> = ["", "/plan", "/preview", "/preview?interim=true", "/lists"]
+  for number in 1..=list_count { paths.push("/lists/{number}") }
+  paths.map(path => factory.rafi.get("{factory.order}{path}").body)
+}
+
+// The model only picks the steps here, so this doesn't share its idea of which restores are fine.
+test "after any history, canceling a list and restoring it leaves the order as it was" (
+  rounds: Rounds,
+) {
+  set_time_limit(120s)
+  with_factory(factory => {
+    var model = Model(nordic(), navy_lines())
+    take_step(factory, edit model, :amend(draw_scheme(), draw_lines()))
+    for turn in 0..rounds * turns_per_round {
+      take_step(factory, edit model, draw_step(model, turn))
+      take_step(factory, edit model, draw_list_step(model))
+    }
+
+    // The order is closed as README.md suggests, with more finished than was ordered.
+    rest = model.lines.map(line => Count { combination: line.combination, pieces: line.ordered })
+    take_step(factory, edit model, :count(rest))
+    for is_interim in [true, false] { take_step(factory, edit model, :pack(Scope { is_interim })) }
+
+    before = everything_shown(factory, model.lists.size)
+    for at, list in model.lists {
+      if list.status is not :packed { continue }
+
+      factory.cancel(at + 1)
+      expect factory.restore(at + 1).status() == 200
+      expect everything_shown(factory, model.lists.size) == before
     }
   })
 }
