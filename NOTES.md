@@ -1,7 +1,7 @@
 # Notes
 
 ## Open questions
-- Should a merchandiser be able to restore an interim list against today's plan? The ticket for restoring names no such refusal, but rules 10 and 11 outrank it, so for now they can't. An amendment can cause this too, even if the list was canceled only a moment ago.
+- Should lists that an earlier build restored clash too? That build kept no record of a cancel that was undone, so only the lists that it left canceled clash with later ones. Say it canceled list 1, made list 2 of the same pieces, canceled that and restored list 1. List 2 can now be restored beside it once there are pieces enough, and if both are interim lists, that can break rule 11.
 
 ## Rules that must always hold
 1. No piece is lost or made up: packed and leftover pieces equal the finished count, for every combination.
@@ -13,13 +13,14 @@
 7. Only merchandisers decide what a buyer ordered and how it's packed.
 8. No list is shipped with a carton that, by its order's terms at that moment, is over the weight limit or mixes what the buyer keeps apart.
 9. A packed list ships exactly when its `unfit_cartons` is empty.
-10. An interim list has only cartons that were in the plan, and never takes a piece that an earlier row of the plan still needs.
+10. When it's first packed, an interim list has only cartons that are in the plan, and takes no piece that an earlier row of the plan still needs.
 11. If an unamended order is finished exactly as ordered, and packed only by interim lists until none is possible, those not canceled hold the same cartons as one ordinary list at the end would, however the counts arrived.
 12. A list for one part holds no piece of another.
 13. A restored list has exactly the cartons and carton numbers that it had before it was canceled.
 14. A shipped list stays shipped.
 15. A restore that's refused changes nothing.
 16. Of two lists that clash, at least one is always canceled. They clash for good if one was made while the other was canceled, and their cartons have a combination in common.
+17. Canceling a list and restoring it, with nothing in between, always works and leaves the order as it was.
 
 ## Other rules
 - Everyone who is signed in sees every buyer and order. Nobody signs up by themselves.
@@ -33,8 +34,7 @@
 - An amendment is accepted even if it makes cartons unfit, and a list's rows keep the weights that they were packed with.
 - A canceled list stays on record, and its list and carton numbers go to no other list. It holds no piece back from a later list, a count or an amendment, so those can keep it from being restored.
 - A restore that doesn't clash gets 409 `not_left_over` if any of the list's pieces is no longer left over, or its line is gone (rule 1). Otherwise it gets 409 `beyond_surplus` if the order no longer allows that many (rule 5).
-- After those, an interim list's restore gets 409 `needed_by_plan` if it would take a piece that an earlier row of today's plan still needs (rules 10 and 11). Cartons whose contents the plan has ready are always fine. Any others count as coming after its last row, and have to leave the rows all that they still need of those combinations, both finished and still to pack.
-- Restoring packs no new carton, so rules 2 to 4, and rule 10's "were in the plan", go by when the list was first packed. A list is restored even if it's unfit today.
+- Restoring packs no new carton, so rules 2 to 4 and 10 go by when the list was first packed. A list is restored even if it's unfit today, and whatever today's plan needs.
 - If no carton can be filled, no list is made, and the reply is 409 `nothing_to_pack`.
 - A single-size carton holds one combination, even if the buyer lets colors mix.
 - A rule fills each carton as far as it can, and doesn't spread its pieces so that fewer are left. So 23 pieces in cartons of 4 to 10 leave 3.

@@ -159,7 +159,7 @@ Correcting a weight, or moving the order to a new scheme, can leave a packed car
 
 ## Restoring a canceled list
 
-A restored list is a packed list again, with its own number, cartons and carton numbers, and its pieces count as packed. It needn't be the newest, and may be canceled and restored any number of times. It's restored even if it now has `unfit_cartons`.
+A restored list is a packed list again, with its own number, cartons and carton numbers, and its pieces count as packed. It needn't be the newest, and may be canceled and restored any number of times. It's restored even if it now has `unfit_cartons`, and whatever today's plan needs. Straight after a cancel, a restore always works and leaves the order as it was.
 
 A canceled list holds none of its pieces back, so restore it before packing again. These refusals are 409, and change nothing. The first that applies is sent.
 
@@ -169,7 +169,6 @@ A canceled list holds none of its pieces back, so restore it before packing agai
 | `packed_again` | It clashes with a list that's packed or shipped. The message gives the lowest such list's number |
 | `not_left_over` | Some of its pieces have since been taken back. Correct the count |
 | `beyond_surplus` | With its other lists, the order would have more than it allows today |
-| `needed_by_plan` | It's an interim list with cartons that today's plan doesn't have ready, and the plan's rows need their pieces. That happens if a later list took its place in the plan, or after a count is taken back or the order is amended |
 
 Nobody can tell whether a canceled list's cartons were opened. So two lists of an order *clash* if one was made while the other was canceled, and their cartons have a combination in common. They then clash for good, and either can be restored only while the other is canceled. If an earlier build left a list canceled, every higher-numbered list counts as made while it was canceled.
 
@@ -204,16 +203,15 @@ Proved of shipping, and of a saved list whenever it's shown (src/list_routes.ste
 - A packed list ships exactly when its `unfit_cartons` is empty, and a refusal changes nothing.
 - `unfit_cartons` has each unfit row and no other, with its numbers, its weight today and its reasons. It's empty for a shipped or canceled list.
 
-Proved of restoring (src/list_routes.stet, src/order.stet and src/plan_promises.stet):
+Proved of restoring (src/list_routes.stet):
 - Only a canceled list is restored, and no other list changes. A refusal changes nothing.
-- No row of a restored interim list takes a piece that an earlier row of today's plan still needs. A row's place is that of the plan's row with the same contents, or last if there's none.
 
 Where the proofs stop:
 - They cover calls that return. One that panics gets an error, and saves nothing.
 - They say what a list may hold and what a restore may do. They don't say that any carton is packed, or that any restore is accepted.
 - Those about the plan take it as the server works it out, and compare one row of a list with it at a time. That the plan is right, and that a list's rows together leave it what it needs, is only tested.
 - They take the store's tables on trust. Those about all the saved data show that an empty server meets them and that each change keeps them. Data that an earlier build saved isn't checked against them.
-- They leave out reading a request and writing its reply. It's only tested that each route uses the counts, terms and options that were sent, picks the list that was asked for, and writes the right JSON. The same goes for the restore route telling an interim list from an ordinary one.
+- They leave out reading a request and writing its reply. It's only tested that each route uses the counts, terms and options that were sent, picks the list that was asked for, and writes the right JSON.
 
 Checked on every change, which isn't saved otherwise, but not proved:
 - Supervisors don't change buyers or an order's terms.
@@ -223,8 +221,7 @@ Only tested:
 - `overweight_rules`, `unmatched_rules` and `next_assortments`, including that finishing the pieces that one asks for makes that assortment.
 - That the plan has the rows of an ordinary list of the pieces still to pack, with the right `ready` and `unplanned`, and that an interim list has all of its ready cartons, in order.
 - That an order that's finished as ordered and packed only by interim lists ends with the cartons of one ordinary list, however the counts arrive and whichever lists are canceled or restored.
-- That a restored interim list doesn't use up ordered quantity that the plan's other cartons need.
-- Which restores are accepted, and which error the others get. REVIEWS.md has a case that's wrongly refused.
+- Which restores are accepted, and which error the others get.
 - That a list for one part has all of the whole list's cartons for it, and that bad options are refused.
 - That `unfit_cartons` has its rows and their reasons in order, and each just once.
 - That a valid order, amendment or cancellation is accepted, and that a bad scheme is refused, such as one with two rules of one name or the same share twice.

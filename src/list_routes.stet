@@ -35,7 +35,7 @@ fn preview(_: Supervisor, request: Request, id: Str, options: ListOptions) -> Sh
   })
 }
 
-data ListReply is Json {
+pub data ListReply is Json {
   number: Int,
   status: Status,
   packed_at: Moment,
@@ -67,7 +67,7 @@ fn create(caller: Supervisor, request: Request, id: Str, options: ListOptions) -
   })
 }
 
-fn add_list(edit state: State, id: Str, scope: Scope, now: Moment) -> ListReply {
+pub fn add_list(edit state: State, id: Str, scope: Scope, now: Moment) -> ListReply {
   claim if has_true_counts(old state) { has_true_counts(state) }
 
   var order = error.found(state.orders.get(id))
@@ -135,7 +135,7 @@ fn cancel(by: Merchandiser, request: Request, id: Str, number: Int) -> Response 
   })
 }
 
-fn cancel_list(edit state: State, id: Str, number: Int) -> Shipment {
+pub fn cancel_list(edit state: State, id: Str, number: Int) -> Shipment {
   shipment = change_status(edit state, id, number, from: :packed, to: :canceled)
   var order = state.orders.get(id) else panic("orders are never removed")
   order.unpack(shipment.list.order.lines, shipment.list.runs)
@@ -150,7 +150,7 @@ fn restore(by: Merchandiser, request: Request, id: Str, number: Int) -> Response
   })
 }
 
-fn restore_list(edit state: State, id: Str, number: Int) -> Shipment {
+pub fn restore_list(edit state: State, id: Str, number: Int) -> Shipment {
   // A canceled list becomes packed, with the cartons that it had, and no other list changes.
   claim if succeeds {
     (old state).shipments.row((id, number)) is some(was)
@@ -172,7 +172,7 @@ fn restore_list(edit state: State, id: Str, number: Int) -> Shipment {
   }
 
   var order = state.orders.get(id) else panic("orders are never removed")
-  order.repack(canceled.list.order.lines, canceled.list.runs, canceled.list.scope)
+  order.repack(canceled.list.order.lines, canceled.list.runs)
   state.orders.put(id, order)
   change_status(edit state, id, number, from: :canceled, to: :packed)
 }

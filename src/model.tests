@@ -22,7 +22,7 @@ pub type Model {
 }
 
 // A list's rows have each piece's combination, since an amendment may move the lines.
-pub data PackedList { rows: List<CartonRow>, scope: Scope, status: Status = :packed }
+pub data PackedList { rows: List<CartonRow>, status: Status = :packed }
 
 pub fn Model.new(scheme: Scheme, lines: List<OrderedLine>) -> Model {
   zeros = List.filled(lines.size, 0)
@@ -278,19 +278,15 @@ pub fn Model.restore(edit self, list: Int) -> Text? {
   if @lists[list].status is not :canceled { return "already_{@lists[list].status}" }
   if @packed_again_on(list) is not none { return "packed_again" }
 
-  var cartons = List<List<Int>>(), restored = copy self
+  var pieces = List<Int>(), restored = copy self
   for row in @lists[list].rows {
     if row.contents.any(each => @find(each.combination) is none) { return "not_left_over" }
-    for _ in row.first..=row.last { cartons.push(@pieces_of(row.contents)) }
+    for _ in row.first..=row.last { pieces.append(@pieces_of(row.contents)) }
   }
 
-  pieces = cartons.flat_map(carton => carton)
   for at in pieces { restored.packed[at] += 1 }
   if pieces.any(at => restored.packed[at] > @finished[at]) { return "not_left_over" }
   if pieces.any(at => @is_over(at, restored.packed[at])) { return "beyond_surplus" }
-  if @lists[list].scope.is_interim and @robs_plan(cartons, restored.packed) {
-    return "needed_by_plan"
-  }
 
   restored.lists[list].status = :packed
   self = restored
@@ -316,27 +312,6 @@ fn Model.add_list(edit self, made: PackedList) {
 
 fn PackedList.combinations(self) -> List<Combination> {
   @rows.flat_map(row => row.contents.map(each => each.combination))
-}
-
-// Whether the plan's other cartons would lack a piece, of a line that's in one of these cartons
-// which the plan didn't have ready. `used` has the packed counts with these cartons.
-fn Model.robs_plan(self, take cartons: List<List<Int>>, take used: List<Int>) -> Bool {
-  var lacking = Set<Int>()
-  for row in @plan() {
-    for nth in 0..row.cartons {
-      if nth < row.ready and cartons.find(row.carton.1) is some(position) {
-        _ = cartons.remove(position)
-        continue
-      }
-
-      for at in row.carton.1 {
-        used[at] += 1
-        if used[at] > @finished[at] or used[at] > @lines[at].ordered { lacking.add(at) }
-      }
-    }
-  }
-
-  cartons.any(pieces => pieces.any(at => lacking.has(at)))
 }
 
 // The cartons of a list for the whole order, and the assortments that it would suggest.
@@ -367,7 +342,7 @@ pub fn Model.pack_and_compare(edit self, sheet: Sheet, scope: Scope) {
   for at in cartons.flat_map(carton => carton.1) { @packed[at] += 1 }
   @check_rows(sheet.cartons, cartons)
   @last_carton += cartons.size
-  if not cartons.is_empty() { @add_list(PackedList { rows: sheet.cartons, scope }) }
+  if not cartons.is_empty() { @add_list(PackedList { rows: sheet.cartons }) }
 
   expect sheet.interim == scope.is_interim
   expect sheet.part == scope.part.map(part => Map.of_pairs([(part.dimension, part.value)]))

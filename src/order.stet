@@ -10,8 +10,8 @@ import ./carton { Item, Run, pieces_by_line }
 import ./combination { Combination, CombinationKey, Label, identity, key_of }
 import ./line { Line, PieceGrams, Pieces, is_within_surplus, max_pieces }
 import ./packing { fill_cartons }
-import ./plan { can_spare, planned_runs, ready_cartons }
-import ./plan_promises { follows_plan, stays_in_part, stays_within_order, waits_its_turn }
+import ./plan { planned_runs, ready_cartons }
+import ./plan_promises { follows_plan, stays_in_part, stays_within_order }
 import ./promises { all_acceptable, pieces_packed }
 import ./refusal { conflict, invalid }
 import ./scheme { Scheme }
@@ -324,7 +324,7 @@ pub fn Order.unpack(edit self, packed_from: [Line], runs: [Run]) {
 }
 
 // Undoes `unpack`, unless the order has since changed too much to take those cartons back.
-pub fn Order.repack(edit self, packed_from: [Line], saved: [Run], scope: Scope) {
+pub fn Order.repack(edit self, packed_from: [Line], saved: [Run]) {
   claim if succeeds {
     every key: CombinationKey {
       finished_of(@lines, key) == finished_of(old @lines, key)
@@ -333,11 +333,6 @@ pub fn Order.repack(edit self, packed_from: [Line], saved: [Run], scope: Scope) 
   }
 
   claim @keeps_terms_of(old self) and @last_carton == old @last_carton
-  claim if succeeds and scope.is_interim {
-    relocated(saved, packed_from, old @lines) is some(moved) and every run in moved {
-      waits_its_turn(old @lines, planned_runs(old @scheme, old @lines), run)
-    }
-  }
 
   runs = relocated(saved, packed_from, @lines) else fail not_left_over()
   totals = pieces_by_line(runs, @lines.size)
@@ -349,13 +344,6 @@ pub fn Order.repack(edit self, packed_from: [Line], saved: [Run], scope: Scope) 
     if totals[at] > line.room(@scheme) {
       fail error.conflict("That list would pass the allowed surplus.", code: "beyond_surplus")
     }
-  }
-
-  if scope.is_interim and not can_spare(@scheme, @lines, runs) {
-    fail error.conflict(
-      "The plan now needs some of that interim list's pieces for other cartons.",
-      code: "needed_by_plan",
-    )
   }
 
   @count_as_packed(runs)
@@ -371,11 +359,6 @@ fn relocated(runs: [Run], packed_from: [Line], lines: [Line]) -> List<Run>? {
     every key: CombinationKey {
       in_runs(lines, found, key) == in_runs(packed_from, runs, key)
     }
-  }
-
-  claim if result is some(found) {
-    found.size == runs.size
-      and every at, run in runs { is_moved(found[at], lines, run, packed_from) }
   }
 
   positions = positions_of(lines)
@@ -400,12 +383,6 @@ fn relocated(runs: [Run], packed_from: [Line], lines: [Line]) -> List<Run>? {
   }
 
   moved
-}
-
-spec fn is_moved(moved: Run, lines: [Line], run: Run, packed_from: [Line]) -> Bool {
-  moved.cartons == run.cartons and every key: CombinationKey {
-    in_carton(lines, moved.contents, key) == in_carton(packed_from, run.contents, key)
-  }
 }
 
 // Returns the order under new terms, with its counts kept.

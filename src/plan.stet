@@ -3,7 +3,7 @@
 import ./carton { Item, Run, pieces_by_line }
 import ./line { Line, Pieces }
 import ./packing { fill_cartons }
-import ./plan_promises { follows_plan, spares_earlier, stays_within_order, waits_its_turn }
+import ./plan_promises { follows_plan, stays_within_order }
 import ./promises { all_acceptable, pieces_in, pieces_packed }
 import ./scheme { Scheme }
 
@@ -106,105 +106,6 @@ pub fn ready_cartons(scheme: Scheme, lines: [Line]) -> List<Run> {
 
   runs
 }
-
-// Whether an interim list may take these cartons' pieces from the leftovers again. Those that the
-// plan doesn't have ready come after its last row, so they get only pieces that it can do without.
-pub fn can_spare(scheme: Scheme, lines: [Line], runs: [Run]) -> Bool {
-  proved require every at, line in lines { pieces_packed(runs, at) <= line.finished - line.packed }
-  claim if result {
-    every run in runs { waits_its_turn(lines, planned_runs(scheme, lines), run) }
-  }
-
-  plan = make_plan(scheme, lines)
-  planned = pieces_by_line(plan.map(row => row.run), lines.size)
-  taken = pieces_by_line(runs, lines.size)
-  unready = beyond_ready(plan, runs)
-  extra = pieces_by_line(unready, lines.size)
-  prove plan.map(row => row.run) == planned_runs(scheme, lines)
-  for at, line in lines {
-    // A line gives pieces to the extra cartons only if it has enough for the whole plan too.
-    invariant every done in 0..at {
-      extra[done] == 0 or planned[done] + extra[done] <= lines[done].finished - lines[done].packed
-    }
-
-    still_needed = planned[at] - (taken[at] - extra[at])
-    remaining = max(min(line.leftover(), line.to_pack()) - taken[at], 0)
-    if extra[at] > 0 and remaining < still_needed { return false }
-  }
-
-  prove every run in runs { waits_its_turn(lines, planned_runs(scheme, lines), run) } by {
-    extras_come_last(lines, planned_runs(scheme, lines), plan, unready, run)
-  }
-
-  true
-}
-
-// The runs, less the cartons that the plan has ready with the same contents.
-fn beyond_ready(plan: [PlanRow], runs: [Run]) -> List<Run> {
-  claim every line: Int { pieces_packed(result, line) <= pieces_packed(runs, line) }
-  claim every run in runs { is_ready_or_in(plan, result, run) }
-
-  ready = Map.of(plan, row => (in_line_order(row.run.contents), row.ready))
-  var extra = List<Run>()
-  for done, run in runs {
-    invariant every line: Int {
-      pieces_packed(extra, line) <= pieces_packed(runs[..done], line)
-    }
-
-    invariant every earlier in runs[..done] { is_ready_or_in(plan, extra, earlier) }
-
-    alike = ready.get(in_line_order(run.contents)) else 0
-    prove alike == 0 or any row in plan {
-      is_permutation(row.run.contents, run.contents) and row.ready == alike
-    }
-
-    if run.cartons > alike { extra.push(Run { ..run, cartons: run.cartons - alike }) }
-    prove has_pieces_for(extra, run.cartons - alike, run.contents)
-  }
-
-  extra
-}
-
-// Each of the run's cartons is ready in a row with its contents, or has its pieces in `extra`.
-spec fn is_ready_or_in(plan: [PlanRow], extra: [Run], run: Run) -> Bool {
-  has_pieces_for(extra, run.cartons, run.contents) or any row in plan {
-    is_permutation(row.run.contents, run.contents)
-      and has_pieces_for(extra, run.cartons - row.ready, run.contents)
-  }
-}
-
-spec fn has_pieces_for(runs: [Run], cartons: Int, contents: [Item]) -> Bool {
-  every line: Int {
-    cartons * pieces_in(contents, line) <= pieces_packed(runs, line)
-  }
-}
-
-// Ready cartons spare the earlier rows, and the extra ones spare every row.
-proof fn extras_come_last(lines: [Line], planned: [Run], plan: [PlanRow], extra: [Run], run: Run) {
-  require is_dealt(lines, planned, plan), is_ready_or_in(plan, extra, run)
-  require every at, line in lines {
-    pieces_packed(extra, at) == 0
-      or pieces_packed(planned, at) + pieces_packed(extra, at) <= line.finished - line.packed
-  }
-
-  claim waits_its_turn(lines, planned, run)
-
-  if plan.find_where(
-    row => is_permutation(row.run.contents, run.contents)
-      and has_pieces_for(extra, run.cartons - row.ready, run.contents)
-  ) is some(position) {
-    spec row = plan[position]
-
-    prove every at in 0..lines.size {
-      pieces_packed(planned[..position], at) + row.pieces_ready(at) <= pieces_packed(planned, at)
-    }
-
-    prove spares_earlier(lines, planned[..position], run)
-  }
-}
-
-// An amendment can change the order in which a rule lists the same contents.
-fn in_line_order(contents: [Item]) -> List<Item> { contents.sorted_by(item => item.line) }
 
 // Each line's pieces that are still to pack, but in none of the plan's cartons.
 pub fn unplanned_pieces(lines: [Line], plan: [PlanRow]) -> List<Size> {

@@ -1,8 +1,10 @@
+import error
 import sim
 import ./draws { draw_lines, draw_scheme }
+import ./list_routes { add_list, cancel_list, restore_list }
 import ./order { Count, Order }
-import ./packing_list { PackingList }
 import ./scope { Scope }
+import ./state { State, Status }
 
 // Finishes some more of each line. `how_many` is given the pieces that are still to be sewn.
 fn sew(edit order: Order, how_many: fn(Int) -> Int) {
@@ -22,21 +24,36 @@ fn tally(runs: [Run]) -> Map<(Size, List<Item>), Int> {
   cartons
 }
 
+fn order_in(state: State) -> Order { state.orders.get("o") else panic("it's always there") }
+
+fn sew_in(edit state: State, how_many: fn(Int) -> Int) {
+  expect state.orders.update("o", order => sew(edit order, how_many))
+}
+
+fn pack_ready(edit state: State) {
+  order = order_in(state)
+  if ready_cartons(order.scheme, order.lines).is_empty() { return }
+
+  _ = add_list(edit state, "o", Scope { is_interim: true }, Moment.epoch())
+}
+
+fn draw_list(state: State, status: Status) -> Int? {
+  found = state.shipments.all().to_list().filter(((_, shipment)) => shipment.status == status)
+  if found.is_empty() { none } else { found[Sim.below(found.size)].0.1 }
+}
+
 // It may be tried while too many pieces are counted, which are then taken back.
-fn try_restore(edit order: Order, list: PackingList) -> Bool {
+fn try_restore(edit state: State, number: Int) {
   miscount = Sim.below(2) * 60
-  var is_restored = true
-  sew(edit order, _ => miscount)
-  order.repack(list.order.lines, list.runs, list.scope) catch _ { is_restored = false }
+  sew_in(edit state, _ => miscount)
+  _ = restore_list(edit state, "o", number) catch error.Error { status: 409, .. } {}
 
   // If the list holds pieces that were never sewn, it has to be canceled to correct the count.
-  if order.lines.any(line => line.leftover() < miscount) {
-    order.unpack(list.order.lines, list.runs)
-    is_restored = false
+  if order_in(state).lines.any(line => line.leftover() < miscount) {
+    _ = cancel_list(edit state, "o", number)
   }
 
-  sew(edit order, _ => -miscount)
-  is_restored
+  sew_in(edit state, _ => -miscount)
 }
 
 type Days = Int where 1 <= it <= 8
@@ -44,31 +61,29 @@ type Days = Int where 1 <= it <= 8
 test "interim lists end with the cartons of one ordinary list, however the counts arrive" (
   days: Days,
 ) {
-  var order = Order("buyer", "PO", draw_scheme(), draw_lines()), lists = List<PackingList>()
-  var packed_once = copy order
-  sew(edit packed_once, rest => rest)
-  expected = packed_once.pack(Scope {})
-  expect make_plan(order.scheme, order.lines).map(row => row.run) == expected
+  var order = Order("buyer", "PO", draw_scheme(), draw_lines()), state = State {}
+  state.orders.put("o", order)
+  plan = make_plan(order.scheme, order.lines)
+  sew(edit order, rest => rest)
+  expected = order.pack(Scope {})
+  expect plan.map(row => row.run) == expected
 
-  interim = Scope { is_interim: true }
-  var canceled_lists = List<PackingList>()
   for _ in 0..days {
-    sew(edit order, rest => if Sim.below(3) == 0 { 0 } else { Sim.below(rest + 1) })
-    lists.push(PackingList.pack(edit order, interim))
-    if Sim.below(3) == 0 {
-      canceled = lists.remove(Sim.below(lists.size))
-      order.unpack(canceled.order.lines, canceled.runs)
-      canceled_lists.push(canceled)
+    sew_in(edit state, rest => if Sim.below(3) == 0 { 0 } else { Sim.below(rest + 1) })
+    pack_ready(edit state)
+    if Sim.below(3) == 0 and draw_list(state, :packed) is some(number) {
+      _ = cancel_list(edit state, "o", number)
     }
 
-    if not canceled_lists.is_empty() and Sim.below(2) == 0 {
-      at = Sim.below(canceled_lists.size)
-      if try_restore(edit order, canceled_lists[at]) { lists.push(canceled_lists.remove(at)) }
+    if Sim.below(2) == 0 and draw_list(state, :canceled) is some(number) {
+      try_restore(edit state, number)
     }
   }
 
-  sew(edit order, rest => rest)
-  lists.push(PackingList.pack(edit order, interim))
+  sew_in(edit state, rest => rest)
+  pack_ready(edit state)
+  order = order_in(state)
   expect make_plan(order.scheme, order.lines).is_empty()
-  expect tally(lists.flat_map(list => list.runs)) == tally(expected)
+  kept = state.shipments.all().values().filter(shipment => shipment.status is :packed)
+  expect tally(kept.flat_map(shipment => shipment.list.runs)) == tally(expected)
 }

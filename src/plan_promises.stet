@@ -6,7 +6,7 @@ import ./promises { pieces_in, pieces_packed }
 import ./scope { Scope }
 
 // Of each line that the run takes from, it leaves all that the earlier rows need.
-pub spec fn spares_earlier(lines: [Line], earlier: [Run], run: Run) -> Bool {
+spec fn spares_earlier(lines: [Line], earlier: [Run], run: Run) -> Bool {
   every at, line in lines {
     pieces_in(run.contents, at) == 0
       or pieces_packed(earlier, at) + run.cartons * pieces_in(run.contents, at)
@@ -26,14 +26,6 @@ pub spec fn is_from_row(lines: [Line], plan: [Run], at: Int, run: Run) -> Bool {
 pub spec fn follows_plan(lines: [Line], plan: [Run], runs: [Run]) -> Bool {
   every run in runs {
     any at in 0..plan.size { is_from_row(lines, plan, at, run) }
-  }
-}
-
-// The run takes no piece that's needed by the rows before one with its contents, or by any row if
-// the plan has none like it.
-pub spec fn waits_its_turn(lines: [Line], plan: [Run], run: Run) -> Bool {
-  spares_earlier(lines, plan, run) or any at, row in plan {
-    is_permutation(row.contents, run.contents) and spares_earlier(lines, plan[..at], run)
   }
 }
 

@@ -293,19 +293,7 @@ test "an interim list is restored even if today's plan could use its pieces for 
   })
 }
 
-test "an interim list isn't restored with a piece that an earlier row of the plan needs" {
-  with_navy_order(factory => {
-    _ = pack_interim_list(factory)
-    factory.cancel(1)
-    factory.finish(-3, "Navy", "M")
-    expect_refused(factory, "needed_by_plan")
-
-    factory.finish(1, "Navy", "M")
-    expect factory.restore(1).status() == 200
-  })
-}
-
-test "an interim list is restored after an amendment, if the new plan can spare its pieces" {
+test "an interim list is restored after its cartons have left the plan" {
   with_navy_order(factory => {
     _ = pack_interim_list(factory)
     factory.cancel(1)
@@ -319,7 +307,7 @@ test "an interim list is restored after an amendment, if the new plan can spare 
   })
 }
 
-test "an interim list may be restored into the surplus, once the plan needs none of it" {
+test "an interim list may be restored into the surplus, but not beyond it" {
   fits = each(true, false)
   scheme = Scheme { ..plain_scheme([solid_tens]), over_percent: if fits { 40 } else { 39 } }
   with_order(scheme, navy(), factory => {
