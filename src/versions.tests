@@ -1,5 +1,7 @@
 // Changing an order or a buyer that someone else has changed since it was read.
 import json
+import sim
+import tasks
 import server/scenarios { Reply, kill, start }
 import ./line { PieceGrams, Pieces }
 import ./order { OrderedLine }
@@ -73,5 +75,81 @@ test "a change from an older copy of a buyer doesn't undo a lowered limit" {
 
     expect factory.rafi.get(factory.buyer).int_at("scheme.max_gross_grams") == 5000
     expect version_of(factory.rafi.get(factory.order)) == 1
+  })
+}
+
+type Edited = order | buyer
+
+fn Edited.shown(self, factory: Factory) -> Reply {
+  factory.rafi.get(if self is :order { factory.order } else { factory.buyer })
+}
+
+// Sets a weight, which `grams` reads back.
+fn Edited.put(self, factory: Factory, version: Str, grams: PieceGrams) -> Reply {
+  match self {
+    :order => amend(factory, version, navy(small_grams: grams))
+    :buyer => change_buyer(factory, version, "Nordic", 6000 + grams)
+  }
+}
+
+fn Edited.grams(self, shown: Reply) -> Int {
+  match self {
+    :order => shown.int_at("lines.0.piece_grams")
+    :buyer => shown.int_at("scheme.max_gross_grams") - 6000
+  }
+}
+
+// Any of the writes that aren't a PUT, which may be refused.
+fn work_on_floor(factory: Factory) {
+  match sim.one_of(["count", "pack", "ship", "cancel", "restore"]) {
+    "count" => factory.finish(10, "Navy", "S")
+    "pack" => _ = factory.pack()
+    action => _ = factory.mita.post("{factory.order}/lists/{1 + Sim.below(2)}/{action}", "")
+  }
+}
+
+type Steps = Int where 20 <= it <= 40
+
+test "a change is saved exactly when no other was saved since its copy was read" (steps: Steps) {
+  set_time_limit(120s)
+  with_solid_order(factory => {
+    // For the order and the buyer: the changes saved, and how many each of two people has seen.
+    var saved = [0, 0], seen = [[0, 0], [0, 0]]
+    for step in 1..=steps {
+      (edited, person) = (sim.one_of(Edited.all), Sim.below(2))
+      (at, before) = (Int(edited), edited.shown(factory))
+      match Sim.below(6) {
+        0 | 1 => work_on_floor(factory)
+        2 => seen[at][person] = saved[at]
+        else => {
+          is_blind = Sim.below(4) == 0
+          version = if is_blind { "" } else { "{seen[at][person] + 1}" }
+          reply = edited.put(factory, version, step)
+          if is_blind or seen[at][person] == saved[at] {
+            saved[at] += 1
+            seen[at][person] = saved[at]
+            expect edited.grams(reply) == step and edited.shown(factory).body == reply.body
+          } else {
+            expect is_conflict(reply, "stale_version") and edited.shown(factory).body == before.body
+          }
+        }
+      }
+
+      for each in Edited.all {
+        expect version_of(each.shown(factory)) == saved[Int(each)] + 1
+      }
+    }
+  })
+}
+
+test "of people who change the same version at once, just one is saved" {
+  edited = each(Edited.all)
+  with_solid_order(factory => {
+    statuses =
+      simulate(only: [], () => tasks.map_index(3, at => edited.put(factory, "1", 1 + at).status()))
+    expect statuses.sorted() == [200, 409, 409]
+
+    shown = edited.shown(factory)
+    expect version_of(shown) == 2 and statuses[edited.grams(shown) - 1] == 200
   })
 }
