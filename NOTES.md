@@ -21,6 +21,7 @@
 15. A restore that's refused changes nothing.
 16. Of two lists that clash, at least one is always canceled. They clash for good if one was made while the other was canceled, and their cartons have a combination in common.
 17. Canceling a list and restoring it, with nothing in between, always works and leaves the order as it was.
+18. A change that gives an out-of-date version is never saved.
 
 ## Other rules
 - Everyone who is signed in sees every buyer and order. Nobody signs up by themselves.
@@ -49,6 +50,8 @@
 - An interim list, or one for a part, gives `leftovers`, `short` and `overweight_rules` by what's really left in the whole order once it's packed, and not by what a whole ordinary list would leave.
 - The preview and a new list refuse an option that's blank or given twice, and take only `true` or `false` for `interim`. They accept a body only if it holds nothing: it's blank, `{}`, `[]` or `null`.
 - A request's counts are applied in order, and are saved all together or not at all. Only leftover pieces can be taken back.
+- A `version` of null gets 400. A stale one is refused before the lines or the scheme are checked against the dimensions, so it gets 409 even if those would get 400.
+- An order's `version` doesn't cover its buyer, so `use_current_scheme` takes the buyer's scheme as it is at that moment.
 - An amendment can't drop a line that has finished pieces, or allow less than is packed. So an order with finished pieces can't move to a scheme with other dimensions.
 - Buyers' names, and one buyer's order references, are unique whatever their case.
 - Dimensions and their values are compared exactly. "m" isn't "M", and the two ways to type a Bengali letter such as য় differ too. A count in the other spelling is refused. So is a ratio in it, if the dimension lists its `values`. Otherwise its assortment is skipped, and named in `unmatched_rules`.

@@ -90,10 +90,10 @@ A merchandiser may do all that a supervisor may, and an admin all that either ma
 | `GET /people`, `POST /people` | admin | `name`, `password`, `role` |
 | `PATCH /people/:id` | admin | Any of `role`, `disabled`, `password`. Only an account from `ADMIN_NAME` may change an admin |
 | `GET /buyers`, `GET /buyers/:id` | supervisor | Lists buyers, or shows one's scheme |
-| `POST /buyers`, `PUT /buyers/:id` | merchandiser | `name`, `scheme` |
+| `POST /buyers`, `PUT /buyers/:id` | merchandiser | `name`, `scheme`, and in a `PUT` the `version` that was read |
 | `GET /buyers/:id/orders`, `GET /orders/:id` | supervisor | Shows what's ordered, finished and packed |
 | `POST /buyers/:id/orders` | merchandiser | `reference`, `lines` |
-| `PUT /orders/:id` | merchandiser | The same, and `use_current_scheme` to take up the buyer's changes |
+| `PUT /orders/:id` | merchandiser | The same, the `version` that was read, and `use_current_scheme` to take up the buyer's changes |
 | `POST /orders/:id/counts` | supervisor | Adds `counts` to the finished pieces. A negative one takes back a miscount |
 | `GET /orders/:id/plan` | supervisor | Shows the cartons for all that's still to pack |
 | `GET /orders/:id/preview` | supervisor | Shows the next list, and saves nothing. The query may have `interim`, `dimension` and `value` |
@@ -104,6 +104,8 @@ A merchandiser may do all that a supervisor may, and an admin all that either ma
 | `POST /orders/:id/lists/:number/restore` | merchandiser | Turns a canceled list back into a packed one, with the same cartons and numbers |
 
 Since counts add up, send an `Idempotency-Key` header with each write, so that a retry within a day isn't counted twice. If the write was saved, a retry gets the first reply, or 409 `already_done` if that was too large to keep.
+
+Send `version` with each `PUT` of an order or a buyer. A `PUT` replaces everything, so one that's made from an older copy would silently undo a colleague's change, such as a corrected weight. Wherever an order or a buyer is shown in full, it has a `version`, which starts at 1. Each accepted `PUT` adds 1, and nothing else changes it. If the one that you send isn't the current one, the reply is 409 `stale_version`, ahead of any other 409, and nothing changes: read it again, and make your change to that. A `PUT` with no `version` isn't checked.
 
 Buyers, orders and lists come in pages of `items`: pass a page's `next` as `?from=`. An error has an `error` code, a `message`, and where it helps a `field`.
 

@@ -8,6 +8,7 @@ import ./combination { Label }
 import ./paging { Listing, Paging }
 import ./scheme { Scheme }
 import ./state { Buyer, State, database }
+import ./version { Version, check_version }
 
 pub fn add_routes(edit router: http.Router<Text>) {
   router.read("GET /buyers", list)
@@ -16,9 +17,12 @@ pub fn add_routes(edit router: http.Router<Text>) {
   router.write("PUT /buyers/:id", change)
 }
 
-data BuyerForm is Json { name: Label, scheme: Scheme }
 data BuyerSummary is Json { id: Text, name: Text }
-data BuyerReply is Json { id: Text, name: Text, scheme: Scheme }
+data BuyerReply is Json { id: Text, version: Int, name: Text, scheme: Scheme }
+
+fn BuyerReply.of(id: Str, buyer: Buyer) -> BuyerReply {
+  BuyerReply { id, version: buyer.version, name: buyer.name, scheme: buyer.scheme }
+}
 
 fn list(_: Supervisor, request: Request, wanted: Paging) -> Listing<BuyerSummary> {
   database.read(request, state => {
@@ -31,32 +35,43 @@ fn list(_: Supervisor, request: Request, wanted: Paging) -> Listing<BuyerSummary
 }
 
 fn show(_: Supervisor, request: Request, id: Str) -> BuyerReply {
-  buyer = database.read(request, state => error.found(state.buyers.get(id)))
-  BuyerReply { id, name: buyer.name, scheme: buyer.scheme }
+  database.read(request, state => BuyerReply.of(id, error.found(state.buyers.get(id))))
 }
 
-fn create(by: Merchandiser, request: Request, form: BuyerForm) -> Response {
-  database.write(
-    request,
-    by.caller,
-    (state, tx) => Created(save(edit state, tx.new_id(), form)).respond(),
-  )
-}
+data NewBuyer is Json { name: Label, scheme: Scheme }
 
-fn change(by: Merchandiser, request: Request, id: Str, form: BuyerForm) -> Response {
-  database.write(request, by.caller, (state, _) => {
-    if not state.buyers.has(id) { fail error.not_found() }
-    http.json_of(200, save(edit state, id, form))
+fn create(by: Merchandiser, request: Request, form: NewBuyer) -> Response {
+  database.write(request, by.caller, (state, tx) => {
+    id = tx.new_id()
+    if state.buyers.has(id) { panic("a new id is never in use") }
+    Created(save(edit state, id, Buyer { name: form.name, scheme: form.scheme })).respond()
   })
 }
 
-fn save(edit state: State, id: Str, form: BuyerForm) -> BuyerReply {
-  form.scheme.validate()
-  buyer = Buyer { name: form.name, scheme: form.scheme }
+data BuyerChange { name: Label, scheme: Scheme, version: Version? = none }
+BuyerChange is Json { null_is_none = false }
+
+fn change(by: Merchandiser, request: Request, id: Str, form: BuyerChange) -> Response {
+  database.write(
+    request,
+    by.caller,
+    (state, _) => http.json_of(200, change_buyer(edit state, id, form)),
+  )
+}
+
+fn change_buyer(edit state: State, id: Str, form: BuyerChange) -> BuyerReply {
+  current = error.found(state.buyers.get(id)).version
+  check_version(form.version, current)
+  save(edit state, id, Buyer { name: form.name, scheme: form.scheme, version: current + 1 })
+}
+
+fn save(edit state: State, id: Str, take buyer: Buyer) -> BuyerReply {
+  buyer.scheme.validate()
   if state.buyers.has_conflict(id, buyer) {
     fail error.conflict("Another buyer has that name.", code: "taken")
   }
 
+  reply = BuyerReply.of(id, buyer)
   state.buyers.put(id, buyer)
-  BuyerReply { id, name: form.name, scheme: form.scheme }
+  reply
 }

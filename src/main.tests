@@ -43,7 +43,9 @@ fn set_up(name: Str) -> Customer {
   buyer = "/buyers/{merchandiser.post("/buyers", buyer_json(name)).text_at("id")}"
   other_buyer = buyer_json("{name} navy", navy_only_scheme)
   other_id = merchandiser.post("/buyers", other_buyer).text_at("id")
-  expect merchandiser.put("/buyers/{other_id}", other_buyer).status() == 200
+  for form in [other_buyer, other_buyer.replace(`"scheme"`, `"version": 2, "scheme"`)] {
+    expect merchandiser.put("/buyers/{other_id}", form).status() == 200
+  }
 
   terms = order_json("PO {name}", navy_lines())
   order = "/orders/{merchandiser.post("{buyer}/orders", terms).text_at("id")}"
@@ -58,7 +60,8 @@ fn set_up(name: Str) -> Customer {
   }
 
   for is_moved in [false, true] {
-    form = json.object().put("reference", "PO {name}").put("lines", navy_lines())
+    var form = json.object().put("reference", "PO {name}").put("lines", navy_lines())
+    if is_moved { form = form.put("version", 2) }
     expect merchandiser.put(order, form.put("use_current_scheme", is_moved).finish()).status()
       == 200
   }

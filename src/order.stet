@@ -17,6 +17,7 @@ import ./refusal { conflict, invalid }
 import ./scheme { Scheme }
 import ./scope { Scope }
 import ./sheet_promises { grams_of }
+import ./version { Version }
 
 pub data OrderedLine is Json { combination: Combination, ordered: Pieces, piece_grams: PieceGrams }
 pub type OrderedLines = List<OrderedLine> where 1 <= it.size <= 5_000
@@ -27,6 +28,7 @@ pub type Order {
   pub readonly scheme: Scheme,
   pub readonly lines: List<Line>,
   pub readonly last_carton: Size = 0,
+  pub readonly version: Version = 1,
 }
   claim every line in @lines { is_within_surplus(line.packed, line.ordered, @scheme) }
 
@@ -42,6 +44,7 @@ pub fn Order.new(
   claim if succeeds {
     are_distinct(result.lines)
       and result.last_carton == 0
+      and result.version == 1
       and every line in result.lines { line.finished == 0 }
   }
 
@@ -94,6 +97,7 @@ spec fn are_as_ordered(lines: [Line], ordered: [OrderedLine]) -> Bool {
 // Whether the two differ in nothing but what has been finished and packed.
 pub fn Order.has_terms_of(self, other: Order) -> Bool {
   @buyer == other.buyer
+    and @version == other.version
     and @reference == other.reference
     and @scheme == other.scheme
     and @lines.map(line => terms_of(line)) == other.lines.map(line => terms_of(line))
@@ -102,6 +106,7 @@ pub fn Order.has_terms_of(self, other: Order) -> Bool {
 // The same, for claims.
 pub spec fn Order.keeps_terms_of(self, earlier: Order) -> Bool {
   @buyer == earlier.buyer
+    and @version == earlier.version
     and @reference == earlier.reference
     and identical(@scheme, earlier.scheme)
     and @lines.size == earlier.lines.size
@@ -400,7 +405,9 @@ pub fn Order.amended(
   }
 
   claim if succeeds {
-    result.last_carton == @last_carton and are_distinct(result.lines)
+    result.last_carton == @last_carton
+      and result.version == @version + 1
+      and are_distinct(result.lines)
   }
 
   claim if succeeds {
@@ -441,5 +448,12 @@ pub fn Order.amended(
     lines[at].packed = earlier.packed
   }
 
-  Order { buyer: @buyer, reference, scheme, lines, last_carton: @last_carton }
+  Order {
+    buyer: @buyer,
+    reference,
+    scheme,
+    lines,
+    last_carton: @last_carton,
+    version: @version + 1,
+  }
 }

@@ -9,6 +9,7 @@ import ./order { Count, Order, OrderedLines }
 import ./paging { Listing, Paging }
 import ./scheme { Scheme }
 import ./state { State, database }
+import ./version { Version, check_version }
 
 pub fn add_routes(edit router: http.Router<Text>) {
   router.read("GET /buyers/:id/orders", list)
@@ -32,6 +33,7 @@ data LineReply {
 
 data OrderReply is Json {
   id: Text,
+  version: Int,
   buyer: Text,
   reference: Text,
   scheme: Scheme,
@@ -51,7 +53,14 @@ fn OrderReply.of(id: Str, order: Order) -> OrderReply {
     short_by: line.short_by(order.scheme),
   })
 
-  OrderReply { id, buyer: order.buyer, reference: order.reference, scheme: order.scheme, lines }
+  OrderReply {
+    id,
+    version: order.version,
+    buyer: order.buyer,
+    reference: order.reference,
+    scheme: order.scheme,
+    lines,
+  }
 }
 
 data OrderSummary is Json { id: Text, reference: Text, ordered: Int, finished: Int, packed: Int }
@@ -86,15 +95,29 @@ fn create(by: Merchandiser, request: Request, id: Str, form: NewOrder) -> Respon
   })
 }
 
-data Amendment is Json { reference: Label, lines: OrderedLines, use_current_scheme: Bool = false }
+data Amendment {
+  reference: Label,
+  lines: OrderedLines,
+  use_current_scheme: Bool = false,
+  version: Version? = none,
+}
+
+Amendment is Json { null_is_none = false }
 
 fn amend(by: Merchandiser, request: Request, id: Str, form: Amendment) -> Response {
-  database.write(request, by.caller, (state, _) => {
-    order = error.found(state.orders.get(id))
-    buyer = state.buyers.get(order.buyer) else panic("buyers are never removed")
-    scheme = if form.use_current_scheme { buyer.scheme } else { order.scheme }
-    http.json_of(200, save(edit state, id, order.amended(form.reference, scheme, form.lines)))
-  })
+  database.write(
+    request,
+    by.caller,
+    (state, _) => http.json_of(200, amend_order(edit state, id, form)),
+  )
+}
+
+fn amend_order(edit state: State, id: Str, form: Amendment) -> OrderReply {
+  order = error.found(state.orders.get(id))
+  check_version(form.version, order.version)
+  buyer = state.buyers.get(order.buyer) else panic("buyers are never removed")
+  scheme = if form.use_current_scheme { buyer.scheme } else { order.scheme }
+  save(edit state, id, order.amended(form.reference, scheme, form.lines))
 }
 
 fn save(edit state: State, id: Str, take order: Order) -> OrderReply {

@@ -12,8 +12,9 @@ import ./state_promises {
   has_sound_rows, has_true_counts, has_unique_cartons, keeps_finished_counts,
   ships_only_fit_cartons,
 }
+import ./version { Version }
 
-pub data Buyer { name: Label, scheme: Scheme }
+pub data Buyer { name: Label, scheme: Scheme, version: Version = 1 }
 pub data BuyerIndexes { name: store.Index<Text> }
 
 pub BuyerIndexes is store.Indexes<Text, Buyer> {

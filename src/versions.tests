@@ -5,7 +5,7 @@ import tasks
 import server/scenarios { Reply, kill, start }
 import ./line { PieceGrams, Pieces }
 import ./order { OrderedLine }
-import ./samples { buyer_json, ordered, plain_scheme, solid_tens }
+import ./samples { buyer_json, nordic_scheme, ordered, plain_scheme, solid_tens }
 import ./scenes { Factory, order_json, with_order }
 import ./scheme { Grams, Scheme }
 
@@ -78,6 +78,40 @@ test "a change from an older copy of a buyer doesn't undo a lowered limit" {
   })
 }
 
+test "a stale version comes before any other conflict, and a refused change adds no version" {
+  with_solid_order(factory => {
+    Factory { mita, buyer, order, .. } = factory
+    expect mita.post("/buyers", buyer_json("Alpine")).int_at("version") == 1
+    expect mita.post("{buyer}/orders", order_json("PO-2", navy())).int_at("version") == 1
+    count = `{"counts": [{"combination": {"color": "Navy", "size": "S"}, "pieces": 10}]}`
+    expect version_of(mita.post("{order}/counts", count)) == 1 and factory.pack().status() == 201
+
+    for version in ["2", "1"] {
+      refusals = [
+        (change_buyer(factory, version, "Alpine", 6000), "taken"),
+        (amend(factory, version, navy(), reference: "PO-2"), "taken"),
+        (amend(factory, version, [ordered(20, "Navy", "M")]), "already_finished"),
+        (amend(factory, version, [ordered(9, "Navy", "S")]), "already_packed"),
+      ]
+
+      for (reply, code) in refusals {
+        expect is_conflict(reply, if version == "1" { code } else { "stale_version" })
+      }
+    }
+
+    expect version_of(mita.get(buyer)) == 1 and version_of(mita.get(order)) == 1
+  })
+}
+
+test "a null is still taken inside a changed scheme" {
+  with_solid_order(factory => {
+    scheme = nordic_scheme
+      .replace(`"min_pieces": 8`, `"min_pieces": null`)
+      .replace(`["S", "M", "L"]`, "null")
+    expect version_of(factory.mita.put(factory.buyer, buyer_json("Nordic", scheme))) == 2
+  })
+}
+
 type Edited = order | buyer
 
 fn Edited.shown(self, factory: Factory) -> Reply {
@@ -97,6 +131,18 @@ fn Edited.grams(self, shown: Reply) -> Int {
     :order => shown.int_at("lines.0.piece_grams")
     :buyer => shown.int_at("scheme.max_gross_grams") - 6000
   }
+}
+
+test "a version that isn't a whole number of 1 or more is refused" {
+  edited = each(Edited.all)
+  with_solid_order(factory => {
+    for bad in ["0", "-1", "1.5", `"1"`, "true", "null", "[1]"] {
+      refused = edited.put(factory, bad, 900)
+      expect refused.status() == 400 and refused.text_at("field") == "version"
+    }
+
+    expect version_of(edited.shown(factory)) == 1
+  })
 }
 
 // Any of the writes that aren't a PUT, which may be refused.
