@@ -2,6 +2,7 @@
 // canceled or restored, so each of those has to be quick.
 import exec
 import json { Json }
+import random
 import settings
 import web
 
@@ -19,7 +20,7 @@ type Rule = assortment(Assortment) | single_size(Fill) | mixed(Fill)
 Rule is Json { tag = :member("type") }
 
 data Scheme {
-  dimensions: List<Dimension> = [Dimension { name: "color" }, Dimension { name: "size" }],
+  dimensions: List<Dimension>,
   rules: List<Rule>,
   max_gross_grams: Int = 1_000_000,
   empty_carton_grams: Int = 800,
@@ -57,19 +58,24 @@ fn start() -> exec.Child {
   server
 }
 
-fn garment(color: Int, size: Int) -> Combination {
-  Map.of_pairs([("color", "{color}"), ("size", "{size}")])
+// Besides a color and a size, each line has `extra` dimensions in which they all agree.
+data Shape { sizes: Int, extra: Int = 0 }
+
+const line_count = 5_000
+
+fn Shape.garment(self, at: Int) -> Combination {
+  common: List<(Text, Text)> = List.filled_by(@extra, each => ("d{each}", "same"))
+  Map.of_pairs(common + [("color", "{at / @sizes}"), ("size", "{at % @sizes}")])
 }
 
-// An order of 5,000 lines, each with a weight of its own. Three of the first are finished, and one
-// of every other. Returns its id.
-fn place(api: web.Client, name: Str, rules: List<Rule>, sizes: Int) -> Text {
-  buyer = api.post_json<Saved>("/buyers", json.encode(Buyer { name, scheme: Scheme { rules } })).id
-  lines = List.filled_by(5_000, at => Line {
-    combination: garment(at / sizes, at % sizes),
-    piece_grams: at + 1,
-  })
-
+// An order whose lines each have a weight of their own. Three of the first are finished, and one of
+// every other. Returns its id.
+fn place(api: web.Client, name: Str, shape: Shape, rules: List<Rule>) -> Text {
+  dimensions = shape.garment(0).keys().map(each => Dimension { name: each })
+  scheme = Scheme { dimensions, rules }
+  buyer = api.post_json<Saved>("/buyers", json.encode(Buyer { name, scheme })).id
+  lines =
+    List.filled_by(line_count, at => Line { combination: shape.garment(at), piece_grams: at + 1 })
   order = api.post_json<Saved>("/buyers/{buyer}/orders", json.encode(Order { lines })).id
   var counts = lines.map(line => Quantity { combination: line.combination, pieces: 1 })
   counts[0].pieces = 3
@@ -98,29 +104,33 @@ fn time_list(api: web.Client, name: Str, order: Str) -> Sheet {
   sheets[0]
 }
 
-fn assortment(name: Str, sizes: Int, pieces: Int) -> Rule {
-  ratio = List.filled_by(sizes, size => Share { of: Map.of_pairs([("size", "{size}")]), pieces })
-  :assortment(Assortment { name, ratio })
+const solid: Rule = :single_size(Fill { name: "solid", max_pieces: 2 })
+
+// The same number of pieces in each size, of any one color.
+fn of_each_color(shape: Shape, pieces: Int) -> Rule {
+  ratio =
+    List.filled_by(shape.sizes, size => Share { of: Map.of_pairs([("size", "{size}")]), pieces })
+  :assortment(Assortment { name: "{pieces}", ratio })
+}
+
+// Its shares name every dimension, and are the order's last lines.
+fn of_last_color(shape: Shape, pieces: Int) -> Rule {
+  ratio =
+    List.filled_by(shape.sizes, at => Share { of: shape.garment(line_count - 1 - at), pieces })
+  :assortment(Assortment { name: "{pieces}", ratio })
 }
 
 // The solid rule would take the pieces for each of 240,000 assortments, so none is suggested.
 fn time_many_assortments(api: web.Client) {
-  var rules: List<Rule> = [:single_size(Fill { name: "solid", max_pieces: 2 })]
-  for pieces in reverse 5..=52 { rules.push(assortment("{pieces}", 1, pieces)) }
-  name = "many assortments"
-  sheet = time_list(api, name, place(api, name, rules, sizes: 1))
+  (name, shape) = ("many assortments", Shape { sizes: 1 })
+  rules = [solid] + List.filled_by(48, at => of_each_color(shape, 52 - at))
+  sheet = time_list(api, name, place(api, name, shape, rules))
 
+  contents: List<Quantity> = [Quantity { combination: shape.garment(0), pieces: 2 }]
   expected = Sheet {
-    cartons: [
-      CartonRow {
-        first: 1,
-        last: 1,
-        rule: "solid",
-        contents: [Quantity { combination: garment(0, 0), pieces: 2 }],
-      },
-    ],
-    leftovers: List.filled_by(5_000, color => Quantity {
-      combination: garment(color, 0),
+    cartons: [CartonRow { first: 1, last: 1, rule: "solid", contents }],
+    leftovers: List.filled_by(line_count, at => Quantity {
+      combination: shape.garment(at),
       pieces: 1,
     }),
     next_assortments: [],
@@ -129,12 +139,41 @@ fn time_many_assortments(api: web.Client) {
   if sheet != expected { panic("the list for {name} is wrong") }
 }
 
+// 48 assortments, in any order, with the solid rule and a mixed one among them.
+fn time_drawn_scheme(api: web.Client, edit rng: random.Rng, shape: Shape, is_for_last: Bool) {
+  var rules = List.filled_by(48, at => {
+    if is_for_last { of_last_color(shape, 52 - at) } else { of_each_color(shape, 52 - at) }
+  })
+
+  match rng.below(3) {
+    0 => rules.reverse()
+    1 => rng.shuffle(edit rules)
+    else => {}
+  }
+
+  // About 1,400 of the leftovers fit in a carton, so this may or may not take an assortment's.
+  mixed: Rule = :mixed(Fill { name: "mixed", max_pieces: 1_420 + rng.below(60) })
+  for rule in [solid, mixed] { rules.insert(rng.below(2) * rng.below(rules.size + 1), rule) }
+
+  name = "{shape.sizes} sizes, {shape.extra} extra, {is_for_last}"
+  _ = time_list(api, name, place(api, name, shape, rules))
+}
+
 fn main() {
   url = settings.url("URL") else panic("URL isn't set")
   var api = web.Client { site: web.site(url) }
   server = start()
   api.auth =
     web.bearer_from_secret(api.post_json<Session>("/login", json.encode(Login {})).token, url)
+
+  var rng = random.new(1)
+  for sizes in [1, 2, 10, 50] {
+    for extra in [0, 6] {
+      for is_for_last in [false, true] {
+        time_drawn_scheme(api, edit rng, Shape { sizes, extra }, is_for_last)
+      }
+    }
+  }
 
   time_many_assortments(api)
   if exec.stop(server, :term, 10s) is not :exited(0) { panic("the server didn't stop cleanly") }
