@@ -2,7 +2,7 @@
 import ./carton { Item, assortments, is_too_heavy, sharing_groups }
 import ./combination { Label }
 import ./line { Line, PieceGrams }
-import ./piles { Pile, fullest_load, most_that_fit, packable_piles }
+import ./piles { Pile, Stock, packable_piles }
 import ./plan { make_plan }
 import ./scheme { CartonPieces, Fill, Rule, Scheme }
 import ./scope { Scope }
@@ -111,40 +111,40 @@ fn missing_from(lines: [Line], contents: [Item]) -> List<Item> {
 // for each of thousands of assortments.
 type Rivals {
   assortments: Map<Size, List<NextAssortment>>,  // by the first line that each is missing
-  mixed_loads: Map<Size, Frozen<List<Pile>>>,    // by each line that may join the load
+  stocks: Map<Size, Frozen<Stock>>,              // by each line that may mix with the stock
 }
 
 fn Rivals.new(scheme: Scheme, lines: [Line], candidates: [NextAssortment]) -> Rivals {
-  var mixed_loads = Map<Size, Frozen<List<Pile>>>()
+  var stocks = Map<Size, Frozen<Stock>>()
   for group in sharing_groups(scheme, lines, scheme.dimension_names()) {
-    load = Frozen.of(fullest_load(scheme, packable_piles(scheme, lines, group)))
-    for line in group { mixed_loads[line] = load }
+    stock = Frozen.of(Stock(packable_piles(scheme, lines, group)))
+    for line in group { stocks[line] = stock }
   }
 
-  Rivals { assortments: candidates.group_by(each => each.missing[0].line), mixed_loads }
+  Rivals { assortments: candidates.group_by(each => each.missing[0].line), stocks }
 }
 
 // Whether the missing pieces would let an earlier rule make a carton. It can make none without
 // them, so it would take at least one, and leave the assortment short again.
 fn Rivals.would_take(self, scheme: Scheme, lines: [Line], next: NextAssortment) -> Bool {
-  if @completes_earlier_assortment(next) { return true }
-
   most_mixed = @most_in_mixed_carton(scheme, lines, next.missing)
-  scheme.rules[..next.rule].any(rule => match rule {
+  fills_other_carton = scheme.rules[..next.rule].any(rule => match rule {
     :assortment(_) => false
     // A share weighs no more than its whole assortment, which is within the limit.
     :single_size(fill) => next.contents.any(item => item.pieces >= fill.fewest())
     :mixed(fill) => most_mixed >= fill.fewest()
   })
+
+  fills_other_carton or @completes_earlier_assortment(next)
 }
 
-// One assortment's lines may all mix, so they share a load.
+// One assortment's lines may all mix, so they share a stock.
 fn Rivals.most_in_mixed_carton(self, scheme: Scheme, lines: [Line], missing: [Item]) -> Int {
   piles =
     missing.map(item => Pile { piece_grams: lines[item.line].piece_grams, pieces: item.pieces })
 
-  load = @mixed_loads.get(missing[0].line) else panic("every line is in a group")
-  most_that_fit(scheme, load.value + piles)
+  stock = @stocks.get(missing[0].line) else panic("every line is in a group")
+  stock.value.most_that_fit(scheme, added: piles)
 }
 
 fn Rivals.completes_earlier_assortment(self, next: NextAssortment) -> Bool {
@@ -179,7 +179,7 @@ fn leaves_out_heaviest(scheme: Scheme, fill: Fill, weights: [PieceGrams]) -> Boo
 }
 
 fn are_enough_but_too_heavy(scheme: Scheme, fill: Fill, piles: [Pile]) -> Bool {
-  most_that_fit(scheme, piles) < fill.fewest() <= piles.sum(pile => pile.pieces)
+  Stock(piles).most_that_fit(scheme) < fill.fewest() <= piles.sum(pile => pile.pieces)
 }
 
 // The assortments that apply to no part of the order. That's often a mistyped value in a ratio.

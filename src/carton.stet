@@ -51,18 +51,29 @@ pub fn assortments(scheme: Scheme, lines: [Line], ratio: Ratio) -> List<List<Ite
     holds_ratio(lines, contents, ratio) and keeps_apart(scheme, lines, contents)
   }
 
+  likely = likely_shares(lines, ratio)
   sharing_groups(scheme, lines, ratio[0].of.keys())
-    .filter_map(group => assortment_in(lines, group, ratio))
+    .filter_map(group => assortment_in(lines, group, ratio, likely))
 }
 
-fn assortment_in(lines: [Line], group: [Size], ratio: Ratio) -> List<Item>? {
+// For each line, the position of the only share that it can be of. This saves comparing each share
+// with all of a group's lines, which may be thousands.
+fn likely_shares(lines: [Line], ratio: Ratio) -> List<Size?> {
+  names = ratio[0].of.keys()
+  var positions = Map<List<Label?>, Size>()
+  for at, share in ratio { positions[names.map(name => share.of.get(name))] = at }
+  lines.map(line => positions.get(names.map(name => line.combination.get(name))))
+}
+
+fn assortment_in(lines: [Line], group: [Size], ratio: Ratio, likely: [Size?]) -> List<Item>? {
   claim if result is some(found) {
     holds_ratio(lines, found, ratio) and every item in found { group.has(item.line) }
   }
 
   var contents = List<Item>()
-  for share in ratio {
-    line = try group.first_where(at => is_of(share, lines[at].combination))
+  for position, share in ratio {
+    line =
+      try group.first_where(at => likely[at] == position and is_of(share, lines[at].combination))
     contents.push(Item { line, pieces: share.pieces })
   }
 

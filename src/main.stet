@@ -16,8 +16,7 @@ import ./order_routes
 import ./plan_routes
 import ./state { database }
 
-// Room for an order of thousands of combinations. The slowest that the limits allow takes about
-// three seconds to pack, or six for an interim list.
+// Room for an order of thousands of combinations, whose list can take a second or more to pack.
 const large_orders = http.Options { max_body: 2_000_000, cpu: 15s }
 
 fn add_routes(edit router: http.Router<Text>) {
