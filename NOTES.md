@@ -56,4 +56,4 @@
 - Buyers' names, and one buyer's order references, are unique whatever their case.
 - Dimensions and their values are compared exactly. "m" isn't "M", and the two ways to type a Bengali letter such as য় differ too. A count in the other spelling is refused. So is a ratio in it, if the dimension lists its `values`. Otherwise its assortment is skipped, and named in `unmatched_rules`.
 - Buyers, orders and lists are never removed. Lists are kept in memory, and README.md gives the limit that this puts on them.
-- The limits are 8 dimensions, 50 rules, 50 shares in a ratio, 10,000 pieces in a share or a carton's `max_pieces`, 1,000 kg, 5,000 lines, 100 million pieces in a line, 80 characters in a name or value, and 2 MB in a request. A tolerance is 0 to 100%, to two places.
+- The limits are 8 dimensions, 50 rules, 50 shares in a ratio, 10,000 pieces in a share or a carton's `max_pieces`, 1,000 kg, 5,000 lines, 100 million pieces in a line, 80 characters in a name or value, and 2 MB in a request. A tolerance is 0 to 100%, to two places. README.md gives the limit on the size of one list.

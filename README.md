@@ -13,6 +13,8 @@ The account that `ADMIN_NAME` makes outranks the other admins, so it can shut ou
 
 Memory limits how many lists a server can hold. Every list stays in memory for good, with a copy of its order, even once it's shipped or canceled. One takes about 0.2 MB for an order of 500 lines, and 2 MB for 5,000. Once three quarters of the server's memory is used, new lists get 507, and so can counts for any order. With 1 GB, that's after about 330 lists of 5,000 lines. An interim list, or one for a part, keeps a copy of the whole order too.
 
+One list, preview or plan can be about 64 MB of JSON at most, so an order that's within every other limit can be too large to pack whole. Its plan and preview then get 507 `over_memory`, and packing gets 413 and saves nothing. It takes a great many different cartons, as with 100 colors that each fill 50 assortments of 50 sizes, in 8 dimensions whose values have 33 characters. Such an order can be previewed and packed one part at a time, such as one color, with `dimension` and `value` (see Packing lists). That needs a dimension that its scheme keeps apart, and the plan can't be shown by part.
+
 ## An example
 
 Log in, and define a buyer whose cartons may mix sizes but not colors:

@@ -1,7 +1,7 @@
 // Runs the largest orders through the built server: 5,000 lines in 8 dimensions, nearly 2 MB, under
 // 50 assortments of 50 shares. Their lists have to outlast a kill. Both are then canceled and
 // packed again to their plans. Those lists are canceled and restored, and one is reweighed and
-// shipped.
+// shipped. A third order is too large to pack whole, and is packed by color.
 import exec
 import json { Json }
 import settings
@@ -24,7 +24,7 @@ data Scheme {
 }
 
 data Buyer is Json { name: Text, scheme: Scheme }
-data Line { combination: Combination, ordered: Int = 100_000_000, piece_grams: Int = 100 }
+data Line { combination: Combination, ordered: Int, piece_grams: Int = 100 }
 data Order is Json { reference: Text = "PO", lines: List<Line> }
 data Count { combination: Combination, pieces: Int }
 data Counts is Json { counts: List<Count> }
@@ -63,6 +63,15 @@ fn fetch_sheet(api: web.Client, method: Str, path: Url) -> Sheet {
   json.decode<Sheet>(api.request(path, web.Request { method, max_body: 100_000_000 }).body)
 }
 
+// Adds the buyer, places an order, counts it, and returns its id.
+fn place(api: web.Client, buyer: Buyer, counts: List<Count>, ordered: Int) -> Text {
+  id = api.post_json<Saved>("/buyers", json.encode(buyer)).id
+  lines = counts.map(count => Line { combination: count.combination, ordered })
+  order = api.post_json<Saved>("/buyers/{id}/orders", json.encode(Order { lines })).id
+  _ = api.post_json<Saved>("/orders/{order}/counts", json.encode(Counts { counts }))
+  order
+}
+
 // Places an order, counts it, packs it, and returns its id. `share` takes a rule's position, and a
 // position in its ratio.
 fn pack(api: web.Client, name: Str, counts: List<Count>, share: fn(Int, Int) -> Share) -> Text {
@@ -74,10 +83,7 @@ fn pack(api: web.Client, name: Str, counts: List<Count>, share: fn(Int, Int) -> 
     }),
   }
 
-  buyer = api.post_json<Saved>("/buyers", json.encode(Buyer { name, scheme })).id
-  lines = counts.map(count => Line { combination: count.combination })
-  order = api.post_json<Saved>("/buyers/{buyer}/orders", json.encode(Order { lines })).id
-  _ = api.post_json<Saved>("/orders/{order}/counts", json.encode(Counts { counts }))
+  order = place(api, Buyer { name, scheme }, counts, ordered: 100_000_000)
   preview = fetch_sheet(api, "GET", "/orders/{order}/preview")
   if fetch_sheet(api, "POST", "/orders/{order}/lists") != preview { panic("the preview was wrong") }
   order
@@ -112,6 +118,43 @@ fn pack_to_plan(api: web.Client, order: Str, counts: [Count]) {
   _ = fetch_sheet(api, "POST", "/orders/{order}/lists/2/cancel")
   if fetch_sheet(api, "POST", "/orders/{order}/lists/2/restore").totals != totals {
     panic("a restored list is wrong")
+  }
+}
+
+fn status_of(api: web.Client, method: Str, path: Url) -> Int {
+  :response(reply) = api.send(path, web.Request { method }) else panic("the server didn't reply")
+  reply.status
+}
+
+// README.md's example of an order that's within every other limit.
+fn pack_by_color(api: web.Client) {
+  scheme = Scheme {
+    dimensions: List.filled_by(8, at => Dimension { name: "d{at}", may_mix: at == 7 }),
+    rules: List.filled_by(50, rule => Rule {
+      name: "{rule}",
+      ratio: List.filled_by(50, size => Share {
+        of: Map.of_pairs([("d7", size.zero_pad(33))]),
+        pieces: if size == rule { 100 } else { 1 },
+      }),
+    }),
+  }
+
+  counts =
+    List.filled_by(line_count, at => Count { combination: garment(at / 50, at % 50), pieces: 160 })
+  order = place(api, Buyer { name: "too large", scheme }, counts, ordered: 160)
+  refusals = [
+    status_of(api, "GET", "/orders/{order}/plan"),
+    status_of(api, "GET", "/orders/{order}/preview"),
+    status_of(api, "POST", "/orders/{order}/lists"),
+  ]
+
+  if refusals != [507, 507, 413] { panic("the whole order wasn't refused") }
+
+  for color in [0, 99] {
+    path: Url = "/orders/{order}/lists?dimension=d6&value={color.zero_pad(33)}"
+    if fetch_sheet(api, "POST", path).totals != Totals { cartons: 50, pieces: 50 * 149 } {
+      panic("a color's list is wrong")
+    }
   }
 }
 
@@ -159,5 +202,6 @@ fn main() {
 
   amend(api, longest, scarce, 100)
   _ = fetch_sheet(api, "POST", "/orders/{longest}/lists/2/ship")
+  pack_by_color(api)
   if exec.stop(server, :term, 10s) is not :exited(0) { panic("the server didn't stop cleanly") }
 }
