@@ -186,7 +186,11 @@ Proved of the saved data, for every route (src/state.stet and src/state_promises
 - No list is shipped with a carton that, by its order's terms at that moment, is over the weight limit or mixes what the buyer keeps apart.
 - Only a list's status ever changes, so a restored list has the cartons and carton numbers that it had. A packed list may be shipped or canceled, a canceled one may only become packed, and a shipped one stays shipped.
 - Packing, shipping, canceling, restoring and amending leave every combination's finished count as it was.
+- An order or a buyer starts at version 1. Whatever changes a buyer, or an order's reference, scheme, lines, quantities or weights, adds 1 to its version.
 - No order has two lines for one combination, whatever order its dimensions are sent in.
+
+Proved of a `PUT` of an order or a buyer (src/order_routes.stet and src/buyer_routes.stet):
+- One that gives a `version` is saved only if that's the current one. Each that's saved adds 1, and a refusal changes nothing.
 
 Proved of entering counts (src/order.stet):
 - Each combination's finished count moves by just what's entered for it.
@@ -228,9 +232,10 @@ Only tested:
 - Which restores are accepted, and which error the others get.
 - That a list for one part has all of the whole list's cartons for it, and that bad options are refused.
 - That `unfit_cartons` has its rows and their reasons in order, and each just once.
+- That a `PUT` with the current `version` or none isn't called stale, that `stale_version` comes before any other 409, and that no other route changes a version.
 - That a valid order, amendment or cancellation is accepted, and that a bad scheme is refused, such as one with two rules of one name or the same share twice.
 - That each line of an order has an allowed value for each of the buyer's dimensions. The proof about mixing compares the values that the lines have.
 - Who may use each route or change an account, people acting at the same time, and crashes, a bad disk and retries.
-- The largest orders, on the built server.
+- The largest orders, on the built server, and that large orders' lists are packed, canceled and restored in under 2 s.
 
 Generated orders are also counted, corrected, amended, packed with and without the options, shipped, canceled and restored beside a slow model (src/model.tests), both directly and through the routes. They have to agree on what's refused, and on each field in the tables of the plan and a packing list above.

@@ -60,6 +60,16 @@ fn change(by: Merchandiser, request: Request, id: Str, form: BuyerChange) -> Res
 }
 
 fn change_buyer(edit state: State, id: Str, form: BuyerChange) -> BuyerReply {
+  // It's saved only over the version that it gives, and it then adds 1.
+  claim if succeeds {
+    (old state).buyers.row(id) is some(was)
+      and (form.version is none or form.version == was.version)
+      and state.buyers.row(id)?.version == result.version
+      and result.version == was.version + 1
+  }
+
+  claim if fails { identical(state, old state) }
+
   current = error.found(state.buyers.get(id)).version
   check_version(form.version, current)
   save(edit state, id, Buyer { name: form.name, scheme: form.scheme, version: current + 1 })

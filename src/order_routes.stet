@@ -113,6 +113,16 @@ fn amend(by: Merchandiser, request: Request, id: Str, form: Amendment) -> Respon
 }
 
 fn amend_order(edit state: State, id: Str, form: Amendment) -> OrderReply {
+  // It's saved only over the version that it gives, and it then adds 1.
+  claim if succeeds {
+    (old state).orders.row(id) is some(was)
+      and (form.version is none or form.version == was.version)
+      and state.orders.row(id)?.version == result.version
+      and result.version == was.version + 1
+  }
+
+  claim if fails { identical(state, old state) }
+
   order = error.found(state.orders.get(id))
   check_version(form.version, order.version)
   buyer = state.buyers.get(order.buyer) else panic("buyers are never removed")

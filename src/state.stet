@@ -9,7 +9,7 @@ import ./order { Order }
 import ./packing_list { PackingList }
 import ./scheme { Scheme }
 import ./state_promises {
-  has_sound_rows, has_true_counts, has_unique_cartons, keeps_finished_counts,
+  counts_versions, has_sound_rows, has_true_counts, has_unique_cartons, keeps_finished_counts,
   ships_only_fit_cartons,
 }
 import ./version { Version }
@@ -130,6 +130,7 @@ pub State is saved_state.Stored {
 
       proved require if has_sound_rows(before) { keeps_finished_counts(before, after) }
       proved require if has_sound_rows(before) { ships_only_fit_cartons(before, after) }
+      proved require counts_versions(before, after)
     }
   }
 }

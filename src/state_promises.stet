@@ -92,6 +92,24 @@ pub spec fn ships_only_fit_cartons(before: State, after: State) -> Bool {
   }
 }
 
+// An order or a buyer starts at version 1, and whatever changes its terms adds 1.
+pub spec fn counts_versions(before: State, after: State) -> Bool {
+  every id: Text {
+    (if after.orders.row(id) is some(now) {
+      match before.orders.row(id) {
+        some(was) => now.keeps_terms_of(was) or now.version == was.version + 1
+        none => now.version == 1
+      }
+    })
+      and if after.buyers.row(id) is some(now) {
+        match before.buyers.row(id) {
+          some(was) => identical(now, was) or now.version == was.version + 1
+          none => now.version == 1
+        }
+      }
+  }
+}
+
 pub proof fn new_state_is_valid() {
   claim has_unique_cartons(State {}) and has_sound_rows(State {}) and has_true_counts(State {})
 }
