@@ -178,13 +178,14 @@ Nobody can tell whether a canceled list's cartons were opened. So two lists of a
 
 ## What's proved, and what's tested
 
-Proved of the saved data, for every route (src/state.stet and src/state_promises.stet):
+Proved of the saved data, for every route (src/state.stet, src/state_promises.stet and src/clash_promises.stet):
 - No two lists of an order share a carton number, even if one was canceled.
 - An order's packed count of each combination is what's on its lists that aren't canceled. Together those never hold more than was finished, or than the order's surplus allows.
 - Every saved carton was within its weight limit, mixed nothing that the buyer keeps apart and followed its rule, by the order's terms when it was packed. An assortment carton holds exactly its ratio. Any other has from its rule's minimum to its maximum, and a single-size one has one combination.
 - A list for one part holds no piece of another.
 - No list is shipped with a carton that, by its order's terms at that moment, is over the weight limit or mixes what the buyer keeps apart.
-- Only a list's status ever changes, so a restored list has the cartons and carton numbers that it had. A packed list may be shipped or canceled, a canceled one may only become packed, and a shipped one stays shipped.
+- Of two lists that clash, at least one is always canceled. A list counts as made while another was canceled just if it was, and that never changes.
+- A list's cartons and its copy of the order never change, so a restored list has the cartons and carton numbers that it had. A packed list may be shipped or canceled, a canceled one may only become packed, and a shipped one stays shipped.
 - Packing, shipping, canceling, restoring and amending leave every combination's finished count as it was.
 - An order or a buyer starts at version 1. Whatever changes a buyer, or an order's reference, scheme, lines, quantities or weights, adds 1 to its version.
 - No order has two lines for one combination, whatever order its dimensions are sent in.
@@ -229,7 +230,8 @@ Only tested:
 - `overweight_rules`, `unmatched_rules` and `next_assortments`, including that finishing the pieces that one asks for makes that assortment.
 - That the plan has the rows of an ordinary list of the pieces still to pack, with the right `ready` and `unplanned`, and that an interim list has all of its ready cartons, in order.
 - That an order that's finished as ordered and packed only by interim lists ends with the cartons of one ordinary list, however the counts arrive and whichever lists are canceled or restored.
-- Which restores are accepted, and which error the others get.
+- Which restores are accepted, which error the others get, and which list `packed_again` names.
+- That a list that an earlier build left canceled clashes with later ones.
 - That a list for one part has all of the whole list's cartons for it, and that bad options are refused.
 - That `unfit_cartons` has its rows and their reasons in order, and each just once.
 - That a `PUT` with the current `version` or none isn't called stale, that `stale_version` comes before any other 409, and that no other route changes a version.

@@ -2,14 +2,23 @@
 // were opened, so two lists clash if one was made while the other was canceled, and their cartons
 // have a combination in common.
 import ./carton { pieces_by_line }
+import ./clash_promises { blocks, holds, is_clear }
 import ./combination { CombinationKey, key_of }
 import ./packing_list { PackingList }
 import ./state { Shipment, Shipments }
 
 // The lowest number of the packed or shipped lists that this one clashes with.
 pub fn first_clash(shipments: Shipments, id: Str, number: Int, own: Shipment) -> Int? {
+  claim (result is none) == is_clear(shipments, id, number, own)
+  claim if result is some(found) {
+    blocks(shipments, id, found, number, own)
+      and every lower in 1..found { not blocks(shipments, id, lower, number, own) }
+  }
+
   held = combinations_in(own.list)
-  for other_number in 1..=shipments.count_under(id) {
+  for other_number in 1..shipments.count_under(id) + 1 {
+    invariant every other in 1..other_number { not blocks(shipments, id, other, number, own) }
+
     clashes = shipments.read((id, other_number), other => {
       other.status is not :canceled
         and ((number < other_number and own.was_canceled_for(other_number))
@@ -24,6 +33,8 @@ pub fn first_clash(shipments: Shipments, id: Str, number: Int, own: Shipment) ->
 }
 
 fn combinations_in(list: PackingList) -> Set<CombinationKey> {
+  claim every key: CombinationKey { result.has(key) == holds(list, key) }
+
   var keys = Set<CombinationKey>()
   for at, pieces in pieces_by_line(list.runs, list.order.lines.size) {
     if pieces > 0 { keys.add(key_of(list.order.lines[at].combination)) }

@@ -5,6 +5,9 @@ import json { Json }
 import server/http { Created, Reply, Request, Response }
 import server/verbs { Verbs }
 import ./access { Merchandiser, Supervisor }
+import ./clash_promises {
+  is_clear, keeps_clashes, new_list_keeps_clashes, new_status_keeps_clashes,
+}
 import ./clashes { first_clash }
 import ./combination { Combination }
 import ./fitness { UnfitRow, unfit_cartons }
@@ -69,6 +72,7 @@ fn create(caller: Supervisor, request: Request, id: Str, options: ListOptions) -
 
 pub fn add_list(edit state: State, id: Str, scope: Scope, now: Moment) -> ListReply {
   claim if has_true_counts(old state) { has_true_counts(state) }
+  claim if succeeds { keeps_clashes((old state).shipments, state.shipments) }
 
   var order = error.found(state.orders.get(id))
   scope.validate(order.scheme, order.lines)
@@ -82,6 +86,7 @@ pub fn add_list(edit state: State, id: Str, scope: Scope, now: Moment) -> ListRe
   state.orders.put(id, order)
   state.shipments.insert((id, number), shipment)
   proof one_list_changes((old state).shipments, state.shipments, (id, number))
+  proof new_list_keeps_clashes((old state).shipments, state.shipments, id, number)
   reply
 }
 
@@ -162,6 +167,8 @@ pub fn restore_list(edit state: State, id: Str, number: Int) -> Shipment {
   }
 
   claim if fails { identical(state, old state) }
+  claim if has_true_counts(old state) { has_true_counts(state) }
+  claim if succeeds { keeps_clashes((old state).shipments, state.shipments) }
 
   canceled = find_with_status(state, id, number, :canceled)
   if first_clash(state.shipments, id, number, canceled) is some(other) {
@@ -190,10 +197,23 @@ fn find_with_status(state: State, id: Str, number: Int, status: Status) -> Shipm
 }
 
 fn change_status(edit state: State, id: Str, number: Int, from: Status, to: Status) -> Shipment {
+  proved require if from is :canceled and state.shipments.row((id, number)) is some(own) {
+    is_clear(state.shipments, id, number, own)
+  }
+
   var shipment = find_with_status(state, id, number, from)
+  spec earlier = shipment
   shipment.set_status(to, newest: state.shipments.count_under(id))
   state.shipments.put((id, number), shipment)
   proof one_list_changes((old state).shipments, state.shipments, (id, number))
+  proof new_status_keeps_clashes(
+    (old state).shipments,
+    state.shipments,
+    id,
+    number,
+    earlier,
+    shipment,
+  )
   shipment
 }
 

@@ -4,6 +4,7 @@ import unicode
 import server/saved_state { Tx }
 import server/store
 import ./access { Role }
+import ./clash_promises { follows, keeps_clashes }
 import ./combination { CombinationKey, Label, key_of }
 import ./order { Order }
 import ./packing_list { PackingList }
@@ -51,6 +52,8 @@ pub data Shipment {
 
 // `newest` is the number of the order's newest list.
 pub fn Shipment.set_status(edit self, status: Status, newest: Int) {
+  claim follows(self, old self, newest)
+
   if @status is :canceled and @canceled_after < newest {
     @missed.push(Span { after: @canceled_after, through: newest })
   }
@@ -131,6 +134,8 @@ pub State is saved_state.Stored {
       proved require if has_sound_rows(before) { keeps_finished_counts(before, after) }
       proved require if has_sound_rows(before) { ships_only_fit_cartons(before, after) }
       proved require counts_versions(before, after)
+      proved require identical(shipments, before.shipments)
+        or keeps_clashes(before.shipments, shipments)
     }
   }
 }

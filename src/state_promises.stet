@@ -1,6 +1,7 @@
 // What's true of all the saved data, after any series of requests. A new server starts out with
 // each of these, and `State.rules` has every change prove that it keeps them. None of this runs.
 import ./amounts { amounts_are_on_line, are_distinct, finished_of, packed_of }
+import ./clash_promises { has_no_live_clash, has_numbered_lists }
 import ./combination { CombinationKey, identity }
 import ./fitness_promises { is_fit }
 import ./line { is_within_surplus }
@@ -112,6 +113,7 @@ pub spec fn counts_versions(before: State, after: State) -> Bool {
 
 pub proof fn new_state_is_valid() {
   claim has_unique_cartons(State {}) and has_sound_rows(State {}) and has_true_counts(State {})
+  claim has_numbered_lists(State {}.shipments) and has_no_live_clash(State {}.shipments)
 }
 
 // All of an order's lists together hold no more of a combination than was finished, no more than

@@ -1,0 +1,156 @@
+// What's true of the lists that clash, after any series of requests. None of this runs.
+import ./combination { CombinationKey, identity }
+import ./packing_list { PackingList }
+import ./promises { pieces_packed }
+import ./state { Shipment, Shipments }
+
+pub spec fn holds(list: PackingList, key: CombinationKey) -> Bool {
+  any at, line in list.order.lines {
+    pieces_packed(list.runs, at) > 0 and identity(line.combination) == key
+  }
+}
+
+pub spec fn have_in_common(one: PackingList, other: PackingList) -> Bool {
+  opaque
+
+  any key: CombinationKey { holds(one, key) and holds(other, key) }
+}
+
+// The list with the higher number was made while the other was canceled, and they overlap.
+pub spec fn clash(number: Int, one: Shipment, other_number: Int, other: Shipment) -> Bool {
+  (number < other_number
+      and one.was_canceled_for(other_number)
+      and have_in_common(one.list, other.list))
+    or (other_number < number
+      and other.was_canceled_for(number)
+      and have_in_common(other.list, one.list))
+}
+
+// The list with the other number is packed or shipped, and clashes with this one.
+pub spec fn blocks(
+  shipments: Shipments,
+  id: Text,
+  other_number: Int,
+  number: Int,
+  own: Shipment,
+) -> Bool {
+  shipments.row((id, other_number)) is some(other)
+    and other.status is not :canceled
+    and clash(number, own, other_number, other)
+}
+
+// None of the order's lists blocks this one.
+pub spec fn is_clear(shipments: Shipments, id: Text, number: Int, own: Shipment) -> Bool {
+  opaque
+
+  every other: Int {
+    if 1 <= other <= shipments.count_in(:under(id)) {
+      not blocks(shipments, id, other, number, own)
+    }
+  }
+}
+
+// Of two lists that clash, at least one is canceled.
+pub spec fn has_no_live_clash(shipments: Shipments) -> Bool {
+  every id: Text {
+    every number: Int {
+      every other_number: Int {
+        if shipments.row((id, number)) is some(one) and one.status is not :canceled {
+          not blocks(shipments, id, other_number, number, one)
+        }
+      }
+    }
+  }
+}
+
+// A list counts as canceled for a new one just if it is at that moment, and that never changes.
+spec fn records_cancellations(before: Shipments, after: Shipments) -> Bool {
+  every id: Text {
+    every number: Int {
+      every later: Int {
+        if number < later
+            and after.row((id, number)) is some(now)
+            and after.row((id, later)) is not none {
+          before.row((id, number)) is some(was)
+            and now.was_canceled_for(later)
+              == if before.row((id, later)) is none {
+                was.status is :canceled
+              } else {
+                was.was_canceled_for(later)
+              }
+        }
+      }
+    }
+  }
+}
+
+// An order's lists are numbered from 1, and none records a list that hasn't been made.
+pub spec fn has_numbered_lists(shipments: Shipments) -> Bool {
+  every id: Text {
+    every number: Int {
+      if shipments.row((id, number)) is some(shipment) {
+        1 <= number <= shipments.count_in(:under(id))
+          and looks_no_further(shipment, shipments.count_in(:under(id)))
+      }
+    }
+  }
+}
+
+// What each change to the lists has to keep true.
+pub spec fn keeps_clashes(before: Shipments, after: Shipments) -> Bool {
+  opaque
+
+  if has_numbered_lists(before) {
+    has_numbered_lists(after)
+      and records_cancellations(before, after)
+      and if has_no_live_clash(before) { has_no_live_clash(after) }
+  }
+}
+
+pub proof fn new_list_keeps_clashes(was: Shipments, now: Shipments, id: Text, number: Int) {
+  require now.differs_only_at(was, (id, number)), was.row((id, number)) is none
+  require number == was.count_in(:under(id)) + 1
+  require now.row((id, number)) is some(added)
+    and added.canceled_after == 0
+    and added.missed.is_empty()
+
+  claim keeps_clashes(was, now)
+
+  prove every other: Text {
+    now.count_in(:under(other)) == was.count_in(:under(other)) + if other == id { 1 } else { 0 }
+  }
+}
+
+pub proof fn new_status_keeps_clashes(
+  was: Shipments,
+  now: Shipments,
+  id: Text,
+  number: Int,
+  earlier: Shipment,
+  later: Shipment,
+) {
+  require now.differs_only_at(was, (id, number))
+  require identical(was.row((id, number)), some(earlier)),
+    identical(now.row((id, number)), some(later))
+  require follows(later, earlier, was.count_in(:under(id)))
+  require earlier.status is not :canceled or is_clear(was, id, number, earlier)
+
+  claim keeps_clashes(was, now)
+
+  prove every other: Text { now.count_in(:under(other)) == was.count_in(:under(other)) }
+}
+
+// It's the same list, and was canceled for the same ones of those up to the newest.
+pub spec fn follows(now: Shipment, earlier: Shipment, newest: Int) -> Bool {
+  identical(now.list, earlier.list)
+    and (every later: Int {
+      if later <= newest {
+        now.was_canceled_for(later) == earlier.was_canceled_for(later)
+      }
+    })
+    and if looks_no_further(earlier, newest) { looks_no_further(now, newest) }
+}
+
+spec fn looks_no_further(shipment: Shipment, newest: Int) -> Bool {
+  shipment.canceled_after <= newest and every span in shipment.missed { span.through <= newest }
+}
