@@ -11,7 +11,7 @@ One server is for one factory. It listens on `HOST` and `PORT` (127.0.0.1:8080),
 
 The account that `ADMIN_NAME` makes outranks the other admins, so it can shut out one who has left. Nobody can change it through /people, not even an account from another `ADMIN_NAME`, so keep its password safe. Accounts that an earlier build saved stay as they are, and its first account is an ordinary admin. To give such a factory an account that outranks them, start the server with a new `ADMIN_NAME`, which no account has yet.
 
-Memory limits how many lists a server can hold. Every list stays in memory for good, with a copy of its order, even once it's shipped or canceled. One takes about 0.2 MB for an order of 500 lines, and 2 MB for 5,000. Once three quarters of the server's memory is used, new lists get 507, and so can counts for any order. With 1 GB, that's after about 330 lists of 5,000 lines. An interim list, or one for a part, keeps a copy of the whole order too.
+Memory limits how many lists a server can hold. Every list stays in memory for good, with a copy of its order, even once it's shipped or canceled. One takes about 0.2 MB for an order of 500 lines, and 2 MB for 5,000. Once three quarters of the server's memory is used, new lists get 507, and so can other writes for any order, even a cancel or a restore. With 1 GB, that's after about 330 lists of 5,000 lines. An interim list, or one for a part, keeps a copy of the whole order too.
 
 One list, preview or plan can be about 64 MB of JSON at most, so an order that's within every other limit can be too large to pack whole. Its plan and preview then get 507 `over_memory`, and packing gets 413 and saves nothing. It takes a great many different cartons, as with 100 colors that each fill 50 assortments of 50 sizes, in 8 dimensions whose values have 33 characters. Such an order can be previewed and packed one part at a time, such as one color, with `dimension` and `value` (see Packing lists). That needs a dimension that its scheme keeps apart, and the plan can't be shown by part.
 
@@ -212,12 +212,14 @@ Proved of shipping, and of a saved list whenever it's shown (src/list_routes.ste
 - A packed list ships exactly when its `unfit_cartons` is empty, and a refusal changes nothing.
 - `unfit_cartons` has each unfit row and no other, with its numbers, its weight today and its reasons. It's empty for a shipped or canceled list.
 
-Proved of restoring (src/list_routes.stet):
+Proved of canceling and restoring (src/list_routes.stet and src/order.stet):
 - Only a canceled list is restored, and no other list changes. A refusal changes nothing.
+- A canceled list is restored whenever it clashes with no packed or shipped list, and its pieces are left over and within the surplus.
+- Any packed list can be canceled, and a restore straight after that is never refused.
 
 Where the proofs stop:
-- They cover calls that return. One that panics gets an error, and saves nothing.
-- They say what a list may hold and what a restore may do. They don't say that any carton is packed, or that any restore is accepted.
+- They cover calls that return. One that panics, or that the server hasn't the memory or the disk for, gets an error and saves nothing.
+- They say what a list may hold. They don't say that any carton is packed.
 - Those about the plan take it as the server works it out, and compare one row of a list with it at a time. That the plan is right, and that a list's rows together leave it what it needs, is only tested.
 - They take the store's tables on trust. Those about all the saved data show that an empty server meets them and that each change keeps them. Data that an earlier build saved isn't checked against them.
 - They leave out reading a request and writing its reply. It's only tested that each route uses the counts, terms and options that were sent, picks the list that was asked for, and writes the right JSON.
@@ -230,12 +232,13 @@ Only tested:
 - `overweight_rules`, `unmatched_rules` and `next_assortments`, including that finishing the pieces that one asks for makes that assortment.
 - That the plan has the rows of an ordinary list of the pieces still to pack, with the right `ready` and `unplanned`, and that an interim list has all of its ready cartons, in order.
 - That an order that's finished as ordered and packed only by interim lists ends with the cartons of one ordinary list, however the counts arrive and whichever lists are canceled or restored.
-- Which restores are accepted, which error the others get, and which list `packed_again` names.
+- Which error a refused restore gets, and which list `packed_again` names.
+- That after a cancel and its restore, every route shows the order as it did before.
 - That a list that an earlier build left canceled clashes with later ones.
 - That a list for one part has all of the whole list's cartons for it, and that bad options are refused.
 - That `unfit_cartons` has its rows and their reasons in order, and each just once.
 - That a `PUT` with the current `version` or none isn't called stale, that `stale_version` comes before any other 409, and that no other route changes a version.
-- That a valid order, amendment or cancellation is accepted, and that a bad scheme is refused, such as one with two rules of one name or the same share twice.
+- That a valid order or amendment is accepted, and that a bad scheme is refused, such as one with two rules of one name or the same share twice.
 - That each line of an order has an allowed value for each of the buyer's dimensions. The proof about mixing compares the values that the lines have.
 - Who may use each route or change an account, people acting at the same time, and crashes, a bad disk and retries.
 - The largest orders, on the built server, and that large orders' lists are packed, canceled and restored in under 2 s.

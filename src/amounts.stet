@@ -96,3 +96,28 @@ pub proof fn only_combinations_matter(
   runs_add_up_by_line(lines, runs, key)
   runs_add_up_by_line(others, runs, key)
 }
+
+// The runs' pieces of a combination are those of its one line.
+pub proof fn runs_are_on_line(lines: [Line], runs: [Run], at: Int) {
+  require are_distinct(lines), 0 <= at < lines.size
+
+  claim in_runs(lines, runs, identity(lines[at].combination)) == pieces_packed(runs, at)
+
+  runs_add_up_by_line(lines, runs, identity(lines[at].combination))
+}
+
+// The runs have some of each combination that's in one of their cartons.
+pub proof fn item_is_counted(lines: [Line], runs: [Run], run: Int, item: Int) {
+  require 0 <= run < runs.size, 0 <= item < runs[run].contents.size
+
+  claim if lines.get(runs[run].contents[item].line) is some(line) {
+    in_runs(lines, runs, identity(line.combination)) > 0
+  }
+
+  if lines.get(runs[run].contents[item].line) is some(line) {
+    prove in_carton(lines, runs[run].contents, identity(line.combination)) > 0
+    prove every each in runs {
+      each.cartons * in_carton(lines, each.contents, identity(line.combination)) >= 0
+    }
+  }
+}

@@ -5,8 +5,9 @@ import json { Json }
 import server/http { Created, Reply, Request, Response }
 import server/verbs { Verbs }
 import ./access { Merchandiser, Supervisor }
+import ./amounts { are_distinct }
 import ./clash_promises {
-  is_clear, keeps_clashes, new_list_keeps_clashes, new_status_keeps_clashes,
+  has_no_live_clash, is_clear, keeps_clashes, new_list_keeps_clashes, new_status_keeps_clashes,
 }
 import ./clashes { first_clash }
 import ./combination { Combination }
@@ -141,6 +142,12 @@ fn cancel(by: Merchandiser, request: Request, id: Str, number: Int) -> Response 
 }
 
 pub fn cancel_list(edit state: State, id: Str, number: Int) -> Shipment {
+  // Any packed list is canceled, and can then be restored at once.
+  claim succeeds == ((old state).shipments.row((id, number)) is some(was) and was.status is :packed)
+  claim if succeeds and has_sound_rows(old state) and has_no_live_clash((old state).shipments) {
+    can_restore(state, id, number)
+  }
+
   shipment = change_status(edit state, id, number, from: :packed, to: :canceled)
   var order = state.orders.get(id) else panic("orders are never removed")
   order.unpack(shipment.list.order.lines, shipment.list.runs)
@@ -166,6 +173,9 @@ pub fn restore_list(edit state: State, id: Str, number: Int) -> Shipment {
       and state.shipments.differs_only_at((old state).shipments, (id, number))
   }
 
+  // It's restored unless a list that it clashes with stands, or the order can't take its pieces.
+  claim if can_restore(old state, id, number) { succeeds }
+
   claim if fails { identical(state, old state) }
   claim if has_true_counts(old state) { has_true_counts(state) }
   claim if succeeds { keeps_clashes((old state).shipments, state.shipments) }
@@ -182,6 +192,15 @@ pub fn restore_list(edit state: State, id: Str, number: Int) -> Shipment {
   order.repack(canceled.list.order.lines, canceled.list.runs)
   state.orders.put(id, order)
   change_status(edit state, id, number, from: :canceled, to: :packed)
+}
+
+spec fn can_restore(state: State, id: Text, number: Int) -> Bool {
+  state.shipments.row((id, number)) is some(own)
+    and own.status is :canceled
+    and is_clear(state.shipments, id, number, own)
+    and state.orders.row(id) is some(order)
+    and are_distinct(order.lines)
+    and order.can_take(own.list.order.lines, own.list.runs)
 }
 
 fn find_with_status(state: State, id: Str, number: Int, status: Status) -> Shipment {
