@@ -116,8 +116,5 @@ pub proof fn item_is_counted(lines: [Line], runs: [Run], run: Int, item: Int) {
 
   if lines.get(runs[run].contents[item].line) is some(line) {
     prove in_carton(lines, runs[run].contents, identity(line.combination)) > 0
-    prove every each in runs {
-      each.cartons * in_carton(lines, each.contents, identity(line.combination)) >= 0
-    }
   }
 }

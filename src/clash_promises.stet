@@ -136,8 +136,6 @@ pub proof fn new_status_keeps_clashes(
   require earlier.status is not :canceled or is_clear(was, id, number, earlier)
 
   claim keeps_clashes(was, now)
-
-  prove every other: Text { now.count_in(:under(other)) == was.count_in(:under(other)) }
 }
 
 // It's the same list, and was canceled for the same ones of those up to the newest.
