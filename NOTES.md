@@ -2,6 +2,7 @@
 
 ## Open questions
 - Should lists that an earlier build restored clash too? That build kept no record of a cancel that was undone, so only the lists that it left canceled clash with later ones. Say it canceled list 1, made list 2 of the same pieces, canceled that and restored list 1. List 2 can now be restored beside it once there are pieces enough, and if both are interim lists, that can break rule 11.
+- Does rule 17 have to hold on a server whose memory is full? Today a cancel or a restore can then get 507, like any other write, since each saves the whole list again.
 
 ## Rules that must always hold
 1. No piece is lost or made up: packed and leftover pieces equal the finished count, for every combination.
@@ -50,7 +51,7 @@
 - An interim list, or one for a part, gives `leftovers`, `short` and `overweight_rules` by what's really left in the whole order once it's packed, and not by what a whole ordinary list would leave.
 - The preview and a new list refuse an option that's blank or given twice, and take only `true` or `false` for `interim`. They accept a body only if it holds nothing: it's blank, `{}`, `[]` or `null`.
 - A request's counts are applied in order, and are saved all together or not at all. Only leftover pieces can be taken back.
-- A `version` of null gets 400. A stale one is refused before the lines or the scheme are checked against the dimensions, so it gets 409 even if those would get 400.
+- A `version` that's null, or too large for 64 bits, gets 400. A stale one is refused before the lines or the scheme are checked against the dimensions, so it gets 409 even if those would get 400.
 - An order's `version` doesn't cover its buyer, so `use_current_scheme` takes the buyer's scheme as it is at that moment.
 - An amendment can't drop a line that has finished pieces, or allow less than is packed. So an order with finished pieces can't move to a scheme with other dimensions.
 - Buyers' names, and one buyer's order references, are unique whatever their case.

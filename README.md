@@ -218,7 +218,7 @@ Proved of canceling and restoring (src/list_routes.stet and src/order.stet):
 - Any packed list can be canceled, and a restore straight after that is never refused.
 
 Where the proofs stop:
-- They cover calls that return. One that panics, or that the server hasn't the memory or the disk for, gets an error and saves nothing.
+- They cover calls that return. One that panics, or that the server hasn't the memory for, gets an error and saves nothing.
 - They say what a list may hold. They don't say that any carton is packed.
 - Those about the plan take it as the server works it out, and compare one row of a list with it at a time. That the plan is right, and that a list's rows together leave it what it needs, is only tested.
 - They take the store's tables on trust. Those about all the saved data show that an empty server meets them and that each change keeps them. Data that an earlier build saved isn't checked against them.

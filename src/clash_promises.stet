@@ -10,14 +10,15 @@ pub spec fn holds(list: PackingList, key: CombinationKey) -> Bool {
   }
 }
 
-pub spec fn have_in_common(one: PackingList, other: PackingList) -> Bool {
+spec fn have_in_common(one: PackingList, other: PackingList) -> Bool {
   opaque
 
   any key: CombinationKey { holds(one, key) and holds(other, key) }
 }
 
-// The list with the higher number was made while the other was canceled, and they overlap.
-pub spec fn clash(number: Int, one: Shipment, other_number: Int, other: Shipment) -> Bool {
+// The list with the higher number was made while the other was canceled, and they have a
+// combination in common.
+spec fn clash(number: Int, one: Shipment, other_number: Int, other: Shipment) -> Bool {
   (number < other_number
       and one.was_canceled_for(other_number)
       and have_in_common(one.list, other.list))
