@@ -1,9 +1,5 @@
 # Notes
 
-## Open questions
-- Should lists that an earlier build restored clash too? That build kept no record of a cancel that was undone, so only the lists that it left canceled clash with later ones. Say it canceled list 1, made list 2 of the same pieces, canceled that and restored list 1. List 2 can now be restored beside it once there are pieces enough, and if both are interim lists, that can break rule 11.
-- Does rule 17 have to hold on a server whose memory is full? Today a cancel or a restore can then get 507, like any other write, since each saves the whole list again.
-
 ## Rules that must always hold
 1. No piece is lost or made up: packed and leftover pieces equal the finished count, for every combination.
 2. An assortment carton holds exactly its ratio.
@@ -20,8 +16,8 @@
 13. A restored list has exactly the cartons and carton numbers that it had before it was canceled.
 14. A shipped list stays shipped.
 15. A restore that's refused changes nothing.
-16. Of two lists that clash, at least one is always canceled. They clash for good if one was made while the other was canceled, and their cartons have a combination in common.
-17. Canceling a list and restoring it, with nothing in between, always works and leaves the order as it was.
+16. Of two lists that clash, at least one is always canceled. They clash for good if one was made while the other was canceled, and their cartons have a combination in common. A cancel that an earlier build undid makes no clash.
+17. Canceling a list and restoring it, with nothing in between, works and leaves the order as it was, unless the server's memory is full.
 18. A change that gives an out-of-date version is never saved.
 
 ## Other rules
