@@ -6,10 +6,14 @@ import ./model { Model }
 import ./order { Count, Order, OrderedLine }
 import ./plan_routes { PlanReply }
 import ./samples {
-  hundred, mixed_tens, navy_counts, navy_lines, nordic, plain_scheme, size_ratio, solid_tens,
+  hundred, mixed_tens, navy_counts, navy_lines, nordic, ordered, plain_scheme, size_ratio,
+  solid_tens,
 }
-import ./scenes { Factory, column, enter, with_factory, with_order }
-import ./scheme { Scheme }
+import ./scenes {
+  Factory, cartons_of, column, enter, leftovers_of, suggested_by, with_factory, with_navy_order,
+  with_order,
+}
+import ./scheme { Dimension, Scheme }
 
 with scenarios
 
@@ -120,6 +124,69 @@ test "if a list is shipped and canceled at the same time, only one happens" {
     statuses = simulate(only: [], () => tasks.map_index(2, at => mita.post(paths[at], "").status()))
     expect statuses.sorted() == [200, 409]
     expect column(rafi.get(order), "packed").sum() == if statuses[0] == 200 { 16 } else { 0 }
+  })
+}
+
+test "an order's lists come in pages, and a `from` that no page gave returns the first" {
+  with_navy_order(factory => {
+    Factory { rafi, order, .. } = factory
+    for _ in 1..=3 {
+      factory.finish(10, "Navy", "M")
+      expect factory.pack().status() == 201
+    }
+
+    first = rafi.get("{order}/lists?limit=2")
+    expect numbers_on(first) == [1, 2]
+    last = rafi.get("{order}/lists?limit=2&from={first.text_at("next")}")
+    expect numbers_on(last) == [3] and last.json_at("next") == "null"
+    expect numbers_on(rafi.get("{order}/lists?limit=2&from=x")) == [1, 2]
+    for limit in [0, 201] {
+      expect rafi.get("{order}/lists?limit={limit}").status() == 400
+    }
+  })
+}
+
+fn numbers_on(page: scenarios.Reply) -> List<Int> {
+  List.filled_by(page.int_at("items.size"), at => page.int_at("items.{at}.number"))
+}
+
+test "a cancel leaves the order short, but a later list doesn't show that, and still ships" {
+  with_order(plain_scheme([solid_tens]), [ordered(20, "Navy", "M")], factory => {
+    for _ in 1..=2 {
+      factory.finish(10, "Navy", "M")
+      expect factory.pack().status() == 201
+    }
+
+    factory.cancel(1)
+    expect factory.list(1).json_at("short")
+      == `[{"combination":{"color":"Navy","size":"M"},"pieces":10}]`
+    expect factory.list(2).json_at("short") == "[]"
+    expect column(factory.rafi.get(factory.order), "short_by") == [10]
+    expect factory.ship(2).status() == 200
+  })
+}
+
+test "a ratio's shares may each name a size and a leg length" {
+  by_leg = `
+    {"type": "assortment", "name": "B", "ratio": [
+      {"of": {"size": "S", "leg": "30"}, "pieces": 2},
+      {"of": {"size": "M", "leg": "32"}, "pieces": 3}]}
+    `
+  var scheme = plain_scheme([by_leg]), lines = List<OrderedLine>()
+  scheme.dimensions.push(Dimension { name: "leg", may_mix: true })
+  for (size, leg) in [("S", "30"), ("M", "30"), ("S", "32"), ("M", "32")] {
+    var line = ordered(20, "Navy", size)
+    line.combination["leg"] = leg
+    lines.push(line)
+  }
+
+  with_order(scheme, lines, factory => {
+    counts = lines.map(line => Count { combination: line.combination, pieces: 7 })
+    _ = factory.rafi.post("{factory.order}/counts", json.object().put("counts", counts).finish())
+    packed = factory.pack()
+    expect cartons_of(packed) == ["1-2 B: 2 Navy S 30, 3 Navy M 32"]
+    expect leftovers_of(packed) == "3 Navy S 30, 7 Navy M 30, 7 Navy S 32, 1 Navy M 32"
+    expect suggested_by(packed) == ["B: 2 Navy M 32"]
   })
 }
 

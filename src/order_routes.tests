@@ -1,7 +1,7 @@
 import tasks
 import server/scenarios
-import ./samples { buyer_json, garment, navy_lines, nordic_scheme }
-import ./scenes { Factory, column, enter, order_json, with_factory }
+import ./samples { buyer_json, garment, navy_lines, nordic_scheme, ordered }
+import ./scenes { Factory, column, enter, order_json, with_factory, with_navy_order }
 
 with scenarios
 
@@ -12,6 +12,21 @@ test "an order shows what each combination may ship" {
     expect shown.int_at("lines.1.fewest_allowed") == 195 and shown.int_at("lines.1.short_by") == 195
     expect shown.int_at("lines.1.most_allowed") == 206
     expect rafi.get("{buyer}/orders").int_at("items.0.ordered") == 400
+  })
+}
+
+test "a buyer's orders are listed by reference, with their totals" {
+  with_navy_order(factory => {
+    Factory { mita, rafi, buyer, .. } = factory
+    factory.finish(9, "Navy", "S")
+    factory.finish(25, "Navy", "M")
+    expect factory.pack().status() == 201
+    terms = order_json("PO-0", [ordered(20, "Navy", "S"), ordered(50, "Navy", "M")])
+    expect mita.post("{buyer}/orders", terms).status() == 201
+
+    listed = json.decode<Listing<OrderSummary>>(rafi.get("{buyer}/orders").body).items
+    expect listed.map(each => (each.reference, each.ordered, each.finished, each.packed))
+      == [("PO-0", 70, 0, 0), ("PO-1", 70, 34, 30)]
   })
 }
 

@@ -4,8 +4,8 @@ import server/scenarios { Reply, kill, start }
 import ./line { Pieces }
 import ./order { OrderedLine }
 import ./samples { daily_scheme, four_to_six, ordered, plain_scheme, size_ratio, solid_tens }
-import ./scenes { Factory, cartons_of, column, leftovers_of, with_order }
-import ./scheme { Scheme }
+import ./scenes { Factory, cartons_of, column, leftovers_of, with_navy_order, with_order }
+import ./scheme { Dimension, Scheme }
 
 with scenarios
 
@@ -13,11 +13,6 @@ const interim = "?interim=true"
 
 fn navy(small: Pieces = 20, medium: Pieces = 50) -> List<OrderedLine> {
   [ordered(small, "Navy", "S"), ordered(medium, "Navy", "M")]
-}
-
-// The order's plan has 5 of A, and 2 solid cartons of M.
-fn with_navy_order(scene: fn(Factory)) {
-  with_order(plain_scheme([four_to_six, solid_tens]), navy(), scene)
 }
 
 fn pack_usual_list(factory: Factory) -> Reply {
@@ -188,6 +183,42 @@ test "a dropped line stops a restore only if the list has pieces of it" {
   })
 }
 
+test "a list isn't restored to lines that have gained a dimension" {
+  with_navy_order(factory => {
+    factory.finish(10, "Navy", "M")
+    expect factory.pack().status() == 201
+    factory.cancel(1)
+
+    var scheme = plain_scheme([four_to_six, solid_tens]), for_oslo = ordered(50, "Navy", "M")
+    scheme.dimensions.push(Dimension { name: "port" })
+    for_oslo.combination["port"] = "Oslo"
+    factory.change_scheme(scheme)
+    expect_conflict(factory.amend([for_oslo], use_current_scheme: true), "already_finished")
+    factory.finish(-10, "Navy", "M")
+    expect factory.amend([for_oslo], use_current_scheme: true).status() == 200
+
+    count = `{"counts":[{"combination":{"color":"Navy","size":"M","port":"Oslo"},"pieces":10}]}`
+    expect factory.rafi.post("{factory.order}/counts", count).status() == 200
+    expect_refused(factory, "not_left_over")
+    expect cartons_of(factory.list(1)) == ["1-1 solid: 10 Navy M"]
+  })
+}
+
+test "a piece that's missing is reported before an earlier line's surplus" {
+  with_navy_order(factory => {
+    _ = pack_usual_list(factory)
+    factory.cancel(1)
+    expect factory.amend(navy(small: 7)).status() == 200
+    factory.finish(-4, "Navy", "M")
+    expect_refused(factory, "not_left_over")
+    factory.finish(1, "Navy", "M")
+    expect_refused(factory, "beyond_surplus")
+
+    expect factory.amend(navy(small: 8)).status() == 200
+    expect factory.restore(1).status() == 200 and counts(factory, "leftover") == [1, 0]
+  })
+}
+
 test "a list isn't restored beyond the surplus that its order allows today" {
   with_navy_order(factory => {
     _ = pack_usual_list(factory)
@@ -248,6 +279,30 @@ test "a refusal names the lowest list that clashes and isn't canceled" {
     expect_packed_again(factory, 1, on: 3)
     factory.cancel(3)
     expect_packed_again(factory, 1, on: 4)
+    factory.cancel(4)
+    expect factory.restore(1).status() == 200
+  })
+}
+
+test "a list clashes with those made during each of its cancellations, and none made between" {
+  with_navy_order(factory => {
+    factory.finish(10, "Navy", "M")
+    for number in [1, 2] {
+      expect factory.pack().int_at("number") == number
+      factory.cancel(number)
+    }
+
+    expect factory.restore(1).status() == 200
+    factory.finish(10, "Navy", "M")
+    expect factory.pack().int_at("number") == 3
+    factory.cancel(1)
+    factory.finish(10, "Navy", "M")
+    expect factory.pack().int_at("number") == 4
+
+    kill()
+    start([])
+    expect_packed_again(factory, 1, on: 4)
+    expect_packed_again(factory, 2, on: 3)
     factory.cancel(4)
     expect factory.restore(1).status() == 200
   })

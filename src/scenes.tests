@@ -6,7 +6,10 @@ import ./main
 import ./order { Count, OrderedLine }
 import ./packing_list { Quantity, Sheet }
 import ./plan_routes { PlanReply }
-import ./samples { buyer_json, garment, navy_counts, navy_lines, nordic }
+import ./samples {
+  buyer_json, garment, navy_counts, navy_lines, nordic, four_to_six, ordered, plain_scheme,
+  solid_tens,
+}
 import ./scheme { Scheme }
 
 pub fn with_server(scene: fn()) {
@@ -39,6 +42,12 @@ pub fn order_json(reference: Str, lines: List<OrderedLine>) -> Text {
 pub data Factory { mita: TestClient, rafi: TestClient, buyer: Text, order: Text }
 
 pub fn with_factory(scene: fn(Factory)) { with_order(nordic(), navy_lines(), scene) }
+
+// The order's plan has 5 of A, and 2 solid cartons of M.
+pub fn with_navy_order(scene: fn(Factory)) {
+  lines: List<OrderedLine> = [ordered(20, "Navy", "S"), ordered(50, "Navy", "M")]
+  with_order(plain_scheme([four_to_six, solid_tens]), lines, scene)
+}
 
 pub fn with_order(scheme: Scheme, lines: List<OrderedLine>, scene: fn(Factory)) {
   with_server(() => {

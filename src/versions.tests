@@ -103,6 +103,17 @@ test "a stale version comes before any other conflict, and a refused change adds
   })
 }
 
+test "a stale version comes before a line that doesn't fit the dimensions" {
+  with_solid_order(factory => {
+    expect version_of(amend(factory, "", navy())) == 2
+    var sizeless = ordered(20, "Navy", "S")
+    _ = sizeless.combination.swap_remove("size")
+    expect is_conflict(amend(factory, "1", [sizeless]), "stale_version")
+    expect amend(factory, "2", [sizeless]).status() == 400
+    expect version_of(factory.rafi.get(factory.order)) == 2
+  })
+}
+
 test "a null is still taken inside a changed scheme" {
   with_solid_order(factory => {
     scheme = nordic_scheme
