@@ -3,7 +3,7 @@ import tasks
 import server/scenarios
 import ./draws { Step, draw_lines, draw_list_step, draw_scheme, draw_step, turns_per_round }
 import ./model { Model }
-import ./order { Count, Order, OrderedLine }
+import ./order { Count, OrderedLine }
 import ./plan_routes { PlanReply }
 import ./samples {
   hundred, mixed_tens, navy_counts, navy_lines, nordic, ordered, plain_scheme, size_ratio,
@@ -14,6 +14,7 @@ import ./scenes {
   with_order,
 }
 import ./scheme { Dimension, Scheme }
+import ./scope { Scope }
 
 with scenarios
 
@@ -317,34 +318,6 @@ test "ratios that apply to no part of the order are named, by the terms that a l
     expect rafi.get("{order}/preview").json_at("unmatched_rules") == `["A"]`
     expect rafi.post("{order}/lists/1/ship", "").json_at("unmatched_rules") == `["A","C"]`
   })
-}
-
-test "a list that an earlier build left canceled clashes with each later one, but no earlier one" {
-  var state = State {}
-  state.orders.put("o", Order("b", "PO-1", nordic(), navy_lines()))
-  for _ in 1..=3 {
-    expect state.orders.update("o", order => order.add_counts(navy_counts(2, 4, 2)))
-    _ = add_list(edit state, "o", Scope {}, Moment.epoch())
-  }
-
-  // That build saved only these three fields.
-  was = cancel_list(edit state, "o", 2)
-  state.shipments.put(("o", 2), Shipment {
-    list: was.list,
-    packed_at: was.packed_at,
-    status: :canceled,
-  })
-
-  expect restore_list(edit state, "o", 2) fails error.Error { status: 409, .. }
-
-  _ = cancel_list(edit state, "o", 3)
-  _ = restore_list(edit state, "o", 2)
-  expect restore_list(edit state, "o", 3) fails error.Error { status: 409, .. }
-
-  // A list that's made after the restore doesn't clash with it.
-  _ = add_list(edit state, "o", Scope {}, Moment.epoch())
-  _ = cancel_list(edit state, "o", 2)
-  expect restore_list(edit state, "o", 2).status is :packed
 }
 
 fn expect_verdict(reply: scenarios.Reply, is_accepted: Bool) {

@@ -1,7 +1,7 @@
 import error
 import sim
 import ./draws { draw_lines, draw_scheme }
-import ./list_routes { add_list, cancel_list, restore_list }
+import ./lists { add_list, cancel_list, restore_list }
 import ./order { Count, Order }
 import ./scope { Scope }
 import ./state { State, Status }
@@ -46,11 +46,11 @@ fn draw_list(state: State, status: Status) -> Int? {
 fn try_restore(edit state: State, number: Int) {
   miscount = Sim.below(2) * 60
   sew_in(edit state, _ => miscount)
-  _ = restore_list(edit state, "o", number) catch error.Error { status: 409, .. } {}
+  restore_list(edit state, "o", number) catch error.Error { status: 409, .. } {}
 
   // If the list holds pieces that were never sewn, it has to be canceled to correct the count.
   if order_in(state).lines.any(line => line.leftover() < miscount) {
-    _ = cancel_list(edit state, "o", number)
+    cancel_list(edit state, "o", number)
   }
 
   sew_in(edit state, _ => -miscount)
@@ -72,7 +72,7 @@ test "interim lists end with the cartons of one ordinary list, however the count
     sew_in(edit state, rest => if Sim.below(3) == 0 { 0 } else { Sim.below(rest + 1) })
     pack_ready(edit state)
     if Sim.below(3) == 0 and draw_list(state, :packed) is some(number) {
-      _ = cancel_list(edit state, "o", number)
+      cancel_list(edit state, "o", number)
     }
 
     if Sim.below(2) == 0 and draw_list(state, :canceled) is some(number) {
