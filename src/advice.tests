@@ -1,11 +1,10 @@
-import ./samples { nordic, one_to_two, stock, with_rules }
+import ./descriptions { describe_items }
+import ./samples { mixed_tens, nordic, one_to_two, size_ratio, stock, with_rules }
 
 // Describes each, as in "A: 1 Navy S, 2 Navy M".
 fn needed(scheme: Scheme, lines: [Line]) -> List<Text> {
   advise(scheme, lines).next_assortments.map(next => {
-    items =
-      next.missing.map(item => "{item.pieces} {lines[item.line].combination.values().join(" ")}")
-    "{scheme.rules[next.rule].label()}: {items.join(", ")}"
+    "{scheme.rules[next.rule].label()}: {describe_items(lines, next.missing)}"
   })
 }
 
@@ -15,7 +14,7 @@ test "each color is told what it lacks, with the nearest first" {
 }
 
 test "of two assortments that want the same leftovers, the nearer is shown, or else the preferred" {
-  with_large = one_to_two.replace(`"A"`, `"B"`).replace(`"M"`, `"L"`)
+  with_large = size_ratio("B", [(1, "S"), (2, "L")])
   (scheme, small) = (with_rules([one_to_two, with_large]), stock("Navy", "S", 1))
   expect needed(scheme, [small, stock("Navy", "M", 0), stock("Navy", "L", 1)]) == ["B: 1 Navy L"]
   expect needed(scheme, [small, stock("Navy", "M", 1), stock("Navy", "L", 1)]) == ["A: 1 Navy M"]
@@ -36,7 +35,7 @@ test "nobody is asked for pieces that an earlier single-size rule would take" {
 }
 
 test "nobody is asked for pieces that an earlier mixed rule would take" {
-  scheme = with_rules([`{"type": "mixed", "name": "mix", "max_pieces": 10}`, one_to_two])
+  scheme = with_rules([mixed_tens, one_to_two])
   (small, medium) = (stock("Navy", "S", 1), stock("Navy", "M", 0))
   expect needed(scheme, [small, medium, stock("Navy", "L", 7, grams: 700)]) == []
 
@@ -46,8 +45,7 @@ test "nobody is asked for pieces that an earlier mixed rule would take" {
 }
 
 test "nobody is asked for pieces that an earlier assortment would take, even one that isn't shown" {
-  small_only = `{"type": "assortment", "name": "B", "ratio": [{"of": {"size": "S"}, "pieces": 2}]}`
-  medium_only = small_only.replace(`"B"`, `"C"`).replace(`"S"`, `"M"`)
+  (small_only, medium_only) = (size_ratio("B", [(2, "S")]), size_ratio("C", [(2, "M")]))
   lines = [stock("Navy", "S", 1), stock("Navy", "M", 0)]
   expect needed(with_rules([one_to_two, small_only, medium_only]), lines) == ["B: 1 Navy S"]
   expect needed(with_rules([medium_only, one_to_two, small_only]), lines)

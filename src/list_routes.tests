@@ -6,7 +6,7 @@ import ./model { Model }
 import ./order { Count, OrderedLine }
 import ./plan_routes { PlanReply }
 import ./samples {
-  hundred, mixed_tens, navy_counts, navy_lines, nordic, ordered, plain_scheme, size_ratio,
+  four_to_six, mixed_tens, navy, navy_counts, navy_lines, nordic, ordered, plain_scheme, size_ratio,
   solid_tens,
 }
 import ./scenes {
@@ -206,8 +206,8 @@ fn expect_held_back(factory: Factory, unfit: Str) {
 fn shows_none_unfit(list: scenarios.Reply) -> Bool { list.json_at("unfit_cartons") == "[]" }
 
 test "a list doesn't ship while a corrected weight puts its cartons over the limit" {
-  small = hundred("Navy", "S")
-  with_order(plain_scheme([solid_tens]), [small, hundred("Navy", "M")], factory => {
+  small = ordered(100, "Navy", "S")
+  with_order(plain_scheme([solid_tens]), navy(100, 100), factory => {
     Factory { rafi, order, .. } = factory
     factory.finish(10, "Navy", "S")
     factory.finish(20, "Navy", "M")
@@ -216,21 +216,21 @@ test "a list doesn't ship while a corrected weight puts its cartons over the lim
     for row in 0..2 { expect packed.int_at("cartons.{row}.gross_grams") == 4800 }
     expect shows_none_unfit(packed)
 
-    expect factory.amend([small, hundred("Navy", "M", grams: 900)]).status() == 200
+    expect factory.amend([small, ordered(100, "Navy", "M", grams: 900)]).status() == 200
     expect_held_back(factory, `[{"first":2,"last":3,"gross_grams":9800,"reasons":["overweight"]}]`)
     expect rafi.get("{order}/lists/1").json_at("cartons") == packed.json_at("cartons")
 
-    expect factory.amend([small, hundred("Navy", "M", grams: 521)]).status() == 200
+    expect factory.amend([small, ordered(100, "Navy", "M", grams: 521)]).status() == 200
     expect_held_back(factory, `[{"first":2,"last":3,"gross_grams":6010,"reasons":["overweight"]}]`)
 
     // This makes exactly the limit.
-    expect factory.amend([small, hundred("Navy", "M", grams: 520)]).status() == 200
+    expect factory.amend([small, ordered(100, "Navy", "M", grams: 520)]).status() == 200
     expect shows_none_unfit(rafi.get("{order}/lists/1"))
     shipped = rafi.post("{order}/lists/1/ship", "")
     expect shipped.status() == 200 and shipped.json_at("cartons") == packed.json_at("cartons")
     expect shows_none_unfit(shipped)
 
-    expect factory.amend([small, hundred("Navy", "M", grams: 900)]).status() == 200
+    expect factory.amend([small, ordered(100, "Navy", "M", grams: 900)]).status() == 200
     expect shows_none_unfit(rafi.get("{order}/lists/1"))
     again = rafi.post("{order}/lists/1/ship", "")
     expect again.status() == 409 and again.text_at("error") == "already_shipped"
@@ -238,7 +238,7 @@ test "a list doesn't ship while a corrected weight puts its cartons over the lim
 }
 
 test "a carton of two colors doesn't ship once its order's scheme keeps them apart" {
-  (navy, red) = (hundred("Navy", "S"), hundred("Red", "S"))
+  (navy, red) = (ordered(100, "Navy", "S"), ordered(100, "Red", "S"))
   var lenient = plain_scheme([mixed_tens])
   lenient.dimensions[0].may_mix = true
   with_order(lenient, [navy, red], factory => {
@@ -267,8 +267,8 @@ test "a carton of two colors doesn't ship once its order's scheme keeps them apa
 }
 
 test "a changed ratio doesn't make a carton unfit" {
-  lines: List<OrderedLine> = [hundred("Navy", "S"), hundred("Navy", "M")]
-  with_order(plain_scheme([size_ratio("A", [(4, "S"), (6, "M")])]), lines, factory => {
+  lines = navy(100, 100)
+  with_order(plain_scheme([four_to_six]), lines, factory => {
     Factory { rafi, order, .. } = factory
     factory.finish(4, "Navy", "S")
     factory.finish(6, "Navy", "M")
@@ -282,12 +282,12 @@ test "a changed ratio doesn't make a carton unfit" {
 }
 
 test "if a weight is corrected as its list ships, the list has either gone or is held back" {
-  with_order(plain_scheme([solid_tens]), [hundred("Navy", "S")], factory => {
+  with_order(plain_scheme([solid_tens]), [ordered(100, "Navy", "S")], factory => {
     Factory { rafi, order, .. } = factory
     factory.finish(10, "Navy", "S")
     _ = rafi.post("{order}/lists", "")
     statuses = simulate(only: [], () => tasks.map_index(2, at => match at {
-      0 => factory.amend([hundred("Navy", "S", grams: 900)]).status()
+      0 => factory.amend([ordered(100, "Navy", "S", grams: 900)]).status()
       else => rafi.post("{order}/lists/1/ship", "").status()
     }))
 
@@ -304,7 +304,7 @@ test "ratios that apply to no part of the order are named, by the terms that a l
     size_ratio("C", [(5, "M"), (5, "L")]),
     solid_tens,
   ])
-  lines: List<OrderedLine> = [hundred("Navy", "S"), hundred("Navy", "M"), hundred("Red", "L")]
+  lines = navy(100, 100) + [ordered(100, "Red", "L")]
   with_order(scheme, lines, factory => {
     Factory { rafi, order, .. } = factory
     expect rafi.get("{order}/preview").json_at("unmatched_rules") == `["A","C"]`
@@ -314,7 +314,7 @@ test "ratios that apply to no part of the order are named, by the terms that a l
     expect packed.int_at("totals.cartons") == 1 and packed.text_at("cartons.0.rule") == "solid"
     expect packed.json_at("unmatched_rules") == `["A","C"]`
 
-    expect factory.amend(lines + [hundred("Navy", "L")]).status() == 200
+    expect factory.amend(lines + [ordered(100, "Navy", "L")]).status() == 200
     expect rafi.get("{order}/preview").json_at("unmatched_rules") == `["A"]`
     expect rafi.post("{order}/lists/1/ship", "").json_at("unmatched_rules") == `["A","C"]`
   })

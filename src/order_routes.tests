@@ -1,6 +1,6 @@
 import tasks
 import server/scenarios
-import ./samples { buyer_json, garment, navy_lines, nordic_scheme, ordered }
+import ./samples { buyer_json, garment, navy, navy_lines, nordic_scheme }
 import ./scenes { Factory, column, enter, order_json, with_factory, with_navy_order }
 
 with scenarios
@@ -21,7 +21,7 @@ test "a buyer's orders are listed by reference, with their totals" {
     factory.finish(9, "Navy", "S")
     factory.finish(25, "Navy", "M")
     expect factory.pack().status() == 201
-    terms = order_json("PO-0", [ordered(20, "Navy", "S"), ordered(50, "Navy", "M")])
+    terms = order_json("PO-0", navy(20, 50))
     expect mita.post("{buyer}/orders", terms).status() == 201
 
     listed = json.decode<Listing<OrderSummary>>(rafi.get("{buyer}/orders").body).items

@@ -1,11 +1,10 @@
-import ./samples { one_to_two, stock, with_rules }
+import ./descriptions { describe_items }
+import ./samples { one_to_two, solid_tens, stock, with_rules }
 
 // Describes each run, as in "2 x A: 1 Navy S, 2 Navy M".
 fn packed(scheme: Scheme, lines: [Line]) -> List<Text> {
   fill_cartons(scheme, lines).map(run => {
-    items =
-      run.contents.map(item => "{item.pieces} {lines[item.line].combination.values().join(" ")}")
-    "{run.cartons} x {scheme.rules[run.rule].label()}: {items.join(", ")}"
+    "{run.cartons} x {scheme.rules[run.rule].label()}: {describe_items(lines, run.contents)}"
   })
 }
 
@@ -46,19 +45,18 @@ test "assortments stop at the allowed surplus, counting what was packed before" 
   expect packed(scheme, [small, Line { ..medium, packed: 99 }]) == ["2 x A: 1 Navy S, 2 Navy M"]
 }
 
-const solid = `{"type": "single_size", "name": "solid", "max_pieces": 10}`
 const part_solid = `{"type": "single_size", "name": "part", "max_pieces": 10, "min_pieces": 4}`
 const mixed = `{"type": "mixed", "name": "mix", "max_pieces": 10, "min_pieces": 4}`
 
 test "a single-size carton is full, unless its rule has a lower minimum" {
   lines = [stock("Navy", "S", 24), stock("Navy", "M", 3)]
-  expect packed(with_rules([solid]), lines) == ["2 x solid: 10 Navy S"]
+  expect packed(with_rules([solid_tens]), lines) == ["2 x solid: 10 Navy S"]
   expect packed(with_rules([part_solid]), lines) == ["2 x part: 10 Navy S", "1 x part: 4 Navy S"]
 }
 
 test "heavy garments fill a carton only as far as the weight limit" {
   coats = [stock("Navy", "L", 13, grams: 1000)]
-  expect packed(with_rules([solid, part_solid]), coats) == ["2 x part: 5 Navy L"]
+  expect packed(with_rules([solid_tens, part_solid]), coats) == ["2 x part: 5 Navy L"]
 }
 
 test "a mixed carton takes several sizes, but only one color" {
@@ -79,8 +77,8 @@ test "heavy pieces don't keep light ones out of a mixed carton" {
 
 test "the order of the rules decides which gets the pieces" {
   lines = [stock("Navy", "S", 16), stock("Navy", "M", 12)]
-  expect packed(with_rules([one_to_two, solid]), lines)
+  expect packed(with_rules([one_to_two, solid_tens]), lines)
     == ["6 x A: 1 Navy S, 2 Navy M", "1 x solid: 10 Navy S"]
-  expect packed(with_rules([solid, one_to_two]), lines)
+  expect packed(with_rules([solid_tens, one_to_two]), lines)
     == ["1 x solid: 10 Navy S", "1 x solid: 10 Navy M", "1 x A: 1 Navy S, 2 Navy M"]
 }

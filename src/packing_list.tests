@@ -3,7 +3,7 @@ import ./fitness { unfit_cartons }
 import ./model { Model }
 import ./order { OrderedLine }
 import ./plan_routes { PlanReply }
-import ./samples { hundred, mixed_tens, navy_counts, ordered, plain_scheme }
+import ./samples { mixed_tens, navy_counts, ordered, plain_scheme }
 
 type Rounds = Int where 2 <= it <= 4
 
@@ -62,8 +62,8 @@ test "an order matches the model, however it's counted, amended, packed, cancele
 test "a mixed rule isn't called overweight while the lightest leftovers would fill its carton" {
   lines: List<OrderedLine> = [
     ordered(5, "Navy", "S", grams: 100),
-    hundred("Navy", "M"),
-    hundred("Navy", "L", grams: 2500),
+    ordered(100, "Navy", "M"),
+    ordered(100, "Navy", "L", grams: 2500),
   ]
   var model = Model(plain_scheme([mixed_tens]), lines)
   var order = Order("buyer", "PO", model.scheme, lines)

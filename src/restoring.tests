@@ -1,19 +1,14 @@
 // Restoring a list that was canceled by mistake.
 import tasks
 import server/scenarios { Reply, kill, start }
-import ./line { Pieces }
 import ./order { OrderedLine }
-import ./samples { daily_scheme, four_to_six, ordered, plain_scheme, size_ratio, solid_tens }
+import ./samples { daily_scheme, four_to_six, navy, ordered, plain_scheme, size_ratio, solid_tens }
 import ./scenes { Factory, cartons_of, column, leftovers_of, with_navy_order, with_order }
 import ./scheme { Dimension, Scheme }
 
 with scenarios
 
 const interim = "?interim=true"
-
-fn navy(small: Pieces = 20, medium: Pieces = 50) -> List<OrderedLine> {
-  [ordered(small, "Navy", "S"), ordered(medium, "Navy", "M")]
-}
 
 fn pack_usual_list(factory: Factory) -> Reply {
   factory.finish(9, "Navy", "S")
@@ -99,7 +94,7 @@ test "a list can be restored again, and still shows the order as it was first pa
 }
 
 test "restoring an older list changes no other, nor the next one's numbers" {
-  lines = navy() + [ordered(20, "Red", "S"), ordered(50, "Red", "M")]
+  lines = navy(20, 50) + [ordered(20, "Red", "S"), ordered(50, "Red", "M")]
   with_order(plain_scheme([four_to_six, solid_tens]), lines, factory => {
     for color in ["Navy", "Red"] {
       factory.finish(4, color, "S")
@@ -170,14 +165,14 @@ test "a list isn't restored while its pieces are on another list, or taken back"
 
 test "a dropped line stops a restore only if the list has pieces of it" {
   with_navy_order(factory => {
-    expect factory.amend([ordered(5, "Red", "S")] + navy()).status() == 200
+    expect factory.amend([ordered(5, "Red", "S")] + navy(20, 50)).status() == 200
     _ = pack_usual_list(factory)
     factory.cancel(1)
     factory.finish(-9, "Navy", "S")
     expect factory.amend([ordered(50, "Navy", "M")]).status() == 200
     expect_refused(factory, "not_left_over")
 
-    expect factory.amend(navy()).status() == 200
+    expect factory.amend(navy(20, 50)).status() == 200
     factory.finish(8, "Navy", "S")
     expect factory.restore(1).status() == 200 and counts(factory, "packed") == [8, 22]
   })
@@ -208,13 +203,13 @@ test "a piece that's missing is reported before an earlier line's surplus" {
   with_navy_order(factory => {
     _ = pack_usual_list(factory)
     factory.cancel(1)
-    expect factory.amend(navy(small: 7)).status() == 200
+    expect factory.amend(navy(7, 50)).status() == 200
     factory.finish(-4, "Navy", "M")
     expect_refused(factory, "not_left_over")
     factory.finish(1, "Navy", "M")
     expect_refused(factory, "beyond_surplus")
 
-    expect factory.amend(navy(small: 8)).status() == 200
+    expect factory.amend(navy(8, 50)).status() == 200
     expect factory.restore(1).status() == 200 and counts(factory, "leftover") == [1, 0]
   })
 }
@@ -223,10 +218,10 @@ test "a list isn't restored beyond the surplus that its order allows today" {
   with_navy_order(factory => {
     _ = pack_usual_list(factory)
     factory.cancel(1)
-    expect factory.amend(navy(medium: 21)).status() == 200
+    expect factory.amend(navy(20, 21)).status() == 200
     expect_refused(factory, "beyond_surplus")
 
-    expect factory.amend(navy(medium: 22)).status() == 200
+    expect factory.amend(navy(20, 22)).status() == 200
     expect factory.restore(1).status() == 200
   })
 }
@@ -309,7 +304,7 @@ test "a list clashes with those made during each of its cancellations, and none 
 }
 
 test "an interim list is restored after its order was closed with some surplus" {
-  with_order(Scheme { ..daily_scheme(), over_percent: 10 }, navy(medium: 30), factory => {
+  with_order(Scheme { ..daily_scheme(), over_percent: 10 }, navy(20, 30), factory => {
     factory.finish(22, "Navy", "S")
     factory.finish(33, "Navy", "M")
     expect cartons_of(factory.pack(interim)) == ["1-5 A: 4 Navy S, 6 Navy M"]
@@ -365,15 +360,15 @@ test "an interim list is restored after its cartons have left the plan" {
 test "an interim list may be restored into the surplus, but not beyond it" {
   fits = each(true, false)
   scheme = Scheme { ..plain_scheme([solid_tens]), over_percent: if fits { 40 } else { 39 } }
-  with_order(scheme, navy(), factory => {
+  with_order(scheme, navy(20, 50), factory => {
     factory.finish(20, "Navy", "M")
     expect factory.pack(interim).status() == 201
-    expect factory.amend(navy(medium: 70)).status() == 200
+    expect factory.amend(navy(20, 70)).status() == 200
     factory.finish(50, "Navy", "M")
     expect cartons_of(factory.pack(interim)) == ["3-7 solid: 10 Navy M"]
     expect factory.ship(2).status() == 200
     factory.cancel(1)
-    expect factory.amend(navy()).status() == 200
+    expect factory.amend(navy(20, 50)).status() == 200
     if not fits { return expect_refused(factory, "beyond_surplus") }
 
     expect factory.restore(1).status() == 200 and counts(factory, "packed") == [0, 70]

@@ -33,13 +33,25 @@ pub fn garment(color: Label, size: Label) -> Combination {
   combination
 }
 
-// 100 small, 200 medium and 100 large.
+pub fn ordered(pieces: Pieces, color: Label, size: Label, grams: PieceGrams = 400) -> OrderedLine {
+  OrderedLine { combination: garment(color, size), ordered: pieces, piece_grams: grams }
+}
+
+pub fn navy(small: Pieces, medium: Pieces, small_grams: PieceGrams = 400) -> List<OrderedLine> {
+  [ordered(small, "Navy", "S", grams: small_grams), ordered(medium, "Navy", "M")]
+}
+
+// A line for each of the Nordic scheme's sizes.
 pub fn navy_lines() -> List<OrderedLine> {
   [
-    OrderedLine { combination: garment("Navy", "S"), ordered: 100, piece_grams: 400 },
-    OrderedLine { combination: garment("Navy", "M"), ordered: 200, piece_grams: 450 },
-    OrderedLine { combination: garment("Navy", "L"), ordered: 100, piece_grams: 500 },
+    ordered(100, "Navy", "S", grams: 400),
+    ordered(200, "Navy", "M", grams: 450),
+    ordered(100, "Navy", "L", grams: 500),
   ]
+}
+
+pub fn daily_lines(color: Label) -> List<OrderedLine> {
+  [ordered(20, color, "S"), ordered(53, color, "M")]
 }
 
 pub fn navy_counts(small: Int, medium: Int, large: Int) -> List<Count> {
@@ -59,14 +71,6 @@ pub fn with_rules(rules: [Str]) -> Scheme {
   Scheme { ..nordic(), rules: rules.map(rule => json.decode<Rule>(rule)) }
 }
 
-pub const one_to_two = `
-  {"type": "assortment", "name": "A", "ratio": [
-    {"of": {"size": "S"}, "pieces": 1}, {"of": {"size": "M"}, "pieces": 2}]}
-  `
-
-pub const solid_tens = `{"type": "single_size", "name": "solid", "max_pieces": 10}`
-pub const mixed_tens = `{"type": "mixed", "name": "mix", "max_pieces": 10}`
-
 // Like `with_rules`, but it takes any size, and tolerates nothing over or short.
 pub fn plain_scheme(rules: [Str]) -> Scheme {
   var scheme = Scheme { ..with_rules(rules), over_percent: 0, short_percent: 0 }
@@ -74,27 +78,18 @@ pub fn plain_scheme(rules: [Str]) -> Scheme {
   scheme
 }
 
-pub fn hundred(color: Label, size: Label, grams: PieceGrams = 400) -> OrderedLine {
-  OrderedLine { combination: garment(color, size), ordered: 100, piece_grams: grams }
-}
-
 pub fn size_ratio(name: Str, shares: [(Int, Str)]) -> Text {
   ratio = shares.map(((pieces, size)) => "\{\"of\": \{\"size\": \"{size}\"}, \"pieces\": {pieces}}")
   "\{\"type\": \"assortment\", \"name\": \"{name}\", \"ratio\": [{ratio.join(", ")}]}"
 }
 
+pub const one_to_two: Text = size_ratio("A", [(1, "S"), (2, "M")])
 pub const four_to_six: Text = size_ratio("A", [(4, "S"), (6, "M")])
+pub const solid_tens = `{"type": "single_size", "name": "solid", "max_pieces": 10}`
+pub const mixed_tens = `{"type": "mixed", "name": "mix", "max_pieces": 10}`
 
 // Its last rule packs anything, so an ordinary list leaves nothing for tomorrow's assortments.
 pub fn daily_scheme() -> Scheme {
   any_mix = `{"type": "mixed", "name": "mix", "max_pieces": 10, "min_pieces": 1}`
   plain_scheme([four_to_six, solid_tens, any_mix])
-}
-
-pub fn ordered(pieces: Pieces, color: Label, size: Label, grams: PieceGrams = 400) -> OrderedLine {
-  OrderedLine { combination: garment(color, size), ordered: pieces, piece_grams: grams }
-}
-
-pub fn daily_lines(color: Label) -> List<OrderedLine> {
-  [ordered(20, color, "S"), ordered(53, color, "M")]
 }

@@ -2,13 +2,13 @@
 import json
 import server/scenarios { Reply, TestClient, anonymous, as_user }
 import ./combination { Label }
+import ./descriptions { describe }
 import ./main
 import ./order { Count, OrderedLine }
 import ./packing_list { Quantity, Sheet }
 import ./plan_routes { PlanReply }
 import ./samples {
-  buyer_json, garment, navy_counts, navy_lines, nordic, four_to_six, ordered, plain_scheme,
-  solid_tens,
+  buyer_json, four_to_six, garment, navy, navy_counts, navy_lines, nordic, plain_scheme, solid_tens,
 }
 import ./scheme { Scheme }
 
@@ -45,8 +45,7 @@ pub fn with_factory(scene: fn(Factory)) { with_order(nordic(), navy_lines(), sce
 
 // The order's plan has 5 of A, and 2 solid cartons of M.
 pub fn with_navy_order(scene: fn(Factory)) {
-  lines: List<OrderedLine> = [ordered(20, "Navy", "S"), ordered(50, "Navy", "M")]
-  with_order(plain_scheme([four_to_six, solid_tens]), lines, scene)
+  with_order(plain_scheme([four_to_six, solid_tens]), navy(20, 50), scene)
 }
 
 pub fn with_order(scheme: Scheme, lines: List<OrderedLine>, scene: fn(Factory)) {
@@ -81,11 +80,6 @@ pub fn enter(by: TestClient, order: Str, small: Int, medium: Int, large: Int) ->
 // One field of each of an order's lines.
 pub fn column(order: Reply, field: Str) -> List<Int> {
   List.filled_by(order.int_at("lines.size"), at => order.int_at("lines.{at}.{field}"))
-}
-
-// As in "4 Navy S, 6 Navy M".
-pub fn describe(quantities: [Quantity]) -> Text {
-  quantities.map(each => "{each.pieces} {each.combination.values().join(" ")}").join(", ")
 }
 
 // Describes each row with how many of its cartons are ready, as in "1 of 2 solid: 10 Navy M".

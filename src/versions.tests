@@ -3,19 +3,17 @@ import json
 import sim
 import tasks
 import server/scenarios { Reply, kill, start }
-import ./line { PieceGrams, Pieces }
+import ./line { PieceGrams }
 import ./order { OrderedLine }
-import ./samples { buyer_json, nordic_scheme, ordered, plain_scheme, solid_tens }
+import ./samples { buyer_json, navy, nordic_scheme, ordered, plain_scheme, solid_tens }
 import ./scenes { Factory, order_json, with_order }
 import ./scheme { Grams, Scheme }
 
 with scenarios
 
-fn navy(medium: Pieces = 20, small_grams: PieceGrams = 400) -> List<OrderedLine> {
-  [ordered(20, "Navy", "S", grams: small_grams), ordered(medium, "Navy", "M")]
+fn with_solid_order(scene: fn(Factory)) {
+  with_order(plain_scheme([solid_tens]), navy(20, 20), scene)
 }
-
-fn with_solid_order(scene: fn(Factory)) { with_order(plain_scheme([solid_tens]), navy(), scene) }
 
 // `version` is JSON, so that it can be of any type. It's left out if it's empty.
 fn with_version(form: Str, version: Str) -> Text {
@@ -50,14 +48,14 @@ test "an amendment from an older copy of the order doesn't undo a corrected weig
     factory.finish(10, "Navy", "S")
     expect factory.pack().status() == 201
     expect version_of(factory.rafi.get(factory.order)) == 1
-    expect version_of(amend(factory, "1", navy(small_grams: 900))) == 2
-    expect is_conflict(amend(factory, "1", navy(30)), "stale_version")
+    expect version_of(amend(factory, "1", navy(20, 20, small_grams: 900))) == 2
+    expect is_conflict(amend(factory, "1", navy(20, 30)), "stale_version")
     expect is_conflict(factory.ship(1), "unfit_cartons")
 
     kill()
     start([])
-    expect version_of(amend(factory, "2", navy(30, small_grams: 900))) == 3
-    expect version_of(amend(factory, "", navy(30, small_grams: 900))) == 4
+    expect version_of(amend(factory, "2", navy(20, 30, small_grams: 900))) == 3
+    expect version_of(amend(factory, "", navy(20, 30, small_grams: 900))) == 4
   })
 }
 
@@ -82,14 +80,14 @@ test "a stale version comes before any other conflict, and a refused change adds
   with_solid_order(factory => {
     Factory { mita, buyer, order, .. } = factory
     expect mita.post("/buyers", buyer_json("Alpine")).int_at("version") == 1
-    expect mita.post("{buyer}/orders", order_json("PO-2", navy())).int_at("version") == 1
+    expect mita.post("{buyer}/orders", order_json("PO-2", navy(20, 20))).int_at("version") == 1
     count = `{"counts": [{"combination": {"color": "Navy", "size": "S"}, "pieces": 10}]}`
     expect version_of(mita.post("{order}/counts", count)) == 1 and factory.pack().status() == 201
 
     for version in ["2", "1"] {
       refusals = [
         (change_buyer(factory, version, "Alpine", 6000), "taken"),
-        (amend(factory, version, navy(), reference: "PO-2"), "taken"),
+        (amend(factory, version, navy(20, 20), reference: "PO-2"), "taken"),
         (amend(factory, version, [ordered(20, "Navy", "M")]), "already_finished"),
         (amend(factory, version, [ordered(9, "Navy", "S")]), "already_packed"),
       ]
@@ -105,7 +103,7 @@ test "a stale version comes before any other conflict, and a refused change adds
 
 test "a stale version comes before a line that doesn't fit the dimensions" {
   with_solid_order(factory => {
-    expect version_of(amend(factory, "", navy())) == 2
+    expect version_of(amend(factory, "", navy(20, 20))) == 2
     var sizeless = ordered(20, "Navy", "S")
     _ = sizeless.combination.swap_remove("size")
     expect is_conflict(amend(factory, "1", [sizeless]), "stale_version")
@@ -132,7 +130,7 @@ fn Edited.shown(self, factory: Factory) -> Reply {
 // Sets a weight, which `grams` reads back.
 fn Edited.put(self, factory: Factory, version: Str, grams: PieceGrams) -> Reply {
   match self {
-    :order => amend(factory, version, navy(small_grams: grams))
+    :order => amend(factory, version, navy(20, 20, small_grams: grams))
     :buyer => change_buyer(factory, version, "Nordic", 6000 + grams)
   }
 }
