@@ -12,23 +12,23 @@ fn with_finished_order(scene: fn(Factory)) {
   })
 }
 
-fn expect_refused(factory: Factory, query: Str, body: Str = "") {
+fn expect_bad_request(factory: Factory, query: Str, body: Str = "") {
   Factory { rafi, order, .. } = factory
   expect rafi.call("GET", "{order}/preview{query}", body).status() == 400
   expect rafi.post("{order}/lists{query}", body).status() == 400
-  expect rafi.get("{order}/lists").int_at("items.size") == 0
+  expect factory.show("/lists").int_at("items.size") == 0
 }
 
 test "an unknown option or a bad value is refused, and packs nothing" {
   with_finished_order(factory => {
     for value in ["yes", "1", "0", "on", "off", "True", "", "true&interim=false", "true&limit"] {
-      expect_refused(factory, "?interim={value}")
+      expect_bad_request(factory, "?interim={value}")
     }
 
     for query in [
       "?intrim=true", "?Interim=true", "?interim", "?=true", "??interim=true", "?interim[]=true",
     ] {
-      expect_refused(factory, query)
+      expect_bad_request(factory, query)
     }
   })
 }
@@ -36,8 +36,8 @@ test "an unknown option or a bad value is refused, and packs nothing" {
 test "a body that holds anything is refused, and packs nothing" {
   with_finished_order(factory => {
     for body in [`{"interim": true}`, `{"": null}`, `[{"interim": true}]`, "true", "interim=true"] {
-      expect_refused(factory, "", body)
-      expect_refused(factory, "?interim=true", body)
+      expect_bad_request(factory, "", body)
+      expect_bad_request(factory, "?interim=true", body)
     }
 
     expect factory.rafi.post("{factory.order}/lists", "interim=true", :form).status() == 400
@@ -65,8 +65,8 @@ test "a part is refused unless its dimension is kept apart, and some line has it
       "dimension=&value=",
       "dimension=color&value=Navy&value=Red",
     ] {
-      expect_refused(factory, "?{query}")
-      expect_refused(factory, "?interim=true&{query}")
+      expect_bad_request(factory, "?{query}")
+      expect_bad_request(factory, "?interim=true&{query}")
     }
   })
 }

@@ -3,25 +3,25 @@
 import json
 import server/access_test { Customer }
 import server/request_search
-import server/scenarios { Reply, TestClient }
+import server/scenarios { Reply }
 import ./samples { buyer_json, navy_lines }
-import ./scenes { Factory, column, enter, hire, order_json, signed_in, with_factory, with_server }
+import ./scenes { Factory, column, hire, order_json, signed_in, with_factory, with_server }
 
 with scenarios
 
-fn count_and_pack(by: TestClient, order: Str) -> Reply {
-  _ = enter(by.with_header("idempotency-key", "count"), order, 5, 8, 4)
-  by.with_header("idempotency-key", "pack").post("{order}/lists", "")
+fn count_and_pack(factory: Factory) -> Reply {
+  _ = factory.with_idempotency_key("count").enter(5, 8, 4)
+  factory.with_idempotency_key("pack").pack()
 }
 
 test "whatever fails, a list that was sent is kept, and a retry counts and packs nothing twice" {
   set_time_limit(120s)
-  with_factory((Factory { rafi, order, .. }) => {
-    first = simulate(() => count_and_pack(rafi, order))
-    if first.end is :status(201) { expect rafi.get("{order}/lists/1").body == first.body }
+  with_factory(factory => {
+    first = simulate(() => count_and_pack(factory))
+    if first.end is :status(201) { expect factory.list(1).body == first.body }
 
-    expect count_and_pack(rafi, order).int_at("number") == 1
-    shown = rafi.get(order)
+    expect count_and_pack(factory).int_at("number") == 1
+    shown = factory.show()
     expect column(shown, "finished") == [5, 8, 4] and column(shown, "packed") == [4, 8, 4]
   })
 }
@@ -49,15 +49,16 @@ fn set_up(name: Str) -> Customer {
 
   terms = order_json("PO {name}", navy_lines())
   order = "/orders/{merchandiser.post("{buyer}/orders", terms).text_at("id")}"
+  factory = Factory { mita: merchandiser, rafi: supervisor, buyer, order }
   for query in ["", "?interim=true", "?dimension=color&value=Navy"] {
-    expect enter(supervisor, order, 31, 43, 27).status() == 200
-    expect supervisor.post("{order}/lists{query}", "").status() == 201
+    expect factory.enter(31, 43, 27).status() == 200
+    expect factory.pack(query).status() == 201
   }
 
-  expect supervisor.post("{order}/lists/2/ship", "").status() == 200
-  for action in ["cancel", "restore", "cancel"] {
-    expect merchandiser.post("{order}/lists/3/{action}", "").status() == 200
-  }
+  expect factory.ship(2).status() == 200
+  factory.cancel(3)
+  expect factory.restore(3).status() == 200
+  factory.cancel(3)
 
   for is_moved in [false, true] {
     var form = json.object().put("reference", "PO {name}").put("lines", navy_lines())

@@ -1,17 +1,17 @@
 import tasks
 import server/scenarios
 import ./samples { buyer_json, garment, navy, navy_lines, nordic_scheme }
-import ./scenes { Factory, column, enter, order_json, with_factory, with_navy_order }
+import ./scenes { Factory, column, order_json, with_factory, with_navy_order }
 
 with scenarios
 
 test "an order shows what each combination may ship" {
-  with_factory((Factory { rafi, buyer, order, .. }) => {
-    shown = rafi.get(order)
+  with_factory(factory => {
+    shown = factory.show()
     expect shown.text_at("lines.1.combination.size") == "M"
     expect shown.int_at("lines.1.fewest_allowed") == 195 and shown.int_at("lines.1.short_by") == 195
     expect shown.int_at("lines.1.most_allowed") == 206
-    expect rafi.get("{buyer}/orders").int_at("items.0.ordered") == 400
+    expect factory.rafi.get("{factory.buyer}/orders").int_at("items.0.ordered") == 400
   })
 }
 
@@ -53,9 +53,10 @@ test "an order's lines have to fit the buyer's dimensions" {
 }
 
 test "counts add up, and a miscount can be taken back" {
-  with_factory((Factory { rafi, order, .. }) => {
-    expect column(enter(rafi, order, 10, 20, 0), "finished") == [10, 20, 0]
-    expect column(enter(rafi, order, 5, -20, 7), "finished") == [15, 0, 7]
+  with_factory(factory => {
+    Factory { rafi, order, .. } = factory
+    expect column(factory.enter(10, 20, 0), "finished") == [10, 20, 0]
+    expect column(factory.enter(5, -20, 7), "finished") == [15, 0, 7]
 
     size_first = `{"counts":[{"combination":{"size":"M","color":"Navy"},"pieces":1}]}`
     expect column(rafi.post("{order}/counts", size_first), "finished") == [15, 1, 7]
@@ -65,41 +66,42 @@ test "counts add up, and a miscount can be taken back" {
 }
 
 test "if one count is refused, none is saved" {
-  with_factory((Factory { rafi, order, .. }) => {
-    expect enter(rafi, order, 1, 1, 1).status() == 200
-    expect enter(rafi, order, 5, 5, -2).text_at("error") == "not_left_over"
-    expect enter(rafi, order, 5, 5, 100_000_000).text_at("error") == "too_many"
-    expect column(rafi.get(order), "finished") == [1, 1, 1]
+  with_factory(factory => {
+    expect factory.enter(1, 1, 1).status() == 200
+    expect factory.enter(5, 5, -2).text_at("error") == "not_left_over"
+    expect factory.enter(5, 5, 100_000_000).text_at("error") == "too_many"
+    expect factory.column("finished") == [1, 1, 1]
   })
 }
 
 test "counts that are entered at the same time are all kept" {
-  with_factory((Factory { rafi, order, .. }) => {
-    _ = simulate(only: [], () => tasks.map_index(3, _ => enter(rafi, order, 1, 2, 3)))
-    expect column(rafi.get(order), "finished") == [3, 6, 9]
+  with_factory(factory => {
+    _ = simulate(only: [], () => tasks.map_index(3, _ => factory.enter(1, 2, 3)))
+    expect factory.column("finished") == [3, 6, 9]
   })
 }
 
 test "an amendment keeps the counts and the lists, even if it moves the lines" {
-  with_factory((Factory { mita, rafi, order, .. }) => {
-    _ = enter(rafi, order, 13, 4, 2)
-    packed = rafi.post("{order}/lists", "")
+  with_factory(factory => {
+    _ = factory.enter(13, 4, 2)
+    packed = factory.pack()
     var lines = navy_lines().reversed()
     lines[0].piece_grams = 900
-    amended = mita.put(order, order_json("PO-1a", lines))
+    amended = factory.mita.put(factory.order, order_json("PO-1a", lines))
     expect column(amended, "finished") == [2, 4, 13] and column(amended, "packed") == [2, 4, 12]
-    expect rafi.get("{order}/lists/1").body == packed.body
+    expect factory.list(1).body == packed.body
 
-    expect mita.post("{order}/lists/1/cancel", "").status() == 200
-    expect column(rafi.get(order), "leftover") == [2, 4, 13]
-    expect rafi.post("{order}/lists", "").int_at("cartons.0.first") == 3
+    factory.cancel(1)
+    expect factory.column("leftover") == [2, 4, 13]
+    expect factory.pack().int_at("cartons.0.first") == 3
   })
 }
 
 test "an amendment can't drop finished pieces, or put packed ones over the surplus" {
-  with_factory((Factory { mita, rafi, order, .. }) => {
-    _ = enter(rafi, order, 0, 0, 40)
-    _ = rafi.post("{order}/lists", "")
+  with_factory(factory => {
+    Factory { mita, rafi, order, .. } = factory
+    _ = factory.enter(0, 0, 40)
+    _ = factory.pack()
     var lines = navy_lines()
     var large = lines.split_off(2)
     expect mita.put(order, order_json("PO-1", lines)).text_at("error") == "already_finished"

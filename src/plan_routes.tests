@@ -10,7 +10,7 @@ test "the plan has the cartons for all that's ordered, before anything is finish
     expect factory.plan()
       == ["0 of 5 A: 4 Navy S, 6 Navy M", "0 of 2 solid: 10 Navy M", "0 of 1 mix: 3 Navy M"]
 
-    shown = factory.rafi.get("{factory.order}/plan")
+    shown = factory.show("/plan")
     expect shown.json_at("rows.1")
       == `{"rule":"solid","contents":[{"combination":{"color":"Navy","size":"M"},"pieces":10}],`
         + `"cartons":2,"ready":0}`
@@ -21,7 +21,7 @@ test "the plan has the cartons for all that's ordered, before anything is finish
 
 test "pieces that no rule would pack are unplanned" {
   with_order(plain_scheme([four_to_six, solid_tens]), daily_lines("Navy"), factory => {
-    expect factory.rafi.get("{factory.order}/plan").json_at("unplanned")
+    expect factory.show("/plan").json_at("unplanned")
       == `[{"combination":{"color":"Navy","size":"M"},"pieces":3}]`
   })
 }
@@ -42,8 +42,8 @@ test "a row holds the pieces that it's dealt, even if they fill no carton" {
 test "nothing is planned for a line that's packed beyond what was ordered" {
   with_order(Scheme { ..daily_scheme(), over_percent: 10 }, daily_lines("Navy"), factory => {
     factory.finish(58, "Navy", "M")
-    expect factory.rafi.post("{factory.order}/lists", "").int_at("totals.pieces") == 58
+    expect factory.pack().int_at("totals.pieces") == 58
     expect factory.plan() == ["0 of 2 solid: 10 Navy S"]
-    expect factory.rafi.get("{factory.order}/plan").json_at("unplanned") == "[]"
+    expect factory.show("/plan").json_at("unplanned") == "[]"
   })
 }

@@ -1,14 +1,16 @@
 // Restoring a list that was canceled by mistake.
 import tasks
 import server/scenarios { Reply, kill, start }
-import ./order { OrderedLine }
-import ./samples { daily_scheme, four_to_six, navy, ordered, plain_scheme, size_ratio, solid_tens }
-import ./scenes { Factory, cartons_of, column, leftovers_of, with_navy_order, with_order }
+import ./order { Count, OrderedLine }
+import ./samples {
+  daily_scheme, four_to_six, garment, navy, ordered, plain_scheme, size_ratio, solid_tens,
+}
+import ./scenes {
+  Factory, cartons_of, expect_conflict, interim, leftovers_of, with_navy_order, with_order,
+}
 import ./scheme { Dimension, Scheme }
 
 with scenarios
-
-const interim = "?interim=true"
 
 fn pack_usual_list(factory: Factory) -> Reply {
   factory.finish(9, "Navy", "S")
@@ -26,25 +28,12 @@ fn pack_interim_list(factory: Factory) -> Reply {
   packed
 }
 
-fn counts(factory: Factory, field: Str) -> List<Int> {
-  column(factory.rafi.get(factory.order), field)
-}
-
-fn expect_conflict(reply: Reply, code: Str) {
-  expect reply.status() == 409 and reply.text_at("error") == code
-  expect not reply.text_at("message").is_empty()
-}
-
-// Restoring the list is refused, and changes nothing.
-fn expect_refused(factory: Factory, code: Str, number: Int = 1) {
-  paths: List<Text> = ["", "/lists", "/lists/{number}"]
-  before = paths.map(path => factory.rafi.get("{factory.order}{path}").body)
-  expect_conflict(factory.restore(number), code)
-  expect paths.map(path => factory.rafi.get("{factory.order}{path}").body) == before
+fn expect_not_restored(factory: Factory, code: Str, number: Int = 1) {
+  factory.expect_refused(code, () => factory.restore(number))
 }
 
 fn expect_packed_again(factory: Factory, number: Int, on: Int) {
-  expect_refused(factory, "packed_again", number)
+  expect_not_restored(factory, "packed_again", number)
   expect factory.restore(number).text_at("message").contains("list {on}.")
 }
 
@@ -55,12 +44,12 @@ test "a restored list is as it was made, counts as packed, and ships after a res
     scenarios.wait(1h)
     restored = factory.restore(1)
     expect restored.status() == 200 and restored.body == packed.body
-    expect counts(factory, "packed") == [8, 22] and cartons_of(factory.preview()) == []
+    expect factory.column("packed") == [8, 22] and cartons_of(factory.preview()) == []
     expect factory.plan() == ["0 of 3 A: 4 Navy S, 6 Navy M", "0 of 1 solid: 10 Navy M"]
 
     kill()
     start([])
-    expect factory.rafi.get("{factory.order}/lists").text_at("items.0.status") == "packed"
+    expect factory.show("/lists").text_at("items.0.status") == "packed"
     expect factory.ship(1).status() == 200
   })
 }
@@ -68,14 +57,14 @@ test "a restored list is as it was made, counts as packed, and ships after a res
 test "only a canceled list is restored, and not by a supervisor" {
   with_navy_order(factory => {
     _ = pack_usual_list(factory)
-    expect_refused(factory, "already_packed")
+    expect_not_restored(factory, "already_packed")
     expect factory.restore(2).status() == 404
     expect factory.mita.post("/orders/unknown/lists/1/restore", "").status() == 404
 
     factory.cancel(1)
     expect factory.rafi.post("{factory.order}/lists/1/restore", "").status() == 403
     expect factory.restore(1).status() == 200 and factory.ship(1).status() == 200
-    expect_refused(factory, "already_shipped")
+    expect_not_restored(factory, "already_shipped")
   })
 }
 
@@ -85,11 +74,11 @@ test "a list can be restored again, and still shows the order as it was first pa
     factory.cancel(1)
     factory.finish(5, "Navy", "S")
     expect leftovers_of(factory.restore(1)) == "1 Navy S, 3 Navy M"
-    expect counts(factory, "leftover") == [6, 3]
+    expect factory.column("leftover") == [6, 3]
 
     factory.cancel(1)
-    expect counts(factory, "leftover") == [14, 25]
-    expect factory.restore(1).status() == 200 and counts(factory, "leftover") == [6, 3]
+    expect factory.column("leftover") == [14, 25]
+    expect factory.restore(1).status() == 200 and factory.column("leftover") == [6, 3]
   })
 }
 
@@ -125,7 +114,7 @@ test "a list is restored to lines that have moved, and is unfit by today's weigh
     expect factory.amend([heavier, ordered(20, "Navy", "S")]).status() == 200
 
     restored = factory.restore(1)
-    expect restored.status() == 200 and counts(factory, "packed") == [22, 8]
+    expect restored.status() == 200 and factory.column("packed") == [22, 8]
     for row in 0..2 { expect restored.int_at("cartons.{row}.gross_grams") == 4800 }
     expect restored.json_at("unfit_cartons")
       == `[{"first":3,"last":3,"gross_grams":6800,"reasons":["overweight"]}]`
@@ -138,7 +127,7 @@ test "a restored interim list takes its cartons out of the plan again" {
     _ = pack_interim_list(factory)
     factory.cancel(1)
     expect factory.restore(1).json_at("interim") == "true"
-    expect counts(factory, "leftover") == [1, 20]
+    expect factory.column("leftover") == [1, 20]
     expect_conflict(factory.pack(interim), "nothing_to_pack")
   })
 }
@@ -152,14 +141,14 @@ test "a list isn't restored while its pieces are on another list, or taken back"
     factory.cancel(2)
     factory.finish(-1, "Navy", "M")
     expect factory.restore(2).status() == 200
-    expect_refused(factory, "not_left_over")
+    expect_not_restored(factory, "not_left_over")
 
     factory.cancel(2)
     factory.finish(-10, "Navy", "M")
-    expect_refused(factory, "not_left_over")
+    expect_not_restored(factory, "not_left_over")
 
     factory.finish(1, "Navy", "M")
-    expect factory.restore(1).status() == 200 and counts(factory, "leftover") == [1, 0]
+    expect factory.restore(1).status() == 200 and factory.column("leftover") == [1, 0]
   })
 }
 
@@ -170,11 +159,11 @@ test "a dropped line stops a restore only if the list has pieces of it" {
     factory.cancel(1)
     factory.finish(-9, "Navy", "S")
     expect factory.amend([ordered(50, "Navy", "M")]).status() == 200
-    expect_refused(factory, "not_left_over")
+    expect_not_restored(factory, "not_left_over")
 
     expect factory.amend(navy(20, 50)).status() == 200
     factory.finish(8, "Navy", "S")
-    expect factory.restore(1).status() == 200 and counts(factory, "packed") == [8, 22]
+    expect factory.restore(1).status() == 200 and factory.column("packed") == [8, 22]
   })
 }
 
@@ -192,9 +181,8 @@ test "a list isn't restored to lines that have gained a dimension" {
     factory.finish(-10, "Navy", "M")
     expect factory.amend([for_oslo], use_current_scheme: true).status() == 200
 
-    count = `{"counts":[{"combination":{"color":"Navy","size":"M","port":"Oslo"},"pieces":10}]}`
-    expect factory.rafi.post("{factory.order}/counts", count).status() == 200
-    expect_refused(factory, "not_left_over")
+    expect factory.count([Count { combination: for_oslo.combination, pieces: 10 }]).status() == 200
+    expect_not_restored(factory, "not_left_over")
     expect cartons_of(factory.list(1)) == ["1-1 solid: 10 Navy M"]
   })
 }
@@ -205,12 +193,12 @@ test "a piece that's missing is reported before an earlier line's surplus" {
     factory.cancel(1)
     expect factory.amend(navy(7, 50)).status() == 200
     factory.finish(-4, "Navy", "M")
-    expect_refused(factory, "not_left_over")
+    expect_not_restored(factory, "not_left_over")
     factory.finish(1, "Navy", "M")
-    expect_refused(factory, "beyond_surplus")
+    expect_not_restored(factory, "beyond_surplus")
 
     expect factory.amend(navy(8, 50)).status() == 200
-    expect factory.restore(1).status() == 200 and counts(factory, "leftover") == [1, 0]
+    expect factory.restore(1).status() == 200 and factory.column("leftover") == [1, 0]
   })
 }
 
@@ -219,7 +207,7 @@ test "a list isn't restored beyond the surplus that its order allows today" {
     _ = pack_usual_list(factory)
     factory.cancel(1)
     expect factory.amend(navy(20, 21)).status() == 200
-    expect_refused(factory, "beyond_surplus")
+    expect_not_restored(factory, "beyond_surplus")
 
     expect factory.amend(navy(20, 22)).status() == 200
     expect factory.restore(1).status() == 200
@@ -239,7 +227,7 @@ test "a list that was packed again isn't restored, however many more pieces are 
     kill()
     start([])
     expect_packed_again(factory, 1, on: 2)
-    expect counts(factory, "leftover") == [9, 25]
+    expect factory.column("leftover") == [9, 25]
   })
 }
 
@@ -314,7 +302,7 @@ test "an interim list is restored after its order was closed with some surplus" 
 
     restored = factory.restore(1)
     expect restored.status() == 200 and cartons_of(restored) == ["1-5 A: 4 Navy S, 6 Navy M"]
-    expect counts(factory, "packed") == [22, 33] and counts(factory, "leftover") == [0, 0]
+    expect factory.column("packed") == [22, 33] and factory.column("leftover") == [0, 0]
   })
 }
 
@@ -328,7 +316,7 @@ test "an interim list is restored beside an ordinary one that took pieces from t
     factory.cancel(1)
     factory.cancel(2)
     expect factory.restore(1).status() == 200 and factory.restore(2).status() == 200
-    expect counts(factory, "packed") == [8, 42]
+    expect factory.column("packed") == [8, 42]
   })
 }
 
@@ -338,7 +326,7 @@ test "an interim list is restored even if today's plan could use its pieces for 
     factory.cancel(1)
     expect factory.amend(navy(24, 56)).status() == 200
     factory.finish(-3, "Navy", "M")
-    expect factory.restore(1).status() == 200 and counts(factory, "leftover") == [1, 17]
+    expect factory.restore(1).status() == 200 and factory.column("leftover") == [1, 17]
     expect factory.plan() == ["0 of 4 A: 4 Navy S, 6 Navy M", "0 of 1 solid: 10 Navy M"]
   })
 }
@@ -369,9 +357,9 @@ test "an interim list may be restored into the surplus, but not beyond it" {
     expect factory.ship(2).status() == 200
     factory.cancel(1)
     expect factory.amend(navy(20, 50)).status() == 200
-    if not fits { return expect_refused(factory, "beyond_surplus") }
+    if not fits { return expect_not_restored(factory, "beyond_surplus") }
 
-    expect factory.restore(1).status() == 200 and counts(factory, "packed") == [0, 70]
+    expect factory.restore(1).status() == 200 and factory.column("packed") == [0, 70]
   })
 }
 
@@ -379,15 +367,15 @@ test "of people who restore, pack and take back the same pieces at once, only on
   with_navy_order(factory => {
     _ = pack_usual_list(factory)
     factory.cancel(1)
-    miscount = `{"counts": [{"combination": {"color": "Navy", "size": "M"}, "pieces": -25}]}`
+    miscount = Count { combination: garment("Navy", "M"), pieces: -25 }
     statuses = simulate(only: [], () => tasks.map_index(4, at => match at {
-      0 => factory.rafi.post("{factory.order}/counts", miscount).status()
+      0 => factory.count([miscount]).status()
       1 => factory.pack().status()
       else => factory.restore(1).status()
     }))
 
     expect statuses.sorted() is [200 | 201, 409, 409, 409]
-    expect counts(factory, "packed") == if statuses[0] == 200 { [0, 0] } else { [8, 22] }
+    expect factory.column("packed") == if statuses[0] == 200 { [0, 0] } else { [8, 22] }
   })
 }
 
@@ -396,12 +384,12 @@ test "whatever fails, a restore is saved whole or not at all, and a retry gets i
   with_navy_order(factory => {
     packed = pack_usual_list(factory)
     factory.cancel(1)
-    retrying = Factory { ..factory, mita: factory.mita.with_header("idempotency-key", "restore") }
+    retrying = factory.with_idempotency_key("restore")
     first = simulate(() => retrying.restore(1))
     is_restored = factory.list(1).body == packed.body
     expect is_restored or first.end is not :status(200)
-    expect counts(factory, "packed") == if is_restored { [8, 22] } else { [0, 0] }
+    expect factory.column("packed") == if is_restored { [8, 22] } else { [0, 0] }
 
-    expect retrying.restore(1).body == packed.body and counts(factory, "packed") == [8, 22]
+    expect retrying.restore(1).body == packed.body and factory.column("packed") == [8, 22]
   })
 }

@@ -58,6 +58,15 @@ pub fn with_order(scheme: Scheme, lines: List<OrderedLine>, scene: fn(Factory)) 
   })
 }
 
+// The same people, who now send this key with each request.
+pub fn Factory.with_idempotency_key(self, key: Str) -> Factory {
+  Factory {
+    ..self,
+    mita: @mita.with_header("idempotency-key", key),
+    rafi: @rafi.with_header("idempotency-key", key),
+  }
+}
+
 pub fn Factory.change_scheme(self, scheme: Scheme) {
   expect @mita.put(@buyer, buyer_json("Nordic", json.encode(scheme))).status() == 200
 }
@@ -67,39 +76,70 @@ pub fn Factory.amend(self, lines: List<OrderedLine>, use_current_scheme: Bool = 
   @mita.put(@order, form.put("use_current_scheme", use_current_scheme).finish())
 }
 
+pub fn Factory.count(self, counts: List<Count>) -> Reply {
+  @rafi.post("{@order}/counts", json.object().put("counts", counts).finish())
+}
+
 pub fn Factory.finish(self, pieces: Int, color: Label, size: Label) {
-  counts: List<Count> = [Count { combination: garment(color, size), pieces }]
-  expect @rafi.post("{@order}/counts", json.object().put("counts", counts).finish()).status() == 200
+  expect @count([Count { combination: garment(color, size), pieces }]).status() == 200
 }
 
 // Enters a count of navy garments in each size.
-pub fn enter(by: TestClient, order: Str, small: Int, medium: Int, large: Int) -> Reply {
-  by.post("{order}/counts", json.object().put("counts", navy_counts(small, medium, large)).finish())
+pub fn Factory.enter(self, small: Int, medium: Int, large: Int) -> Reply {
+  @count(navy_counts(small, medium, large))
 }
+
+// Reads the order, or a path under it, such as "/plan".
+pub fn Factory.show(self, path: Str = "") -> Reply { @rafi.get("{@order}{path}") }
 
 // One field of each of an order's lines.
 pub fn column(order: Reply, field: Str) -> List<Int> {
   List.filled_by(order.int_at("lines.size"), at => order.int_at("lines.{at}.{field}"))
 }
 
+pub fn Factory.column(self, field: Str) -> List<Int> { column(@show(), field) }
+
 // Describes each row with how many of its cartons are ready, as in "1 of 2 solid: 10 Navy M".
 pub fn Factory.plan(self) -> List<Text> {
-  rows = json.decode<PlanReply>(@rafi.get("{@order}/plan").body).rows
+  rows = json.decode<PlanReply>(@show("/plan").body).rows
   rows.map(row => "{row.ready} of {row.cartons} {row.rule}: {describe(row.contents)}")
 }
 
-pub fn Factory.preview(self, query: Str = "") -> Reply { @rafi.get("{@order}/preview{query}") }
+pub const interim = "?interim=true"
+
+pub fn Factory.preview(self, query: Str = "") -> Reply { @show("/preview{query}") }
 pub fn Factory.pack(self, query: Str = "") -> Reply { @rafi.post("{@order}/lists{query}", "") }
 
-pub fn Factory.list(self, number: Int) -> Reply { @rafi.get("{@order}/lists/{number}") }
+pub fn Factory.list(self, number: Int) -> Reply { @show("/lists/{number}") }
 pub fn Factory.ship(self, number: Int) -> Reply { @rafi.post("{@order}/lists/{number}/ship", "") }
 
-pub fn Factory.cancel(self, number: Int) {
-  expect @mita.post("{@order}/lists/{number}/cancel", "").status() == 200
+pub fn Factory.try_cancel(self, number: Int) -> Reply {
+  @mita.post("{@order}/lists/{number}/cancel", "")
 }
+
+pub fn Factory.cancel(self, number: Int) { expect @try_cancel(number).status() == 200 }
 
 pub fn Factory.restore(self, number: Int) -> Reply {
   @mita.post("{@order}/lists/{number}/restore", "")
+}
+
+pub fn expect_conflict(reply: Reply, code: Str) {
+  expect reply.status() == 409 and reply.text_at("error") == code
+  expect not reply.text_at("message").is_empty()
+}
+
+// All that the routes show of the order.
+pub fn Factory.everything_shown(self) -> List<Text> {
+  var paths: List<Text> = ["", "/plan", "/preview", "/preview{interim}", "/lists"]
+  for number in 1..=@show("/lists").int_at("items.size") { paths.push("/lists/{number}") }
+  paths.map(path => @show(path).body)
+}
+
+// The call gets a 409 with this code, and changes nothing.
+pub fn Factory.expect_refused(self, code: Str, call: fn() -> Reply) {
+  before = @everything_shown()
+  expect_conflict(call(), code)
+  expect @everything_shown() == before
 }
 
 // Describes each row of a list or a preview, as in "1-2 solid: 10 Navy M".

@@ -6,18 +6,17 @@ import ./draws { draw_lines, draw_scheme }
 import ./order { Count, Order }
 import ./packing_list { Quantity, next_sheet }
 import ./samples { daily_lines, daily_scheme, four_to_six, ordered, plain_scheme, size_ratio }
-import ./scenes { Factory, cartons_of, column, leftovers_of, suggested_by, with_order }
+import ./scenes {
+  Factory, cartons_of, expect_conflict, interim, leftovers_of, suggested_by, with_order,
+}
 
 with scenarios
-
-const interim = "?interim=true"
 
 test "an interim list leaves the pieces that tomorrow's assortments need" {
   with_order(daily_scheme(), daily_lines("Navy"), factory => {
     factory.finish(25, "Navy", "M")
     expect cartons_of(factory.preview()) == ["1-2 solid: 10 Navy M", "3-3 mix: 5 Navy M"]
-    refused = factory.pack(interim)
-    expect refused.status() == 409 and refused.text_at("error") == "nothing_to_pack"
+    expect_conflict(factory.pack(interim), "nothing_to_pack")
     expect suggested_by(factory.preview(interim)) == ["A: 4 Navy S"]
 
     factory.finish(9, "Navy", "S")
@@ -49,9 +48,9 @@ test "the surplus waits for an ordinary list, and the plan follows a cancellatio
     expect cartons_of(closing) == ["9-9 mix: 2 Navy S, 5 Navy M"]
     expect closing.json_at("interim") == "false"
     expect factory.preview().json_at("part") == "null"
-    expect factory.rafi.get("{factory.order}/lists").json_at("items.1.part") == "null"
+    expect factory.show("/lists").json_at("items.1.part") == "null"
 
-    expect factory.mita.post("{factory.order}/lists/1/cancel", "").status() == 200
+    factory.cancel(1)
     expect factory.plan() == [
       "4 of 4 A: 4 Navy S, 6 Navy M",
       "2 of 2 solid: 10 Navy M",
@@ -105,9 +104,8 @@ test "the plan follows an amendment, and a saved interim list doesn't" {
       "2 of 3 mix: 7 Navy M",
       "0 of 1 mix: 4 Navy M",
     ]
-    expect suggested_by(factory.rafi.get("{factory.order}/lists/1")) == ["A: 3 Navy S"]
-    refused = factory.rafi.post("{factory.order}/lists/1/ship", "")
-    expect refused.status() == 409 and refused.text_at("error") == "unfit_cartons"
+    expect suggested_by(factory.list(1)) == ["A: 3 Navy S"]
+    expect_conflict(factory.ship(1), "unfit_cartons")
   })
 }
 
@@ -136,13 +134,13 @@ test "each color is packed by itself, and the lists remember which after a resta
 
     kill()
     start([])
-    lists = factory.rafi.get("{factory.order}/lists")
+    lists = factory.show("/lists")
     expect lists.json_at("items.0.interim") == "false"
       and lists.json_at("items.1.interim") == "true"
     expect lists.json_at("items.0.part") == `{"color":"Red"}`
     expect lists.json_at("items.1.part") == `{"color":"Navy"}`
-    expect factory.rafi.get("{factory.order}/lists/1").body == first.body
-    expect factory.rafi.get("{factory.order}/lists/2").body == second.body
+    expect factory.list(1).body == first.body
+    expect factory.list(2).body == second.body
   })
 }
 
@@ -152,8 +150,8 @@ test "people who pack in different ways at the same time don't pack the same pie
     statuses =
       simulate(only: [], () => tasks.map_index(3, at => factory.pack(queries[at]).status()))
     expect statuses is [201, 409, 201] | [409, 201, 201]
-    expect column(factory.rafi.get(factory.order), "packed") == [8, 12, 4, 19]
-    expect factory.rafi.get("{factory.order}/lists").int_at("items.1.last_carton") == 5
+    expect factory.column("packed") == [8, 12, 4, 19]
+    expect factory.show("/lists").int_at("items.1.last_carton") == 5
   })
 }
 
@@ -162,14 +160,14 @@ test "a part goes by the order's own scheme, but a retry gets its first reply" {
     var lenient = daily_scheme()
     lenient.dimensions[0].may_mix = true
     factory.change_scheme(lenient)
-    retrying = Factory { ..factory, rafi: factory.rafi.with_header("idempotency-key", "red") }
+    retrying = factory.with_idempotency_key("red")
     first = retrying.pack(red)
     expect first.status() == 201
 
     lines = daily_lines("Navy") + daily_lines("Red")
     expect factory.amend(lines, use_current_scheme: true).status() == 200
     expect factory.pack(red).status() == 400 and retrying.pack(red).body == first.body
-    expect factory.rafi.get("{factory.order}/lists/1").body == first.body
+    expect factory.list(1).body == first.body
   })
 }
 

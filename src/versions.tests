@@ -6,7 +6,7 @@ import server/scenarios { Reply, kill, start }
 import ./line { PieceGrams }
 import ./order { OrderedLine }
 import ./samples { buyer_json, navy, nordic_scheme, ordered, plain_scheme, solid_tens }
-import ./scenes { Factory, order_json, with_order }
+import ./scenes { Factory, expect_conflict, order_json, with_order }
 import ./scheme { Grams, Scheme }
 
 with scenarios
@@ -39,18 +39,14 @@ fn version_of(reply: Reply) -> Int {
   reply.int_at("version")
 }
 
-fn is_conflict(reply: Reply, code: Str) -> Bool {
-  reply.status() == 409 and reply.text_at("error") == code
-}
-
 test "an amendment from an older copy of the order doesn't undo a corrected weight" {
   with_solid_order(factory => {
     factory.finish(10, "Navy", "S")
     expect factory.pack().status() == 201
-    expect version_of(factory.rafi.get(factory.order)) == 1
+    expect version_of(factory.show()) == 1
     expect version_of(amend(factory, "1", navy(20, 20, small_grams: 900))) == 2
-    expect is_conflict(amend(factory, "1", navy(20, 30)), "stale_version")
-    expect is_conflict(factory.ship(1), "unfit_cartons")
+    expect_conflict(amend(factory, "1", navy(20, 30)), "stale_version")
+    expect_conflict(factory.ship(1), "unfit_cartons")
 
     kill()
     start([])
@@ -64,7 +60,7 @@ test "a change from an older copy of a buyer doesn't undo a lowered limit" {
     expect version_of(factory.rafi.get(factory.buyer)) == 1
     expect version_of(change_buyer(factory, "1", "Nordic", 5000)) == 2
     for stale in ["1", "3"] {
-      expect is_conflict(change_buyer(factory, stale, "Norse", 6000), "stale_version")
+      expect_conflict(change_buyer(factory, stale, "Norse", 6000), "stale_version")
     }
 
     for bad in ["0", `"x"`] {
@@ -72,7 +68,7 @@ test "a change from an older copy of a buyer doesn't undo a lowered limit" {
     }
 
     expect factory.rafi.get(factory.buyer).int_at("scheme.max_gross_grams") == 5000
-    expect version_of(factory.rafi.get(factory.order)) == 1
+    expect version_of(factory.show()) == 1
   })
 }
 
@@ -93,7 +89,7 @@ test "a stale version comes before any other conflict, and a refused change adds
       ]
 
       for (reply, code) in refusals {
-        expect is_conflict(reply, if version == "1" { code } else { "stale_version" })
+        expect_conflict(reply, if version == "1" { code } else { "stale_version" })
       }
     }
 
@@ -106,9 +102,9 @@ test "a stale version comes before a line that doesn't fit the dimensions" {
     expect version_of(amend(factory, "", navy(20, 20))) == 2
     var sizeless = ordered(20, "Navy", "S")
     _ = sizeless.combination.swap_remove("size")
-    expect is_conflict(amend(factory, "1", [sizeless]), "stale_version")
+    expect_conflict(amend(factory, "1", [sizeless]), "stale_version")
     expect amend(factory, "2", [sizeless]).status() == 400
-    expect version_of(factory.rafi.get(factory.order)) == 2
+    expect version_of(factory.show()) == 2
   })
 }
 
@@ -185,7 +181,8 @@ test "a change is saved exactly when no other was saved since its copy was read"
             seen[at][person] = saved[at]
             expect edited.grams(reply) == step and edited.shown(factory).body == reply.body
           } else {
-            expect is_conflict(reply, "stale_version") and edited.shown(factory).body == before.body
+            expect_conflict(reply, "stale_version")
+            expect edited.shown(factory).body == before.body
           }
         }
       }
