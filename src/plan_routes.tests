@@ -1,5 +1,5 @@
 import server/scenarios
-import ./samples { daily_lines, daily_scheme, four_to_six, ordered, plain_scheme, solid_tens }
+import ./samples { daily_lines, daily_scheme, four_to_six, plain_scheme, solid_tens }
 import ./scenes { with_order }
 import ./scheme { Scheme }
 
