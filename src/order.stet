@@ -1,4 +1,7 @@
-// An order, with its own copy of the buyer's scheme. Only this module changes one.
+// An order, with its own copy of the buyer's scheme. Only this module changes one. This file has
+// its terms, and the parts have what happens to its pieces.
+part order_counting, order_packing, order_unpacking
+
 import error
 import json { Json }
 import server/store
@@ -146,304 +149,6 @@ pub fn Order.piece_weights(self, earlier: [Line]) -> List<PieceGrams?> {
 
   positions = positions_of(@lines)
   earlier.map(line => positions.get(key_of(line.combination)).map(at => @lines[at].piece_grams))
-}
-
-// Newly finished pieces, or a negative number to take back a miscount. Counts are added up, so that
-// supervisors on different floors don't overwrite each other's.
-pub data Count is Json { combination: Combination, pieces: CountedPieces }
-pub type CountedPieces = Int where -max_pieces <= it <= max_pieces
-
-spec fn counted_of(counts: [Count], key: CombinationKey) -> Int {
-  counts.sum(count => if identity(count.combination) == key { count.pieces } else { 0 })
-}
-
-// The count at this position is for one of the lines, and leaves it a total that it can have.
-spec fn can_count(lines: [Line], counts: [Count], at: Int) -> Bool {
-  count = counts.get(at) else return false
-  key = identity(count.combination)
-  total = finished_of(lines, key) + counted_of(counts[..at], key) + count.pieces
-  packed_of(lines, key) <= total <= max_pieces
-    and any line in lines { identity(line.combination) == key }
-}
-
-pub fn Order.add_counts(edit self, counts: [Count]) {
-  claim if are_distinct(old @lines) {
-    succeeds == every at in 0..counts.size { can_count(old @lines, counts, at) }
-  }
-
-  // Each combination's finished count moves by just what was entered for it.
-  claim if succeeds {
-    every key: CombinationKey {
-      finished_of(@lines, key) == finished_of(old @lines, key) + counted_of(counts, key)
-    }
-  }
-
-  claim every key: CombinationKey { packed_of(@lines, key) == packed_of(old @lines, key) }
-  claim @keeps_terms_of(old self) and @last_carton == old @last_carton
-
-  positions = positions_of(@lines)
-  for at, count in counts {
-    invariant @keeps_terms_of(old self)
-    invariant every key: CombinationKey {
-      finished_of(@lines, key) == finished_of(old @lines, key) + counted_of(counts[..at], key)
-    }
-
-    invariant every key: CombinationKey { packed_of(@lines, key) == packed_of(old @lines, key) }
-    invariant if are_distinct(old @lines) {
-      are_distinct(@lines) and every done in 0..at { can_count(old @lines, counts, done) }
-    }
-
-    position = positions.get(key_of(count.combination))
-      else fail invalid("counts[{at}].combination", "isn't in the order")
-    field = "counts[{at}].pieces"
-    finished = @lines[position].finished + count.pieces
-    prove if are_distinct(old @lines) {
-      can_count(old @lines, counts, at) == (@lines[position].packed <= finished <= max_pieces)
-    } by {
-      amounts_are_on_line(@lines, position)
-    }
-
-    if finished < @lines[position].packed {
-      fail conflict(field, "not_left_over", "takes back more than is left over")
-    }
-
-    if finished > max_pieces {
-      fail conflict(field, "too_many", "makes the count too large")
-    }
-
-    @lines[position].finished = finished
-  }
-}
-
-// Packs all that the scheme and the scope allow, and gives those cartons the order's next numbers.
-pub fn Order.pack(edit self, scope: Scope) -> List<Run> {
-  claim all_acceptable(old @scheme, old @lines, result)
-  claim stays_in_part(scope, old @lines, result)
-  claim if scope.is_interim {
-    follows_plan(old @lines, planned_runs(old @scheme, old @lines), result)
-      and stays_within_order(old @lines, result)
-  }
-
-  claim identical(@scheme, old @scheme)
-  claim @last_carton == old @last_carton + result.sum(run => run.cartons)
-
-  // Each piece that was waiting is now in one of these cartons, or else is still left over.
-  claim @lines.size == (old @lines).size
-  claim every at, line in old @lines {
-    identical(@lines[at], Line { ..line, packed: @lines[at].packed })
-      and pieces_packed(result, at) + @lines[at].leftover() == line.finished - line.packed
-  }
-
-  claim every key: CombinationKey {
-    finished_of(@lines, key) == finished_of(old @lines, key)
-      and packed_of(@lines, key) == packed_of(old @lines, key) + in_runs(old @lines, result, key)
-  }
-
-  runs = cartons_for(scope, @scheme, @lines)
-  @count_as_packed(runs)
-  @last_carton += runs.sum(run => run.cartons)
-  runs
-}
-
-fn Order.count_as_packed(edit self, runs: [Run]) {
-  proved require every at, line in @lines { pieces_packed(runs, at) <= line.packable(@scheme) }
-  claim @keeps_terms_of(old self) and @last_carton == old @last_carton
-  claim every at, line in old @lines {
-    identical(@lines[at], Line { ..line, packed: @lines[at].packed })
-      and @lines[at].packed == line.packed + pieces_packed(runs, at)
-  }
-
-  claim every key: CombinationKey {
-    finished_of(@lines, key) == finished_of(old @lines, key)
-      and packed_of(@lines, key) == packed_of(old @lines, key) + in_runs(old @lines, runs, key)
-  }
-
-  totals = pieces_by_line(runs, @lines.size)
-  for at, pieces in totals {
-    invariant @keeps_terms_of(old self)
-    invariant every key: CombinationKey {
-      finished_of(@lines, key) == finished_of(old @lines, key)
-        and packed_of(@lines, key)
-          == packed_of(old @lines, key) + in_runs_before(old @lines, runs, key, at)
-    }
-
-    @lines[at].packed += pieces
-  }
-
-  prove every key: CombinationKey {
-    in_runs(old @lines, runs, key) == in_runs_before(old @lines, runs, key, totals.size)
-  } by {
-    runs_add_up_by_line(old @lines, runs, key)
-  }
-}
-
-fn cartons_for(scope: Scope, scheme: Scheme, lines: [Line]) -> List<Run> {
-  claim all_acceptable(scheme, lines, result) and stays_in_part(scope, lines, result)
-  claim every at, line in lines { pieces_packed(result, at) <= line.packable(scheme) }
-  claim if scope.is_interim {
-    follows_plan(lines, planned_runs(scheme, lines), result) and stays_within_order(lines, result)
-  }
-
-  var runs = if scope.is_interim {
-    ready_cartons(scheme, lines)
-  } else {
-    fill_cartons(scheme, lines)
-  }
-
-  runs.retain(run => scope.covers(lines, run.contents))
-  runs
-}
-
-// Returns packed pieces to the leftovers. The runs' positions are in `packed_from`, which may be
-// an earlier version of the lines. The cartons' numbers aren't used again, as they may be printed.
-pub fn Order.unpack(edit self, packed_from: [Line], runs: [Run]) {
-  // Just the cartons' pieces are unpacked, and every finished count stays as it was.
-  claim every key: CombinationKey {
-    finished_of(@lines, key) == finished_of(old @lines, key)
-      and packed_of(@lines, key) == packed_of(old @lines, key) - in_runs(packed_from, runs, key)
-  }
-
-  claim @keeps_terms_of(old self) and @last_carton == old @last_carton
-  claim if are_distinct(old @lines) { are_distinct(@lines) and @can_take(packed_from, runs) }
-
-  positions = positions_of(@lines)
-  for at, pieces in pieces_by_line(runs, packed_from.size) {
-    invariant @keeps_terms_of(old self)
-    invariant every key: CombinationKey {
-      finished_of(@lines, key) == finished_of(old @lines, key)
-        and packed_of(@lines, key)
-          == packed_of(old @lines, key) - in_runs_before(packed_from, runs, key, at)
-    }
-
-    if pieces == 0 { continue }
-
-    position = positions.get(key_of(packed_from[at].combination))
-      else panic("a line that has packed pieces stays in its order")
-    @lines[position].packed -= pieces
-  }
-
-  prove every key: CombinationKey {
-    in_runs(packed_from, runs, key) == in_runs_before(packed_from, runs, key, packed_from.size)
-  } by {
-    runs_add_up_by_line(packed_from, runs, key)
-  }
-
-  prove if are_distinct(old @lines) { @can_take(packed_from, runs) } by {
-    can_take_back(old self, self, packed_from, runs)
-  }
-}
-
-// What an order has unpacked, it can take back.
-proof fn can_take_back(was: Order, now: Order, packed_from: [Line], runs: [Run]) {
-  require are_distinct(was.lines), now.keeps_terms_of(was)
-  require every key: CombinationKey {
-    finished_of(now.lines, key) == finished_of(was.lines, key)
-      and packed_of(now.lines, key) == packed_of(was.lines, key) - in_runs(packed_from, runs, key)
-  }
-
-  claim are_distinct(now.lines) and now.can_take(packed_from, runs)
-
-  prove are_distinct(now.lines)
-  prove every at, line in was.lines {
-    now.lines[at].finished == line.finished
-      and now.lines[at].packed + in_runs(packed_from, runs, identity(line.combination))
-        == line.packed
-  } by {
-    amounts_are_on_line(was.lines, at)
-    amounts_are_on_line(now.lines, at)
-  }
-}
-
-// Undoes `unpack`, unless the order has since changed too much to take those cartons back.
-pub fn Order.repack(edit self, packed_from: [Line], saved: [Run]) {
-  claim if succeeds {
-    every key: CombinationKey {
-      finished_of(@lines, key) == finished_of(old @lines, key)
-        and packed_of(@lines, key) == packed_of(old @lines, key) + in_runs(packed_from, saved, key)
-    }
-  }
-
-  claim @keeps_terms_of(old self) and @last_carton == old @last_carton
-  claim if are_distinct(old @lines) and (old self).can_take(packed_from, saved) { succeeds }
-
-  runs = relocated(saved, packed_from, @lines) else fail not_left_over()
-  totals = pieces_by_line(runs, @lines.size)
-  prove every at, line in @lines {
-    if are_distinct(@lines) {
-      totals[at] == in_runs(packed_from, saved, identity(line.combination))
-    }
-  } by {
-    runs_are_on_line(@lines, runs, at)
-  }
-
-  for at, line in @lines {
-    if totals[at] > line.leftover() { fail not_left_over() }
-  }
-
-  for at, line in @lines {
-    if totals[at] > line.room(@scheme) {
-      fail error.conflict("That list would pass the allowed surplus.", code: "beyond_surplus")
-    }
-  }
-
-  @count_as_packed(runs)
-}
-
-// Each combination in these cartons has a line, with that many left over and allowed.
-pub spec fn Order.can_take(self, packed_from: [Line], runs: [Run]) -> Bool {
-  opaque
-
-  every key: CombinationKey {
-    in_runs(packed_from, runs, key) <= 0 or any line in @lines {
-      identity(line.combination) == key
-        and line.packed + in_runs(packed_from, runs, key) <= line.finished
-        and is_within_surplus(line.packed + in_runs(packed_from, runs, key), line.ordered, @scheme)
-    }
-  }
-}
-
-fn not_left_over() -> error.Error {
-  error.conflict("Some of that list's pieces are no longer left over.", code: "not_left_over")
-}
-
-// The same cartons, with their positions in `lines`. That's none if one of their lines was dropped.
-fn relocated(runs: [Run], packed_from: [Line], lines: [Line]) -> List<Run>? {
-  claim if result is some(found) {
-    every key: CombinationKey {
-      in_runs(lines, found, key) == in_runs(packed_from, runs, key)
-    }
-  }
-
-  claim if result is none {
-    any key: CombinationKey {
-      in_runs(packed_from, runs, key) > 0
-        and every line in lines { identity(line.combination) != key }
-    }
-  }
-
-  positions = positions_of(lines)
-  moves = packed_from.map(line => positions.get(key_of(line.combination)))
-  var moved = List<Run>()
-  for done, run in runs {
-    // Without this, the proof takes a long search.
-    invariant every key: CombinationKey {
-      in_runs(lines, moved, key) == in_runs(packed_from, runs[..done], key)
-    }
-
-    var contents = List<Item>()
-    for at, item in run.contents {
-      invariant every key: CombinationKey {
-        in_carton(lines, contents, key) == in_carton(packed_from, run.contents[..at], key)
-      }
-
-      proof item_is_counted(packed_from, runs, done, at)
-      contents.push(Item { ..item, line: try moves[item.line] })
-    }
-
-    moved.push(Run { ..run, contents })
-  }
-
-  moved
 }
 
 // Returns the order under new terms, with its counts kept.
