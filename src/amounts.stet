@@ -97,24 +97,44 @@ pub proof fn only_combinations_matter(
   runs_add_up_by_line(others, runs, key)
 }
 
-// The runs' pieces of a combination are those of its one line.
-pub proof fn runs_are_on_line(lines: [Line], runs: [Run], at: Int) {
-  require are_distinct(lines), 0 <= at < lines.size
-
-  claim in_runs(lines, runs, identity(lines[at].combination)) == pieces_packed(runs, at)
-
-  runs_add_up_by_line(lines, runs, identity(lines[at].combination))
+// `totals` has a number of pieces for each line.
+pub spec fn in_totals(lines: [Line], totals: [Size], key: CombinationKey) -> Int {
+  range_list(0, totals.size).sum(at => if is_line_of(lines, at, key) { totals[at] } else { 0 })
 }
 
-// The runs have some of each combination that's in one of their cartons.
-pub proof fn item_is_counted(lines: [Line], runs: [Run], run: Int, item: Int) {
-  require 0 <= run < runs.size, 0 <= item < runs[run].contents.size
+// A combination's total is that of its one line.
+pub proof fn total_is_on_line(lines: [Line], totals: [Size], at: Int) {
+  require are_distinct(lines), totals.size == lines.size, 0 <= at < lines.size
 
-  claim if lines.get(runs[run].contents[item].line) is some(line) {
-    in_runs(lines, runs, identity(line.combination)) > 0
+  claim in_totals(lines, totals, identity(lines[at].combination)) == totals[at]
+}
+
+// Changing one line's total changes just its own combination's, and by as much.
+pub proof fn one_total_changes(lines: [Line], was: [Size], now: [Size], changed: Int, end: Int) {
+  require was.size == now.size, 0 <= changed < now.size, 0 <= end <= now.size
+  require every at, pieces in was { at == changed or now[at] == pieces }
+
+  claim every key: CombinationKey {
+    in_totals(lines, now[..end], key) - in_totals(lines, was[..end], key)
+      == if changed < end and is_line_of(lines, changed, key) {
+        now[changed] - was[changed]
+      } else {
+        0
+      }
   }
 
-  if lines.get(runs[run].contents[item].line) is some(line) {
-    prove in_carton(lines, runs[run].contents, identity(line.combination)) > 0
+  if end > 0 { one_total_changes(lines, was, now, changed, end - 1) }
+}
+
+// A combination's pieces include those of each of its lines.
+pub proof fn line_is_counted(lines: [Line], runs: [Run], at: Int, end: Int) {
+  require 0 <= at < lines.size, end >= 0
+
+  claim in_runs_before(lines, runs, identity(lines[at].combination), end)
+    >= if at < end { pieces_packed(runs, at) } else { 0 }
+
+  if end > 0 {
+    line_is_counted(lines, runs, at, end - 1)
+    prove pieces_packed(runs, end - 1) >= 0
   }
 }

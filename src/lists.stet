@@ -102,7 +102,7 @@ pub fn restore_list(edit state: State, id: Str, number: Int) {
   }
 
   var order = order_of_list(state, id)
-  order.repack(shipment.list.order.lines, shipment.list.runs)
+  order.undo_unpack(shipment.list.order.lines, shipment.list.runs)
   state.orders.put(id, order)
   save_status(edit state, id, number, shipment, :packed)
 }

@@ -6,10 +6,10 @@ import error
 import json { Json }
 import server/store
 import ./amounts {
-  amounts_are_on_line, are_distinct, finished_of, in_carton, in_runs, in_runs_before,
-  item_is_counted, packed_of, runs_add_up_by_line, runs_are_on_line,
+  amounts_are_on_line, are_distinct, finished_of, in_runs, in_runs_before, in_totals,
+  line_is_counted, one_total_changes, packed_of, runs_add_up_by_line, total_is_on_line,
 }
-import ./carton { Item, Run, pieces_by_line }
+import ./carton { Run, pieces_by_line }
 import ./combination { Combination, CombinationKey, Label, identity, key_of }
 import ./line { Line, PieceGrams, Pieces, is_within_surplus, max_pieces }
 import ./packing { fill_cartons }

@@ -26,40 +26,42 @@ pub fn Order.pack(edit self, scope: Scope) -> List<Run> {
   }
 
   runs = cartons_for(scope, @scheme, @lines)
-  @count_as_packed(runs)
+  totals = pieces_by_line(runs, @lines.size)
+  prove every key: CombinationKey {
+    in_totals(@lines, totals, key) == in_runs(@lines, runs, key)
+  } by {
+    runs_add_up_by_line(@lines, runs, key)
+  }
+
+  @count_as_packed(totals)
   @last_carton += runs.sum(run => run.cartons)
   runs
 }
 
-fn Order.count_as_packed(edit self, runs: [Run]) {
-  proved require every at, line in @lines { pieces_packed(runs, at) <= line.packable(@scheme) }
+// `totals` has the newly packed pieces of each line.
+fn Order.count_as_packed(edit self, totals: [Size]) {
+  proved require totals.size == @lines.size
+  proved require every at, line in @lines { totals[at] <= line.packable(@scheme) }
   claim @keeps_terms_of(old self) and @last_carton == old @last_carton
   claim every at, line in old @lines {
     identical(@lines[at], Line { ..line, packed: @lines[at].packed })
-      and @lines[at].packed == line.packed + pieces_packed(runs, at)
+      and @lines[at].packed == line.packed + totals[at]
   }
 
   claim every key: CombinationKey {
     finished_of(@lines, key) == finished_of(old @lines, key)
-      and packed_of(@lines, key) == packed_of(old @lines, key) + in_runs(old @lines, runs, key)
+      and packed_of(@lines, key) == packed_of(old @lines, key) + in_totals(old @lines, totals, key)
   }
 
-  totals = pieces_by_line(runs, @lines.size)
   for at, pieces in totals {
     invariant @keeps_terms_of(old self)
     invariant every key: CombinationKey {
       finished_of(@lines, key) == finished_of(old @lines, key)
         and packed_of(@lines, key)
-          == packed_of(old @lines, key) + in_runs_before(old @lines, runs, key, at)
+          == packed_of(old @lines, key) + in_totals(old @lines, totals[..at], key)
     }
 
     @lines[at].packed += pieces
-  }
-
-  prove every key: CombinationKey {
-    in_runs(old @lines, runs, key) == in_runs_before(old @lines, runs, key, totals.size)
-  } by {
-    runs_add_up_by_line(old @lines, runs, key)
   }
 }
 

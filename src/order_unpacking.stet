@@ -13,26 +13,17 @@ pub fn Order.unpack(edit self, packed_from: [Line], runs: [Run]) {
   claim @keeps_terms_of(old self) and @last_carton == old @last_carton
   claim if are_distinct(old @lines) { are_distinct(@lines) and @can_take(packed_from, runs) }
 
-  positions = positions_of(@lines)
-  for at, pieces in pieces_by_line(runs, packed_from.size) {
+  totals = pieces_by_line_today(@lines, packed_from, runs)
+    else panic("a line that has packed pieces stays in its order")
+  for at, pieces in totals {
     invariant @keeps_terms_of(old self)
     invariant every key: CombinationKey {
       finished_of(@lines, key) == finished_of(old @lines, key)
         and packed_of(@lines, key)
-          == packed_of(old @lines, key) - in_runs_before(packed_from, runs, key, at)
+          == packed_of(old @lines, key) - in_totals(old @lines, totals[..at], key)
     }
 
-    if pieces == 0 { continue }
-
-    position = positions.get(key_of(packed_from[at].combination))
-      else panic("a line that has packed pieces stays in its order")
-    @lines[position].packed -= pieces
-  }
-
-  prove every key: CombinationKey {
-    in_runs(packed_from, runs, key) == in_runs_before(packed_from, runs, key, packed_from.size)
-  } by {
-    runs_add_up_by_line(packed_from, runs, key)
+    @lines[at].packed -= pieces
   }
 
   prove if are_distinct(old @lines) { @can_take(packed_from, runs) } by {
@@ -61,26 +52,25 @@ proof fn can_take_back(was: Order, now: Order, packed_from: [Line], runs: [Run])
   }
 }
 
-// Undoes `unpack`, unless the order has since changed too much to take those cartons back.
-pub fn Order.repack(edit self, packed_from: [Line], saved: [Run]) {
+// Counts the same cartons as packed, unless the order has changed too much to take them back.
+pub fn Order.undo_unpack(edit self, packed_from: [Line], runs: [Run]) {
   claim if succeeds {
     every key: CombinationKey {
       finished_of(@lines, key) == finished_of(old @lines, key)
-        and packed_of(@lines, key) == packed_of(old @lines, key) + in_runs(packed_from, saved, key)
+        and packed_of(@lines, key) == packed_of(old @lines, key) + in_runs(packed_from, runs, key)
     }
   }
 
   claim @keeps_terms_of(old self) and @last_carton == old @last_carton
-  claim if are_distinct(old @lines) and (old self).can_take(packed_from, saved) { succeeds }
+  claim if are_distinct(old @lines) and (old self).can_take(packed_from, runs) { succeeds }
 
-  runs = relocated(saved, packed_from, @lines) else fail not_left_over()
-  totals = pieces_by_line(runs, @lines.size)
+  totals = pieces_by_line_today(@lines, packed_from, runs) else fail not_left_over()
   prove every at, line in @lines {
     if are_distinct(@lines) {
-      totals[at] == in_runs(packed_from, saved, identity(line.combination))
+      totals[at] == in_runs(packed_from, runs, identity(line.combination))
     }
   } by {
-    runs_are_on_line(@lines, runs, at)
+    total_is_on_line(@lines, totals, at)
   }
 
   for at, line in @lines {
@@ -93,7 +83,7 @@ pub fn Order.repack(edit self, packed_from: [Line], saved: [Run]) {
     }
   }
 
-  @count_as_packed(runs)
+  @count_as_packed(totals)
 }
 
 // Each combination in these cartons has a line, with that many left over and allowed.
@@ -113,42 +103,42 @@ fn not_left_over() -> error.Error {
   error.conflict("Some of that list's pieces are no longer left over.", code: "not_left_over")
 }
 
-// The same cartons, with their positions in `lines`. That's none if one of their lines was dropped.
-fn relocated(runs: [Run], packed_from: [Line], lines: [Line]) -> List<Run>? {
+// The runs' pieces of each of today's lines. That's none if one of their lines has been dropped.
+fn pieces_by_line_today(today: [Line], packed_from: [Line], runs: [Run]) -> List<Size>? {
   claim if result is some(found) {
-    every key: CombinationKey {
-      in_runs(lines, found, key) == in_runs(packed_from, runs, key)
+    found.size == today.size and every key: CombinationKey {
+      in_totals(today, found, key) == in_runs(packed_from, runs, key)
     }
   }
 
   claim if result is none {
     any key: CombinationKey {
       in_runs(packed_from, runs, key) > 0
-        and every line in lines { identity(line.combination) != key }
+        and every line in today { identity(line.combination) != key }
     }
   }
 
-  positions = positions_of(lines)
-  moves = packed_from.map(line => positions.get(key_of(line.combination)))
-  var moved = List<Run>()
-  for done, run in runs {
-    // Without this, the proof takes a long search.
+  prove every key: CombinationKey {
+    in_runs(packed_from, runs, key) == in_runs_before(packed_from, runs, key, packed_from.size)
+  } by {
+    runs_add_up_by_line(packed_from, runs, key)
+  }
+
+  positions = positions_of(today)
+  var totals: List<Size> = List.filled(today.size, 0)
+  for at, pieces in pieces_by_line(runs, packed_from.size) {
     invariant every key: CombinationKey {
-      in_runs(lines, moved, key) == in_runs(packed_from, runs[..done], key)
+      in_totals(today, totals, key) == in_runs_before(packed_from, runs, key, at)
     }
 
-    var contents = List<Item>()
-    for at, item in run.contents {
-      invariant every key: CombinationKey {
-        in_carton(lines, contents, key) == in_carton(packed_from, run.contents[..at], key)
-      }
+    if pieces == 0 { continue }
 
-      proof item_is_counted(packed_from, runs, done, at)
-      contents.push(Item { ..item, line: try moves[item.line] })
-    }
-
-    moved.push(Run { ..run, contents })
+    proof line_is_counted(packed_from, runs, at, packed_from.size)
+    position = try positions.get(key_of(packed_from[at].combination))
+    spec before = totals
+    totals[position] += pieces
+    proof one_total_changes(today, before, totals, position, totals.size)
   }
 
-  moved
+  totals
 }

@@ -42,9 +42,9 @@ test "an order matches the model, however it's counted, amended, packed, cancele
       :restore(at) if model.lists.get(at)?.status != :canceled => {}
       :restore(at) if model.packed_again_on(at) is not none => {}
       :restore(at) => if model.restore(at) is none {
-        order.repack(lists[at].order.lines, lists[at].runs)
+        order.undo_unpack(lists[at].order.lines, lists[at].runs)
       } else {
-        expect order.repack(lists[at].order.lines, lists[at].runs) fails _
+        expect order.undo_unpack(lists[at].order.lines, lists[at].runs) fails _
       }
     }
 

@@ -71,7 +71,7 @@ test "a list changes only by being shipped, canceled or restored" {
 
     list = first_shipment(state).list
     set_status(edit state, :packed)
-    order.repack(list.order.lines, list.runs)
+    order.undo_unpack(list.order.lines, list.runs)
   }, status: :canceled)
 
   expect broken == if is_renumbered { rule } else { none }
