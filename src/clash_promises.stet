@@ -2,9 +2,9 @@
 import ./combination { CombinationKey, identity }
 import ./packing_list { PackingList }
 import ./promises { pieces_packed }
-import ./state { Shipment, Shipments }
+import ./shipment { Shipment, Shipments }
 
-pub spec fn holds(list: PackingList, key: CombinationKey) -> Bool {
+pub spec fn has_pieces_of(list: PackingList, key: CombinationKey) -> Bool {
   any at, line in list.order.lines {
     pieces_packed(list.runs, at) > 0 and identity(line.combination) == key
   }
@@ -13,7 +13,7 @@ pub spec fn holds(list: PackingList, key: CombinationKey) -> Bool {
 spec fn have_in_common(one: PackingList, other: PackingList) -> Bool {
   opaque
 
-  any key: CombinationKey { holds(one, key) and holds(other, key) }
+  any key: CombinationKey { has_pieces_of(one, key) and has_pieces_of(other, key) }
 }
 
 // The list with the higher number was made while the other was canceled, and they have a
@@ -133,14 +133,14 @@ pub proof fn new_status_keeps_clashes(
   require now.differs_only_at(was, (id, number))
   require identical(was.row((id, number)), some(earlier)),
     identical(now.row((id, number)), some(later))
-  require follows(later, earlier, was.count_in(:under(id)))
+  require keeps_cancellations(later, earlier, was.count_in(:under(id)))
   require earlier.status is not :canceled or is_clear(was, id, number, earlier)
 
   claim keeps_clashes(was, now)
 }
 
 // It's the same list, and was canceled for the same ones of those up to the newest.
-pub spec fn follows(now: Shipment, earlier: Shipment, newest: Int) -> Bool {
+pub spec fn keeps_cancellations(now: Shipment, earlier: Shipment, newest: Int) -> Bool {
   identical(now.list, earlier.list)
     and (every later: Int {
       if later <= newest {

@@ -2,10 +2,10 @@
 // were opened, so two lists clash if one was made while the other was canceled, and their cartons
 // have a combination in common.
 import ./carton { pieces_by_line }
-import ./clash_promises { blocks, holds, is_clear }
+import ./clash_promises { blocks, has_pieces_of, is_clear }
 import ./combination { CombinationKey, key_of }
 import ./packing_list { PackingList }
-import ./state { Shipment, Shipments }
+import ./shipment { Shipment, Shipments }
 
 // The lowest number of the packed or shipped lists that this one clashes with.
 pub fn first_clash(shipments: Shipments, id: Str, number: Int, own: Shipment) -> Int? {
@@ -33,7 +33,7 @@ pub fn first_clash(shipments: Shipments, id: Str, number: Int, own: Shipment) ->
 }
 
 fn combinations_in(list: PackingList) -> Set<CombinationKey> {
-  claim every key: CombinationKey { result.has(key) == holds(list, key) }
+  claim every key: CombinationKey { result.has(key) == has_pieces_of(list, key) }
 
   var keys = Set<CombinationKey>()
   for at, pieces in pieces_by_line(list.runs, list.order.lines.size) {

@@ -12,7 +12,8 @@ import ./list_options { ListOptions, read_scope }
 import ./lists { add_list, cancel_list, restore_list, ship_list, unfit_today }
 import ./packing_list { Sheet, next_sheet }
 import ./paging { Listing, Paging }
-import ./state { State, Status, database }
+import ./shipment { Status }
+import ./state { State, database }
 import ./state_promises { has_sound_rows }
 
 pub fn add_routes(edit router: http.Router<Text>) {

@@ -10,7 +10,8 @@ import ./fitness_promises { is_fit }
 import ./order { Order }
 import ./packing_list { PackingList }
 import ./scope { Scope }
-import ./state { Shipment, State, Status }
+import ./shipment { Shipment, Status }
+import ./state { State }
 import ./state_promises { has_sound_rows, has_true_counts, one_list_changes }
 
 // Returns the new list's number.

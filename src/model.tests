@@ -6,7 +6,7 @@ import ./packing_list { CartonRow, Leftover, Needed, Quantity, Sheet, Totals }
 import ./plan_routes { PlanReply }
 import ./scheme { Dimension, Fill, Rule, Scheme, Share }
 import ./scope { Scope }
-import ./state { Status }
+import ./shipment { Status }
 
 // More pieces or grams than any generated order comes near.
 const plenty = 1_000_000

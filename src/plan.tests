@@ -4,7 +4,8 @@ import ./draws { draw_lines, draw_scheme }
 import ./lists { add_list, cancel_list, restore_list }
 import ./order { Count, Order }
 import ./scope { Scope }
-import ./state { State, Status }
+import ./shipment { Status }
+import ./state { State }
 
 // Finishes some more of each line. `how_many` is given the pieces that are still to be sewn.
 fn sew(edit order: Order, how_many: fn(Int) -> Int) {

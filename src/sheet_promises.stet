@@ -33,7 +33,7 @@ pub spec fn is_good_row(scheme: Scheme, lines: [Line], row: CartonRow) -> Bool {
     and row.gross_grams == row.net_grams + scheme.empty_carton_grams
     and row.gross_grams <= scheme.max_gross_grams
     and is_kept_apart(scheme, row.contents)
-    and any rule in scheme.rules { follows(row, rule) }
+    and any rule in scheme.rules { meets_rule(row, rule) }
 }
 
 spec fn is_kept_apart(scheme: Scheme, contents: [Quantity]) -> Bool {
@@ -46,7 +46,7 @@ spec fn is_kept_apart(scheme: Scheme, contents: [Quantity]) -> Bool {
   }
 }
 
-spec fn follows(row: CartonRow, rule: Rule) -> Bool {
+spec fn meets_rule(row: CartonRow, rule: Rule) -> Bool {
   match rule {
     :assortment(assortment) => row.rule == assortment.name and has_ratio(row, assortment.ratio)
     :single_size(fill) => row.rule == fill.name and has_fill(row, fill) and row.contents.size == 1

@@ -4,11 +4,12 @@ import unicode
 import server/saved_state { Tx }
 import server/store
 import ./access { Role }
-import ./clash_promises { follows, keeps_clashes }
+import ./clash_promises { keeps_clashes }
 import ./combination { CombinationKey, Label, key_of }
 import ./order { Order }
 import ./packing_list { PackingList }
 import ./scheme { Scheme }
+import ./shipment { Shipment, Shipments }
 import ./state_promises {
   counts_versions, has_sound_rows, has_true_counts, has_unique_cartons, keeps_finished_counts,
   ships_only_fit_cartons,
@@ -30,46 +31,6 @@ pub OrderIndexes is store.Indexes<Text, Order> {
     @reference.add_unique((order.buyer, unicode.name_key(order.reference)))
   }
 }
-
-// A list counts toward the surplus unless it's canceled. A shipped one is final.
-pub type Status = packed | shipped | canceled
-
-// The list numbers above `after`, up to and including `through`.
-pub data Span { after: Int, through: Int }
-
-pub data Shipment {
-  list: PackingList,
-  packed_at: Moment,
-  status: Status = :packed,
-
-  // The order's newest list when this one was last canceled. It's 0 if an earlier build did that,
-  // so every later list counts as made since.
-  canceled_after: Int = 0,
-
-  // The lists that were made between each cancel and its restore.
-  missed: List<Span> = [],
-}
-
-// `newest` is the number of the order's newest list.
-pub fn Shipment.set_status(edit self, status: Status, newest: Int) {
-  claim follows(self, old self, newest)
-
-  if @status is :canceled and @canceled_after < newest {
-    @missed.push(Span { after: @canceled_after, through: newest })
-  }
-
-  if status is :canceled { @canceled_after = newest }
-  @status = status
-}
-
-// Whether this list was canceled when the one with that higher number was made.
-pub fn Shipment.was_canceled_for(self, later: Int) -> Bool {
-  (@status is :canceled and @canceled_after < later)
-    or @missed.any(span => span.after < later <= span.through)
-}
-
-// By order and list number.
-pub type Shipments = store.Table<(Text, Int), Shipment>
 
 pub type State {
   pub buyers: store.Table<Text, Buyer, store.InMemory, BuyerIndexes> = store.Table(),

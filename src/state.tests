@@ -3,6 +3,7 @@
 import ./order { OrderedLine }
 import ./samples { garment, navy_counts, navy_lines, nordic }
 import ./scope { Scope }
+import ./shipment { Status }
 
 // The first rule that refuses this role's edit, starting from an order "o" that has one packed
 // list, and enough leftovers for another. Tests name the rule, so that one can't cover for another.

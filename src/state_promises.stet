@@ -5,7 +5,8 @@ import ./clash_promises { has_no_live_clash, has_numbered_lists }
 import ./combination { CombinationKey, identity }
 import ./fitness_promises { is_fit }
 import ./line { is_within_surplus }
-import ./state { Shipment, Shipments, State }
+import ./shipment { Shipment, Shipments }
+import ./state { State }
 
 // No two lists of an order share a carton number, even if one was canceled.
 pub spec fn has_unique_cartons(state: State) -> Bool {
