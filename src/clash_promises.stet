@@ -1,4 +1,5 @@
 // What's true of the lists that clash, after any series of requests. None of this runs.
+import ./clashes { was_made_during }
 import ./combination { CombinationKey, identity }
 import ./packing_list { PackingList }
 import ./promises { pieces_packed }
@@ -20,10 +21,10 @@ spec fn have_in_common(one: PackingList, other: PackingList) -> Bool {
 // combination in common.
 spec fn clash(number: Int, one: Shipment, other_number: Int, other: Shipment) -> Bool {
   (number < other_number
-      and one.was_canceled_for(other_number)
+      and was_made_during(other_number, one.cancellations)
       and have_in_common(one.list, other.list))
     or (other_number < number
-      and other.was_canceled_for(number)
+      and was_made_during(number, other.cancellations)
       and have_in_common(other.list, one.list))
 }
 
@@ -73,11 +74,11 @@ spec fn records_cancellations(before: Shipments, after: Shipments) -> Bool {
             and after.row((id, number)) is some(now)
             and after.row((id, later)) is not none {
           before.row((id, number)) is some(was)
-            and now.was_canceled_for(later)
+            and was_made_during(later, now.cancellations)
               == if before.row((id, later)) is none {
                 was.status is :canceled
               } else {
-                was.was_canceled_for(later)
+                was_made_during(later, was.cancellations)
               }
         }
       }
@@ -85,13 +86,13 @@ spec fn records_cancellations(before: Shipments, after: Shipments) -> Bool {
   }
 }
 
-// An order's lists are numbered from 1, and none records a list that hasn't been made.
+// An order's lists are numbered from 1, and each one's cancellations are up to date.
 pub spec fn has_numbered_lists(shipments: Shipments) -> Bool {
   every id: Text {
     every number: Int {
       if shipments.row((id, number)) is some(shipment) {
         1 <= number <= shipments.count_in(:under(id))
-          and looks_no_further(shipment, shipments.count_in(:under(id)))
+          and is_up_to_date(shipment, shipments.count_in(:under(id)))
       }
     }
   }
@@ -112,8 +113,8 @@ pub proof fn new_list_keeps_clashes(was: Shipments, now: Shipments, id: Text, nu
   require now.differs_only_at(was, (id, number)), was.row((id, number)) is none
   require number == was.count_in(:under(id)) + 1
   require now.row((id, number)) is some(added)
-    and added.canceled_after == 0
-    and added.missed.is_empty()
+    and added.status is :packed
+    and added.cancellations.is_empty()
 
   claim keeps_clashes(was, now)
 
@@ -139,17 +140,22 @@ pub proof fn new_status_keeps_clashes(
   claim keeps_clashes(was, now)
 }
 
-// It's the same list, and was canceled for the same ones of those up to the newest.
+// It's the same list, and the same lists so far were made while it was canceled.
 pub spec fn keeps_cancellations(now: Shipment, earlier: Shipment, newest: Int) -> Bool {
   identical(now.list, earlier.list)
     and (every later: Int {
       if later <= newest {
-        now.was_canceled_for(later) == earlier.was_canceled_for(later)
+        was_made_during(later, now.cancellations) == was_made_during(later, earlier.cancellations)
       }
     })
-    and if looks_no_further(earlier, newest) { looks_no_further(now, newest) }
+    and if is_up_to_date(earlier, newest) { is_up_to_date(now, newest) }
 }
 
-spec fn looks_no_further(shipment: Shipment, newest: Int) -> Bool {
-  shipment.canceled_after <= newest and every span in shipment.missed { span.through <= newest }
+// No cancellation names a list that hasn't been made, and one goes on just if the list is canceled.
+pub spec fn is_up_to_date(shipment: Shipment, newest: Int) -> Bool {
+  (every each in shipment.cancellations {
+    each.began_after <= newest and (each.ended_after else newest) <= newest
+  })
+    and (shipment.status is :canceled)
+      == any each in shipment.cancellations { each.ended_after is none }
 }

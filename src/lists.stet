@@ -83,7 +83,7 @@ pub fn restore_list(edit state: State, id: Str, number: Int) {
     (old state).shipments.row((id, number)) is some(was)
       and was.status is :canceled
       and state.shipments.row((id, number)) is some(now)
-      and identical(now, Shipment { ..was, status: :packed, missed: now.missed })
+      and identical(now, Shipment { ..was, status: :packed, cancellations: now.cancellations })
       and state.shipments.differs_only_at((old state).shipments, (id, number))
   }
 

@@ -1,4 +1,5 @@
 import ./samples { navy_counts, navy_lines, nordic }
+import ./shipment_v1 { ShipmentV1 }
 
 test "a list that an earlier build left canceled clashes with each later one, but no earlier one" {
   var state = State {}
@@ -11,12 +12,8 @@ test "a list that an earlier build left canceled clashes with each later one, bu
   // That build saved only these three fields.
   cancel_list(edit state, "o", 2)
   was = find_with_status(state, "o", 2, :canceled)
-  state.shipments.put(("o", 2), Shipment {
-    list: was.list,
-    packed_at: was.packed_at,
-    status: :canceled,
-  })
-
+  saved = ShipmentV1 { list: was.list, packed_at: was.packed_at, status: :canceled }
+  state.shipments.put(("o", 2), saved.upgraded())
   expect restore_list(edit state, "o", 2) fails error.Error { status: 409, .. }
 
   cancel_list(edit state, "o", 3)

@@ -1,43 +1,32 @@
 // A saved packing list, and what has become of it.
 import server/store
 import ./clash_promises { keeps_cancellations }
+import ./clashes { Cancellation, begin_cancellation, end_cancellation }
 import ./packing_list { PackingList }
+import ./shipment_v1 { ShipmentV1 }
 
 // A list counts toward the surplus unless it's canceled. A shipped one is final.
 pub type Status = packed | shipped | canceled
-
-// The list numbers above `after`, up to and including `through`.
-pub data Span { after: Int, through: Int }
 
 pub data Shipment {
   list: PackingList,
   packed_at: Moment,
   status: Status = :packed,
+  cancellations: List<Cancellation> = [],
+}
 
-  // The order's newest list when this one was last canceled. It's 0 if an earlier build did that,
-  // so every later list counts as made since.
-  canceled_after: Int = 0,
-
-  // The lists that were made between each cancel and its restore.
-  missed: List<Span> = [],
+pub Shipment is store.Row {
+  version = 2
+  fn upgrade(take saved: ShipmentV1) -> Shipment { saved.upgraded() }
 }
 
 // `newest` is the number of the order's newest list.
 pub fn Shipment.set_status(edit self, status: Status, newest: Int) {
   claim keeps_cancellations(self, old self, newest)
 
-  if @status is :canceled and @canceled_after < newest {
-    @missed.push(Span { after: @canceled_after, through: newest })
-  }
-
-  if status is :canceled { @canceled_after = newest }
+  if @status is :canceled { end_cancellation(edit @cancellations, newest) }
+  if status is :canceled { begin_cancellation(edit @cancellations, newest) }
   @status = status
-}
-
-// Whether this list was canceled when the one with that higher number was made.
-pub fn Shipment.was_canceled_for(self, later: Int) -> Bool {
-  (@status is :canceled and @canceled_after < later)
-    or @missed.any(span => span.after < later <= span.through)
 }
 
 // By order and list number.

@@ -109,12 +109,7 @@ fn may_become(was: Shipment?, now: Shipment?) -> Bool {
   earlier = was else return true
   later = now else return false
   (earlier.status, later.status) is (:packed, _) | (:canceled, :packed)
-    and later == Shipment {
-      ..earlier,
-      status: later.status,
-      canceled_after: later.canceled_after,
-      missed: later.missed,
-    }
+    and later == Shipment { ..earlier, status: later.status, cancellations: later.cancellations }
 }
 
 fn keeps_used_numbers(was: Order?, now: Order?) -> Bool {
