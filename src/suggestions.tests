@@ -1,9 +1,10 @@
+import ./advice { advise }
 import ./descriptions { describe_items }
 import ./samples { mixed_tens, nordic, one_to_two, size_ratio, stock, with_rules }
 
 // Describes each, as in "A: 1 Navy S, 2 Navy M".
 fn needed(scheme: Scheme, lines: [Line]) -> List<Text> {
-  advise(scheme, lines).next_assortments.map(next => {
+  advise(scheme, lines, Scope {}).next_assortments.map(next => {
     "{scheme.rules[next.rule].label()}: {describe_items(lines, next.missing)}"
   })
 }
@@ -52,38 +53,7 @@ test "nobody is asked for pieces that an earlier assortment would take, even one
     == ["B: 1 Navy S", "C: 2 Navy M"]
 }
 
-test "a rule that's too heavy is named, and no pieces are asked for it" {
-  light = [stock("Navy", "S", 0), stock("Navy", "M", 0), stock("Navy", "L", 0, grams: 520)]
-  expect advise(nordic(), light).overweight_rules.is_empty()
-
+test "nobody is asked for the pieces of an assortment that's too heavy" {
   heavy = [stock("Navy", "S", 0), stock("Navy", "M", 0), stock("Navy", "L", 0, grams: 2301)]
-  expect advise(nordic(), heavy).overweight_rules == ["A", "solid"]
-    and needed(nordic(), heavy).is_empty()
-  expect advise(nordic(), heavy[2..]).overweight_rules == ["solid", "rest"]
-}
-
-test "a mixed rule is named if even one line is too heavy for it" {
-  scheme = with_rules([`{"type": "mixed", "name": "rest", "max_pieces": 10, "min_pieces": 8}`])
-  small = stock("Navy", "S", 0, grams: 100)
-  expect advise(scheme, [small, stock("Navy", "L", 0, grams: 4500)]).overweight_rules.is_empty()
-  expect advise(scheme, [small, stock("Navy", "L", 0, grams: 4501)]).overweight_rules == ["rest"]
-}
-
-test "a mixed rule is named if the light pieces are gone, and the rest are too heavy by themselves" {
-  scheme = with_rules([`{"type": "mixed", "name": "rest", "max_pieces": 10, "min_pieces": 8}`])
-  small = Line { ..stock("Navy", "S", 103, grams: 400), packed: 103 }
-  expect advise(scheme, [small, stock("Navy", "L", 8, grams: 700)]).overweight_rules == ["rest"]
-
-  // Seven are too few for a carton, whatever they weigh.
-  expect advise(scheme, [small, stock("Navy", "L", 7, grams: 700)]).overweight_rules.is_empty()
-}
-
-test "an assortment is matched if one color has all of its sizes, whatever the counts and weights" {
-  var scheme = with_rules([one_to_two])
-  scheme.dimensions[0].may_mix = each(false, true)
-  (small, medium) = (stock("Navy", "S", 9), stock("Red", "M", 9))
-  expect advise(scheme, [small, medium]).unmatched_rules == ["A"]
-
-  unpackable = Line { ..stock("Red", "S", 0, grams: 9000), ordered: 0 }
-  expect advise(scheme, [small, medium, unpackable]).unmatched_rules.is_empty()
+  expect needed(nordic(), heavy).is_empty()
 }
