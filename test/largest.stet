@@ -1,124 +1,21 @@
 // Runs the largest orders through the built server: 5,000 lines in 8 dimensions, nearly 2 MB, under
-// 50 assortments of 50 shares. Their lists have to outlast a kill. Both are then canceled and
-// packed again to their plans. Those lists are canceled and restored, and one is reweighed and
-// shipped. A third order is too large to pack whole, and is packed by color.
+// 50 assortments of 50 shares.
 import exec
 import json { Json }
-import settings
 import web
-
-type Combination = Map<Text, Text>
-
-data Login is Json { name: Text = "boss", password: Text = "a long password" }
-data Session is Json { token: Text }
-data Dimension { name: Text, may_mix: Bool }
-data Share { of: Combination, pieces: Int }
-data Rule { kind: Text = "assortment", name: Text, ratio: List<Share> }
-Rule is Json { kind as "type" }
-
-data Scheme {
-  dimensions: List<Dimension>,
-  rules: List<Rule>,
-  max_gross_grams: Int = 1_000_000,
-  empty_carton_grams: Int = 1_000,
+import ./harness {
+  Assortment, Buyer, Combination, Dimension, Line, Order, Quantity, Scheme, Share, enter_counts,
+  large_request, line_count, log_in, place, start, stop,
 }
 
-data Buyer is Json { name: Text, scheme: Scheme }
-data Line { combination: Combination, ordered: Int, piece_grams: Int = 100 }
-data Order is Json { reference: Text = "PO", lines: List<Line> }
-data Count { combination: Combination, pieces: Int }
-data Counts is Json { counts: List<Count> }
-data Saved is Json { id: Text }
 data Totals { cartons: Int, pieces: Int }
 data UnfitRow { gross_grams: Int }
-data Sheet is Json { totals: Totals, unfit_cartons: List<UnfitRow> = [] }
+data Summary is Json { totals: Totals, unfit_cartons: List<UnfitRow> = [] }
 data PlanRow { ready: Int }
 data Plan is Json { rows: List<PlanRow> }
 
-const line_count = 5_000
-
-fn garment(color: Int, size: Int) -> Combination {
-  values = [0, 0, 0, 0, 0, 0, color, size]
-  Map.of_pairs(List.filled_by(8, at => ("d{at}", values[at].zero_pad(33))))
-}
-
-fn start() -> exec.Child {
-  program = settings.program("PROGRAM") else panic("PROGRAM isn't set")
-  options = exec.Start {
-    output: :pipe,
-    error: :inherit,
-    settings: [
-      exec.EnvVar { name: "ADMIN_NAME", value: "boss" },
-      exec.EnvVar { name: "ADMIN_PASSWORD", value: "a long password" },
-    ],
-    overrides: exec.any_environment(),
-  }
-
-  :started(server) = exec.start(program, options) else panic("the server didn't start")
-  if Exec.stream(server, :output)?.next() is none { panic("the server didn't start") }
-  server
-}
-
-fn fetch_sheet(api: web.Client, method: Str, path: Url) -> Sheet {
-  json.decode<Sheet>(api.request(path, web.Request { method, max_body: 100_000_000 }).body)
-}
-
-// Adds the buyer, places an order, counts it, and returns its id.
-fn place(api: web.Client, buyer: Buyer, counts: List<Count>, ordered: Int) -> Text {
-  id = api.post_json<Saved>("/buyers", json.encode(buyer)).id
-  lines = counts.map(count => Line { combination: count.combination, ordered })
-  order = api.post_json<Saved>("/buyers/{id}/orders", json.encode(Order { lines })).id
-  _ = api.post_json<Saved>("/orders/{order}/counts", json.encode(Counts { counts }))
-  order
-}
-
-// Places an order, counts it, packs it, and returns its id. `share` takes a rule's position, and a
-// position in its ratio.
-fn pack(api: web.Client, name: Str, counts: List<Count>, share: fn(Int, Int) -> Share) -> Text {
-  scheme = Scheme {
-    dimensions: List.filled_by(8, at => Dimension { name: "d{at}", may_mix: at > 0 }),
-    rules: List.filled_by(50, rule => Rule {
-      name: "{rule}",
-      ratio: List.filled_by(50, at => share(rule, at)),
-    }),
-  }
-
-  order = place(api, Buyer { name, scheme }, counts, ordered: 100_000_000)
-  preview = fetch_sheet(api, "GET", "/orders/{order}/preview")
-  if fetch_sheet(api, "POST", "/orders/{order}/lists") != preview { panic("the preview was wrong") }
-  order
-}
-
-fn check_totals(api: web.Client, order: Str, expected: Totals) {
-  if fetch_sheet(api, "GET", "/orders/{order}/lists/1").totals != expected {
-    panic("a list is wrong")
-  }
-}
-
-// Amends the order to just the pieces that were counted, at this weight.
-fn amend(api: web.Client, order: Str, counts: [Count], piece_grams: Int) {
-  lines =
-    counts.map(count => Line { combination: count.combination, ordered: count.pieces, piece_grams })
-  request = web.Request { method: "PUT", body: :json(json.encode(Order { lines })) }
-  _ = api.request("/orders/{order}", request)
-}
-
-// Replaces the first list with an interim one, for a part that has every line.
-fn pack_to_plan(api: web.Client, order: Str, counts: [Count]) {
-  totals = fetch_sheet(api, "POST", "/orders/{order}/lists/1/cancel").totals
-  amend(api, order, counts, 100)
-  shown = api.request("/orders/{order}/plan", web.Request { max_body: 100_000_000 })
-  if json.decode<Plan>(shown.body).rows.sum(row => row.ready) != totals.cartons {
-    panic("a plan is wrong")
-  }
-
-  path: Url = "/orders/{order}/lists?interim=true&dimension=d0&value={0.zero_pad(33)}"
-  if fetch_sheet(api, "POST", path).totals != totals { panic("an interim list is wrong") }
-
-  _ = fetch_sheet(api, "POST", "/orders/{order}/lists/2/cancel")
-  if fetch_sheet(api, "POST", "/orders/{order}/lists/2/restore").totals != totals {
-    panic("a restored list is wrong")
-  }
+fn fetch_summary(api: web.Client, method: Str, path: Url) -> Summary {
+  json.decode<Summary>(api.request(path, large_request(method)).body)
 }
 
 fn status_of(api: web.Client, method: Str, path: Url) -> Int {
@@ -126,82 +23,196 @@ fn status_of(api: web.Client, method: Str, path: Url) -> Int {
   reply.status
 }
 
-// README.md's example of an order that's within every other limit.
-fn pack_by_color(api: web.Client) {
-  scheme = Scheme {
-    dimensions: List.filled_by(8, at => Dimension { name: "d{at}", may_mix: at == 7 }),
-    rules: List.filled_by(50, rule => Rule {
+fn long_value(number: Int) -> Text { number.zero_pad(33) }
+
+// The color is dimension d6, and the size is d7.
+fn garment(color: Int, size: Int) -> Combination {
+  values = [0, 0, 0, 0, 0, 0, color, size]
+  Map.of_pairs(List.filled_by(8, at => ("d{at}", long_value(values[at]))))
+}
+
+fn of_size(size: Int) -> Combination { Map.of_pairs([("d7", long_value(size))]) }
+
+// As many colors as there's room for. `pieces` takes a size.
+fn in_sizes(sizes: Int, pieces: fn(Int) -> Int) -> List<Quantity> {
+  List.filled_by(line_count, at => Quantity {
+    combination: garment(at / sizes, at % sizes),
+    pieces: pieces(at % sizes),
+  })
+}
+
+// The first `kept_apart` dimensions may not mix. `share` takes a rule's position, and a position in
+// its ratio.
+fn largest_scheme(kept_apart: Int, share: fn(Int, Int) -> Share) -> Scheme {
+  Scheme {
+    dimensions: List.filled_by(8, at => Dimension { name: "d{at}", may_mix: at >= kept_apart }),
+    rules: List.filled_by(50, rule => :assortment(Assortment {
       name: "{rule}",
-      ratio: List.filled_by(50, size => Share {
-        of: Map.of_pairs([("d7", size.zero_pad(33))]),
-        pieces: if size == rule { 100 } else { 1 },
-      }),
-    }),
+      ratio: List.filled_by(50, at => share(rule, at)),
+    })),
+    empty_carton_grams: 1_000,
+  }
+}
+
+const usual_grams = 100
+
+data CountedOrder { id: Text, counts: List<Quantity> }
+
+fn place_and_count(
+  api: web.Client,
+  buyer: Buyer,
+  take counts: List<Quantity>,
+  ordered: Int,
+) -> CountedOrder {
+  lines =
+    counts.map(count => Line { combination: count.combination, ordered, piece_grams: usual_grams })
+  id = place(api, buyer, lines)
+  enter_counts(api, id, counts)
+  CountedOrder { id, counts }
+}
+
+// Every share names all 8 dimensions, and is found among the order's last lines.
+fn slowest_order(api: web.Client) -> CountedOrder {
+  scheme = largest_scheme(1, (rule, size) => Share { of: garment(99, size), pieces: 50 - rule })
+  counts = in_sizes(50, _ => 100_000_000)
+  place_and_count(api, Buyer { name: "slowest", scheme }, counts, ordered: 100_000_000)
+}
+
+// Each rule needs a size of its own, of which there's one piece, so no two cartons are alike.
+fn longest_order(api: web.Client) -> CountedOrder {
+  scheme = largest_scheme(1, (rule, at) => Share {
+    of: of_size(if at < 49 { at } else { 49 + rule }),
+    pieces: 1,
+  })
+
+  counts = in_sizes(99, size => if size < 49 { 1_000 } else { 1 })
+  place_and_count(api, Buyer { name: "longest", scheme }, counts, ordered: 100_000_000)
+}
+
+// README.md's example of an order that's within every other limit.
+fn too_large_order(api: web.Client) -> CountedOrder {
+  scheme = largest_scheme(7, (rule, size) => Share {
+    of: of_size(size),
+    pieces: if size == rule { 100 } else { 1 },
+  })
+
+  place_and_count(api, Buyer { name: "too large", scheme }, in_sizes(50, _ => 160), ordered: 160)
+}
+
+// Amends the order to just the pieces that were counted, at this weight.
+fn amend(api: web.Client, order: CountedOrder, piece_grams: Int) {
+  lines = order.counts.map(count => Line {
+    combination: count.combination,
+    ordered: count.pieces,
+    piece_grams,
+  })
+
+  request = web.Request { method: "PUT", body: :json(json.encode(Order { lines })) }
+  _ = api.request("/orders/{order.id}", request)
+}
+
+fn pack_as_previewed(api: web.Client, order: CountedOrder) {
+  preview = fetch_summary(api, "GET", "/orders/{order.id}/preview")
+  if fetch_summary(api, "POST", "/orders/{order.id}/lists") != preview {
+    panic("the preview was wrong")
+  }
+}
+
+fn check_first_list(api: web.Client, order: CountedOrder, totals: Totals) {
+  if fetch_summary(api, "GET", "/orders/{order.id}/lists/1").totals != totals {
+    panic("a list is wrong")
+  }
+}
+
+// Replaces the first list with an interim one, for a part that has every line.
+fn pack_to_plan(api: web.Client, order: CountedOrder) {
+  totals = fetch_summary(api, "POST", "/orders/{order.id}/lists/1/cancel").totals
+  amend(api, order, usual_grams)
+  shown = api.request("/orders/{order.id}/plan", large_request("GET"))
+  if json.decode<Plan>(shown.body).rows.sum(row => row.ready) != totals.cartons {
+    panic("a plan is wrong")
   }
 
-  counts =
-    List.filled_by(line_count, at => Count { combination: garment(at / 50, at % 50), pieces: 160 })
-  order = place(api, Buyer { name: "too large", scheme }, counts, ordered: 160)
+  path: Url = "/orders/{order.id}/lists?interim=true&dimension=d0&value={long_value(0)}"
+  if fetch_summary(api, "POST", path).totals != totals { panic("an interim list is wrong") }
+}
+
+fn cancel_and_restore(api: web.Client, order: CountedOrder, totals: Totals) {
+  _ = fetch_summary(api, "POST", "/orders/{order.id}/lists/2/cancel")
+  if fetch_summary(api, "POST", "/orders/{order.id}/lists/2/restore").totals != totals {
+    panic("a restored list is wrong")
+  }
+}
+
+// The list has this many rows, each of one carton of 50 pieces.
+fn reweigh_and_ship(api: web.Client, order: CountedOrder, rows: Size) {
+  amend(api, order, 1_000_000)
+  unfit = fetch_summary(api, "GET", "/orders/{order.id}/lists/2").unfit_cartons
+  if unfit != List.filled(rows, UnfitRow { gross_grams: 50_001_000 }) {
+    panic("the unfit cartons are wrong")
+  }
+
+  amend(api, order, usual_grams)
+  _ = fetch_summary(api, "POST", "/orders/{order.id}/lists/2/ship")
+}
+
+fn check_refused_whole(api: web.Client, order: CountedOrder) {
   refusals = [
-    status_of(api, "GET", "/orders/{order}/plan"),
-    status_of(api, "GET", "/orders/{order}/preview"),
-    status_of(api, "POST", "/orders/{order}/lists"),
+    status_of(api, "GET", "/orders/{order.id}/plan"),
+    status_of(api, "GET", "/orders/{order.id}/preview"),
+    status_of(api, "POST", "/orders/{order.id}/lists"),
   ]
 
   if refusals != [507, 507, 413] { panic("the whole order wasn't refused") }
+}
 
+fn pack_by_color(api: web.Client, order: CountedOrder) {
   for color in [0, 99] {
-    path: Url = "/orders/{order}/lists?dimension=d6&value={color.zero_pad(33)}"
-    if fetch_sheet(api, "POST", path).totals != Totals { cartons: 50, pieces: 50 * 149 } {
+    path: Url = "/orders/{order.id}/lists?dimension=d6&value={long_value(color)}"
+    if fetch_summary(api, "POST", path).totals != Totals { cartons: 50, pieces: 50 * 149 } {
       panic("a color's list is wrong")
     }
   }
 }
 
-fn main() {
-  url = settings.url("URL") else panic("URL isn't set")
-  var api = web.Client { site: web.site(url) }, server = start()
-  api.auth =
-    web.bearer_from_secret(api.post_json<Session>("/login", json.encode(Login {})).token, url)
-
-  // Every share names all 8 dimensions, and is found among the order's last lines.
-  plenty = List.filled_by(line_count, at => Count {
-    combination: garment(at / 50, at % 50),
-    pieces: 100_000_000,
-  })
-
-  slowest =
-    pack(api, "slowest", plenty, (rule, size) => Share { of: garment(99, size), pieces: 50 - rule })
-
-  // Each rule needs a size of its own, of which there's one piece, so no two cartons are alike.
-  scarce = List.filled_by(line_count, at => Count {
-    combination: garment(at / 99, at % 99),
-    pieces: if at % 99 < 49 { 1_000 } else { 1 },
-  })
-
-  longest = pack(api, "longest", scarce, (rule, at) => {
-    size = if at < 49 { at } else { 49 + rule }
-    Share { of: Map.of_pairs([("d7", size.zero_pad(33))]), pieces: 1 }
-  })
-
+// The order's list outlasts a kill, and is then replaced by an interim one, which is restored.
+fn take_through_lists(
+  api: web.Client,
+  edit server: exec.Child,
+  order: CountedOrder,
+  totals: Totals,
+) {
+  pack_as_previewed(api, order)
   _ = exec.stop(server, :kill, 0s)
   server = start()
-  check_totals(api, slowest, Totals { cartons: 2_000_000, pieces: 5_000_000_000 })
+  check_first_list(api, order, totals)
+  pack_to_plan(api, order)
+  cancel_and_restore(api, order, totals)
+}
 
+fn try_slowest_order(api: web.Client, edit server: exec.Child) {
+  totals = Totals { cartons: 2_000_000, pieces: 5_000_000_000 }
+  take_through_lists(api, edit server, slowest_order(api), totals)
+}
+
+fn try_longest_order(api: web.Client, edit server: exec.Child) {
   // 50 colors suit every rule, and the last has just the sizes for the first rule.
-  check_totals(api, longest, Totals { cartons: 2_501, pieces: 2_501 * 50 })
+  (order, cartons) = (longest_order(api), 2_501)
+  take_through_lists(api, edit server, order, Totals { cartons, pieces: cartons * 50 })
+  reweigh_and_ship(api, order, rows: cartons)
+}
 
-  pack_to_plan(api, slowest, plenty)
-  pack_to_plan(api, longest, scarce)
+fn try_too_large_order(api: web.Client) {
+  order = too_large_order(api)
+  check_refused_whole(api, order)
+  pack_by_color(api, order)
+}
 
-  amend(api, longest, scarce, 1_000_000)
-  unfit = fetch_sheet(api, "GET", "/orders/{longest}/lists/2").unfit_cartons
-  if unfit != List.filled(2_501, UnfitRow { gross_grams: 50_001_000 }) {
-    panic("the unfit cartons are wrong")
-  }
-
-  amend(api, longest, scarce, 100)
-  _ = fetch_sheet(api, "POST", "/orders/{longest}/lists/2/ship")
-  pack_by_color(api)
-  if exec.stop(server, :term, 10s) is not :exited(0) { panic("the server didn't stop cleanly") }
+fn main() {
+  var server = start()
+  api = log_in()
+  try_slowest_order(api, edit server)
+  try_longest_order(api, edit server)
+  try_too_large_order(api)
+  stop(server)
 }
