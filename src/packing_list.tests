@@ -38,7 +38,7 @@ test "an order matches the model, however it's counted, amended, packed, cancele
       }
       :ship(at) => _ = model.ship(at)
       :cancel(at) => if model.cancel(at) { order.unpack(lists[at].order.lines, lists[at].runs) }
-      // An Order doesn't know its lists, so list_routes.tests has these two refusals.
+      // An Order doesn't know its lists, so histories.tests has these two refusals.
       :restore(at) if model.lists.get(at)?.status != :canceled => {}
       :restore(at) if model.packed_again_on(at) is not none => {}
       :restore(at) => if model.restore(at) is none {
