@@ -1,6 +1,8 @@
 # Buyer Packing Schemes
 
-An HTTP service where merchandisers define each buyer's order dimensions and carton rules, and finished garment counts become numbered packing lists.
+This HTTP service makes a garment factory's packing lists. Each buyer describes orders in their own dimensions, such as color, size or destination, and has their own rules for what goes in a carton. A merchandiser enters those once, as the buyer's *scheme*, and then places orders, with a line for each *combination*, such as Navy in size M.
+
+Floor supervisors enter how many pieces are finished. The service fills cartons from them, and returns a numbered list, the leftovers, and the pieces that would complete another *assortment*, which is a carton with a fixed ratio of sizes.
 
 ## Running it
 
@@ -9,15 +11,9 @@ An HTTP service where merchandisers define each buyer's order dimensions and car
 
 One server is for one factory. It listens on `HOST` and `PORT` (127.0.0.1:8080), and keeps its data in the folder `DATA` (data/). The two `ADMIN_` settings make the first account. If it's reached by a domain name, list that in `HOSTS`.
 
-The account that `ADMIN_NAME` makes outranks the other admins, so it can shut out one who has left. Nobody can change it through /people, not even an account from another `ADMIN_NAME`, so keep its password safe. Accounts that an earlier build saved stay as they are, and its first account is an ordinary admin. To give such a factory an account that outranks them, start the server with a new `ADMIN_NAME`, which no account has yet.
-
-Memory limits how many lists a server can hold. Every list stays in memory for good, with a copy of its order, even once it's shipped or canceled. One takes about 0.2 MB for an order of 500 lines, and 2 MB for 5,000. Once three quarters of the server's memory is used, new lists get 507, and so can other writes for any order, even a cancel or a restore. With 1 GB, that's after about 330 lists of 5,000 lines. An interim list, or one for a part, keeps a copy of the whole order too.
-
-One list, preview or plan can be about 64 MB of JSON at most, so an order that's within every other limit can be too large to pack whole. Its plan and preview then get 507 `over_memory`, and packing gets 413 and saves nothing. It takes a great many different cartons, as with 100 colors that each fill 50 assortments of 50 sizes, in 8 dimensions whose values have 33 characters. Such an order can be previewed and packed one part at a time, such as one color, with `dimension` and `value` (see Packing lists). That needs a dimension that its scheme keeps apart, and the plan can't be shown by part.
-
 ## An example
 
-Log in, and define a buyer whose cartons may mix sizes but not colors:
+With the server running, log in from another shell, and define a buyer whose cartons may mix sizes but not colors:
 
 ```sh
 field() { sed "s/.*\"$1\":\"\([^\"]*\)\".*/\1/"; }
@@ -79,6 +75,38 @@ post /orders/$ORDER/lists ''
 
 The first list has 2 A and 1 solid, and leaves 20 medium for the cartons to come. The second has the other 3 A and 1 solid. That leaves the 9 medium that the plan had no carton for, and one that was sewn over, which the ordinary list packs as carton 8.
 
+## What's proved, and what's tested
+
+`stet prove` proves the following for every input, and `stet test --scripts` runs the tests.
+
+- **No piece is lost or made up.** For each combination, a list's cartons, its leftovers and what was packed before add up to the finished count. That count moves by just what's entered, and packing, shipping, canceling, restoring and amending leave it alone.
+- **Each carton is one that the buyer accepts,** by the order's terms when it was packed. It's within the weight limit, and mixes nothing that's kept apart. An assortment holds exactly its ratio, any other carton is within its rule's minimum and maximum, and a single-size one has one combination.
+- **The buyer never gets too much.** An order's packed and shipped lists together never hold more than was finished, or than the surplus allows.
+- **A carton that has become unfit doesn't ship.** A packed list ships exactly when none of its cartons is too heavy or wrongly mixed by the order's terms at that moment. `unfit_cartons` shows just the rows that are.
+- **A carton's number always means the same carton.** No two cartons of an order share a number, even if a list was canceled. A list's cartons never change, and a shipped list stays shipped.
+- **A list's figures are exact,** as of when it's made. That covers its weights, totals, `beyond_surplus` and `short`.
+- **A mistaken cancel can be undone.** Any packed list can be canceled. It's restored whenever it clashes with no packed or shipped list, and its pieces are left over and within the surplus, which is so straight after the cancel. Of two lists that clash, at least one is always canceled (see Restoring a canceled list).
+- **Packing early or by part takes only what it should.** Each row of an interim list is from the plan, and takes no piece that an earlier row of the plan needs. The list packs no more than is still ordered. A list for one part, such as one destination, holds no piece of another.
+- **A colleague's change isn't overwritten,** if a `PUT` gives its `version`. Every change to a buyer or an order's terms adds 1 to that, and a `PUT` with an older one is never saved.
+
+The proofs cover calls that return. One that panics or passes one of the server's limits gets an error, and saves nothing. They take the store's tables on trust, and leave out reading a request and writing its reply. They show that an empty server keeps these promises and that each change does too, so data that an earlier build saved isn't checked against them. The proof about mixing compares the values that the lines have.
+
+That supervisors don't change buyers or an order's terms isn't proved, but is checked before every change is saved.
+
+These are only tested:
+- The rules go in order of preference, and each packs all that it can. The proofs say what a list may hold, and not that any carton is packed.
+- An assortment's pieces agree in the dimensions that may mix but that its ratio doesn't name.
+- The suggestions in `next_assortments`, and the two warnings about rules, are right.
+- The plan is right, and an interim list has all of its ready cartons and leaves it what it needs. An order that's finished as ordered and packed only by interim lists ends with the cartons of one ordinary list.
+- A list for one part has all of the whole list's cartons for it.
+- After a cancel and its restore, every route shows the order as it did before.
+- Valid requests are accepted, bad schemes, lines and options are refused, and each refusal has the right error.
+- Each route lets in the right people, acts on what was sent, and replies with the right JSON, in the right order.
+- Nothing is lost or doubled by people acting at once, crashes, a bad disk or retries with a key.
+- The largest orders work on the built server, and large orders' lists are packed, canceled and restored in under 2 s.
+
+The tests also take generated orders through whole histories beside a slow model (src/model.tests). The two have to agree on what's refused, and on the plan and each list.
+
 ## Routes
 
 A merchandiser may do all that a supervisor may, and an admin all that either may.
@@ -109,7 +137,11 @@ Since counts add up, send an `Idempotency-Key` header with each write, so that a
 
 Send `version` with each `PUT` of an order or a buyer. A `PUT` replaces everything, so one that's made from an older copy would silently undo a colleague's change, such as a corrected weight. Wherever an order or a buyer is shown in full, it has a `version`, which starts at 1. Each accepted `PUT` adds 1, and nothing else changes it. If the one that you send isn't the current one, the reply is 409 `stale_version`, ahead of any other 409, and nothing changes: read it again, and make your change to that. A `PUT` with no `version` isn't checked.
 
-Buyers, orders and lists come in pages of `items`: pass a page's `next` as `?from=`. An error has an `error` code, a `message`, and where it helps a `field`.
+Buyers, orders and lists come in pages of `items`. A page takes a `limit` of 1 to 200, with 50 as the default. To go on, pass its `next` as `from`, until that's null. A `from` that no page gave returns the first page.
+
+An error has an `error` code, a `message`, and where it helps a `field`.
+
+The account that `ADMIN_NAME` makes outranks the other admins, so it can shut out one who has left. Nobody can change it through /people, not even an account from another `ADMIN_NAME`, so keep its password safe. A saved account keeps its rank when the server starts, and the earliest builds made their first account an ordinary admin. To give such a factory an account that outranks them, start the server with a new `ADMIN_NAME`, which no account has yet.
 
 ## Schemes
 
@@ -163,7 +195,7 @@ Correcting a weight, or moving the order to a new scheme, can leave a packed car
 
 ## Restoring a canceled list
 
-A restored list is a packed list again, with its own number, cartons and carton numbers, and its pieces count as packed. It needn't be the newest, and may be canceled and restored any number of times. It's restored even if it now has `unfit_cartons`, and whatever today's plan needs. Straight after a cancel, a restore always works and leaves the order as it was.
+A restored list is a packed list again, with its own number, cartons and carton numbers, and its pieces count as packed. It needn't be the newest, and may be canceled and restored any number of times. It's restored even if it now has `unfit_cartons`, and whatever today's plan needs. Straight after a cancel, none of the refusals below applies, and a restore leaves the order as it was.
 
 A canceled list holds none of its pieces back, so restore it before packing again. These refusals are 409, and change nothing. The first that applies is sent.
 
@@ -171,76 +203,17 @@ A canceled list holds none of its pieces back, so restore it before packing agai
 |-|-|
 | `already_packed`, `already_shipped` | The list isn't canceled |
 | `packed_again` | It clashes with a list that's packed or shipped. The message gives the lowest such list's number |
-| `not_left_over` | Some of its pieces have since been taken back. Correct the count |
+| `not_left_over` | Some of its pieces have since been taken back, or their line is gone. Correct the count or the order |
 | `beyond_surplus` | With its other lists, the order would have more than it allows today |
 
-Nobody can tell whether a canceled list's cartons were opened. So two lists of an order *clash* if one was made while the other was canceled, and their cartons have a combination in common. They then clash for good, and either can be restored only while the other is canceled. If an earlier build left a list canceled, every higher-numbered list counts as made while it was canceled.
+Nobody can tell whether a canceled list's cartons were opened. So two lists of an order *clash* if one was made while the other was canceled, and their cartons have a combination in common. They then clash for good, and either can be restored only while the other is canceled.
 
-## What's proved, and what's tested
+## Limits
 
-Proved of the saved data, for every route (src/state.stet, src/state_promises.stet and src/clash_promises.stet):
-- No two lists of an order share a carton number, even if one was canceled.
-- An order's packed count of each combination is what's on its lists that aren't canceled. Together those never hold more than was finished, or than the order's surplus allows.
-- Every saved carton was within its weight limit, mixed nothing that the buyer keeps apart and followed its rule, by the order's terms when it was packed. An assortment carton holds exactly its ratio. Any other has from its rule's minimum to its maximum, and a single-size one has one combination.
-- A list for one part holds no piece of another.
-- No list is shipped with a carton that, by its order's terms at that moment, is over the weight limit or mixes what the buyer keeps apart.
-- Of two lists that clash, at least one is always canceled. A list counts as made while another was canceled just if it was, and that never changes.
-- A list's cartons and its copy of the order never change, so a restored list has the cartons and carton numbers that it had. A packed list may be shipped or canceled, a canceled one may only become packed, and a shipped one stays shipped.
-- Packing, shipping, canceling, restoring and amending leave every combination's finished count as it was.
-- An order or a buyer starts at version 1. Whatever changes a buyer, or an order's reference, scheme, lines, quantities or weights, adds 1 to its version.
-- No order has two lines for one combination, whatever order its dimensions are sent in.
+An order may have 5,000 lines, each of up to 100 million pieces. A scheme may have 8 dimensions and 50 rules, and a ratio 50 shares. A share or a `max_pieces` is at most 10,000 pieces, a weight 1,000 kg, a name or a value 80 characters, and a request 2 MB. A tolerance is 0 to 100%, to two places.
 
-Proved of a `PUT` of an order or a buyer (src/order_routes.stet and src/buyer_routes.stet):
-- One that gives a `version` is saved only if that's the current one. Each that's saved adds 1, and a refusal changes nothing.
+Memory limits how many lists a server can hold. Every list stays in memory for good, with a copy of its whole order, even once it's shipped or canceled. One takes about 0.2 MB for an order of 500 lines, and 2 MB for 5,000. Once three quarters of the server's memory is used, new lists get 507. So may a cancel or a restore, like any other write. With 1 GB, that's after about 330 lists of 5,000 lines.
 
-Proved of entering counts (src/order.stet):
-- Each combination's finished count moves by just what's entered for it.
-- Counts are refused only if one isn't in the order, takes back more than is left over, or passes the limit on a line. Those always are.
+One list, preview or plan can be about 64 MB of JSON at most, so an order that's within every other limit can be too large to pack whole. Its plan and preview then get 507 `over_memory`, and packing gets 413 and saves nothing. It takes a great many different cartons, as with 100 colors that each fill 50 assortments of 50 sizes, in 8 dimensions whose values have 33 characters. If its scheme keeps some dimension apart, such an order can be previewed and packed one part at a time, with `dimension` and `value`. Its plan can't be shown by part.
 
-Proved of what a list or a preview shows, as of when it's made (src/packing_list.stet and src/sheet_promises.stet):
-- For every combination, the pieces in its cartons, its leftovers and what was packed before add up to the finished count.
-- Each row keeps the promises about cartons above, under the rule that it names. Its weights are those of its contents, and the totals are those of the rows.
-- The rows use each of the list's carton numbers once.
-- `beyond_surplus` and `short` are exact, and no combination that's short is left out.
-
-Proved of an interim list, as of when it's made (src/packing_list.stet and src/plan_promises.stet):
-- Each of its rows has the rule and contents of a row of the plan, and no more cartons than that row.
-- None of its rows takes a piece that an earlier row of the plan still needs.
-- The whole list packs no more of a line than is ordered and not yet packed.
-
-Proved of shipping, and of a saved list whenever it's shown (src/list_routes.stet and src/fitness_promises.stet):
-- A packed list ships exactly when its `unfit_cartons` is empty, and a refusal changes nothing.
-- `unfit_cartons` has each unfit row and no other, with its numbers, its weight today and its reasons. It's empty for a shipped or canceled list.
-
-Proved of canceling and restoring (src/list_routes.stet and src/order.stet):
-- Only a canceled list is restored, and no other list changes. A refusal changes nothing.
-- A canceled list is restored whenever it clashes with no packed or shipped list, and its pieces are left over and within the surplus.
-- Any packed list can be canceled, and a restore straight after that is never refused.
-
-Where the proofs stop:
-- They cover calls that return. One that panics, or that the server hasn't the memory for, gets an error and saves nothing.
-- They say what a list may hold. They don't say that any carton is packed.
-- Those about the plan take it as the server works it out, and compare one row of a list with it at a time. That the plan is right, and that a list's rows together leave it what it needs, is only tested.
-- They take the store's tables on trust. Those about all the saved data show that an empty server meets them and that each change keeps them. Data that an earlier build saved isn't checked against them.
-- They leave out reading a request and writing its reply. It's only tested that each route uses the counts, terms and options that were sent, picks the list that was asked for, and writes the right JSON.
-
-Checked on every change, which isn't saved otherwise, but not proved:
-- Supervisors don't change buyers or an order's terms.
-
-Only tested:
-- That the rules go in order of preference and each goes on until it can't make another carton, and that an assortment's pieces agree in the dimensions that may mix but that its ratio doesn't name.
-- `overweight_rules`, `unmatched_rules` and `next_assortments`, including that finishing the pieces that one asks for makes that assortment.
-- That the plan has the rows of an ordinary list of the pieces still to pack, with the right `ready` and `unplanned`, and that an interim list has all of its ready cartons, in order.
-- That an order that's finished as ordered and packed only by interim lists ends with the cartons of one ordinary list, however the counts arrive and whichever lists are canceled or restored.
-- Which error a refused restore gets, and which list `packed_again` names.
-- That after a cancel and its restore, every route shows the order as it did before.
-- That a list that an earlier build left canceled clashes with later ones.
-- That a list for one part has all of the whole list's cartons for it, and that bad options are refused.
-- That `unfit_cartons` has its rows and their reasons in order, and each just once.
-- That a `PUT` with the current `version` or none isn't called stale, that `stale_version` comes before any other 409, and that no other route changes a version.
-- That a valid order or amendment is accepted, and that a bad scheme is refused, such as one with two rules of one name or the same share twice.
-- That each line of an order has an allowed value for each of the buyer's dimensions. The proof about mixing compares the values that the lines have.
-- Who may use each route or change an account, people acting at the same time, and crashes, a bad disk and retries.
-- The largest orders, on the built server, and that large orders' lists are packed, canceled and restored in under 2 s.
-
-Generated orders are also counted, corrected, amended, packed with and without the options, shipped, canceled and restored beside a slow model (src/model.tests), both directly and through the routes. They have to agree on what's refused, and on each field in the tables of the plan and a packing list above.
+Data that an earlier build saved still opens, but going back to that build takes a backup from before the upgrade. The builds from before `packed_again` didn't record when a list was canceled. If one of them left a list canceled, every higher-numbered list counts as made while it was canceled. A cancel that one of them undid makes no clash.
